@@ -1,0 +1,115 @@
+// Fractions of 0 or more, for chances and average quantities.
+//
+// Each level of nested rolls multiplies the length of an exact chance, so a few levels could take
+// billions of digits. A fraction is therefore exact only until its denominator passes
+// `max_exact_bits`. It's then rounded, in a way that never makes it 0 or 1.
+import big { Nat }
+
+const max_exact_bits = 1024
+const rounded_bits = 512
+
+// It isn't kept in lowest terms, so use `compare` and not `==`.
+pub type Fraction { pub readonly numerator: Nat, pub readonly denominator: Nat }
+  claim @denominator.value() > 0
+
+fn nat(number: Int) -> Nat { Nat.from_u64(u64(number)) }
+
+pub fn Fraction.new(numerator: Int, denominator: Int = 1) -> Fraction {
+  require numerator >= 0, denominator > 0
+
+  Fraction { numerator: nat(numerator), denominator: nat(denominator) }
+}
+
+pub fn Fraction.is_zero(self) -> Bool { @numerator.is_zero() }
+pub fn Fraction.is_one(self) -> Bool { @numerator.compare(@denominator) == 0 }
+pub fn Fraction.is_at_most_one(self) -> Bool { @numerator.compare(@denominator) <= 0 }
+
+// Returns -1, 0 or 1, as this is less than, equal to or greater than `other`.
+pub fn Fraction.compare(self, other: Fraction) -> Int {
+  @numerator.mul(other.denominator).compare(other.numerator.mul(@denominator))
+}
+
+pub fn Fraction.times(self, other: Fraction) -> Fraction {
+  claim result.is_zero() == (@is_zero() or other.is_zero())
+  claim if @is_at_most_one() and other.is_at_most_one() {
+    result.is_at_most_one() and result.is_one() == (@is_one() and other.is_one())
+  }
+
+  shortened(@numerator.mul(other.numerator), @denominator.mul(other.denominator))
+}
+
+// The weighted average of two fractions.
+pub fn blend(a: Fraction, a_weight: Int, b: Fraction, b_weight: Int) -> Fraction {
+  require a_weight >= 0, b_weight >= 0, a_weight > 0 or b_weight > 0
+  claim result.is_zero() == ((a_weight == 0 or a.is_zero()) and (b_weight == 0 or b.is_zero()))
+  claim if a.is_at_most_one() and b.is_at_most_one() {
+    result.is_at_most_one()
+      and result.is_one() == ((a_weight == 0 or a.is_one()) and (b_weight == 0 or b.is_one()))
+  }
+
+  if a_weight == 0 { return b }
+  if b_weight == 0 { return a }
+  a_part = a.numerator.mul(b.denominator).mul(nat(a_weight))
+  b_part = b.numerator.mul(a.denominator).mul(nat(b_weight))
+  proof scaling_keeps_order(
+    a.numerator.value(),
+    a.denominator.value(),
+    b.denominator.value() * a_weight,
+  )
+  proof scaling_keeps_order(
+    b.numerator.value(),
+    b.denominator.value(),
+    a.denominator.value() * b_weight,
+  )
+  shortened(a_part.add(b_part), a.denominator.mul(b.denominator).mul(nat(a_weight + b_weight)))
+}
+
+// One minus this fraction.
+pub fn Fraction.complement(self) -> Fraction {
+  require @is_at_most_one()
+  claim result.is_at_most_one() and result.is_zero() == @is_one() and result.is_one() == @is_zero()
+
+  numerator = @denominator.checked_sub(@numerator) else panic("the fraction is at most one")
+  Fraction { numerator, denominator: @denominator }
+}
+
+// The whole number that's nearest to this fraction times `scale`. A half rounds up.
+pub fn Fraction.round_scaled(self, scale: Nat) -> Nat {
+  doubled = @numerator.mul(scale).shl(1).add(@denominator)
+  (doubled.div_rem(@denominator.shl(1)) else panic("a denominator isn't zero")).quotient
+}
+
+fn shortened(take numerator: Nat, take denominator: Nat) -> Fraction {
+  proved require denominator.value() > 0
+  claim result.is_zero() == (numerator.value() == 0)
+  claim result.is_one() == (numerator.value() == denominator.value())
+  claim result.is_at_most_one() == (numerator.value() <= denominator.value())
+
+  if denominator.bit_length() <= max_exact_bits { return Fraction { numerator, denominator } }
+
+  // A value that lies between two steps goes halfway between them, and so stays off 0 and 1.
+  steps_in_one = nat(1).shl(rounded_bits)
+  steps = numerator.mul(steps_in_one).div_rem(denominator) else panic("a denominator isn't zero")
+  proof quotient_keeps_order(
+    numerator.value(),
+    denominator.value(),
+    steps_in_one.value(),
+    steps.quotient.value(),
+    steps.remainder.value(),
+  )
+  half_step = nat(if steps.remainder.is_zero() { 0 } else { 1 })
+  Fraction {
+    numerator: steps.quotient.add(steps.quotient).add(half_step),
+    denominator: steps_in_one.add(steps_in_one),
+  }
+}
+
+proof fn scaling_keeps_order(a: Int, b: Int, factor: Int) {
+  require factor > 0
+  claim (a * factor < b * factor) == (a < b) and (a * factor == b * factor) == (a == b)
+}
+
+proof fn quotient_keeps_order(a: Int, b: Int, scale: Int, quotient: Int, remainder: Int) {
+  require scale > 0, 0 <= remainder < b, a * scale == quotient * b + remainder
+  claim (quotient < scale) == (a < b) and (quotient == scale and remainder == 0) == (a == b)
+}
