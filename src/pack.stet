@@ -1,0 +1,119 @@
+// A pack whose calls have been checked, so that its odds can be worked out.
+import graph
+import ./amount { Amount }
+import ./definition { Definition, Name, Weight }
+
+// A table's position in its pack.
+pub type TableId = Size
+
+pub type Prize = item(Name, Amount) | call(TableId)
+pub data Entry { name: Name, prize: Prize, weight: Weight }
+pub data Table { name: Name, rolls: Amount, nothing: Weight, entries: List<Entry> }
+
+pub type Pack {
+  pub readonly tables: List<Table>,
+  pub readonly chests: List<TableId>,
+  pub readonly essential: List<Name>,
+}
+  // A table only calls tables that come before it.
+  claim calls_go_backward(@tables)
+  claim @chests.size > 0 and every chest in @chests { chest < @tables.size }
+
+pub spec fn calls_go_backward(tables: [Table]) -> Bool {
+  every id in 0..tables.size { calls_are_below(tables[id].entries, id) }
+}
+
+pub spec fn calls_are_below(entries: [Entry], limit: Int) -> Bool {
+  every entry in entries {
+    if entry.prize is :call(called) { called < limit }
+  }
+}
+
+// No chain of calls, however long, leads back to the table where it began.
+pub proof fn no_table_calls_itself(pack: Pack, chain: [TableId]) {
+  require chain.size >= 2, every id in chain { id < pack.tables.size }
+  require every step in 1..chain.size {
+    any entry in pack.tables[chain[step - 1]].entries { entry.prize == :call(chain[step]) }
+  }
+
+  claim chain[chain.size - 1] < chain[0]
+
+  if chain.size > 2 { no_table_calls_itself(pack, chain[..chain.size - 1]) }
+}
+
+pub type Refusal =
+  | calls_itself(List<Name>)  // Each of these calls the next, and the last calls the first.
+  | unknown_table(caller: Name, called: Name)
+  | repeated_entry(table: Name, entry: Name)
+  | unknown_chest(Name)
+  | no_chests
+
+pub fn Refusal.message(self) -> Text {
+  match self {
+    :calls_itself(chain) => "table {chain[0]} calls itself: {chain.join(" -> ")} -> {chain[0]}"
+    :unknown_table(caller, called) => "table {caller} calls {called}, which doesn't exist"
+    :repeated_entry(table, entry) => "table {table} has two entries named {entry}: give one an id"
+    :unknown_chest(chest) => "chest {chest} has no table"
+    :no_chests => "the pack has no chests"
+  }
+}
+
+pub fn link(source: Definition) -> Pack {
+  var tables = List<Table>(), ids = Map<Name, TableId>()
+  for name in call_order(source) {
+    invariant calls_go_backward(tables) and every _, id in ids { id < tables.size }
+
+    tables.push(link_table(name, source.tables[name], ids))
+    ids[name] = tables.size - 1
+  }
+
+  var chests = List<TableId>()
+  for chest in source.chests {
+    chests.push_unique(ids.get(chest) else fail Refusal.unknown_chest(chest))
+  }
+
+  if chests.is_empty() { fail Refusal.no_chests }
+  Pack { tables, chests, essential: Set.of(source.essential).keys() }
+}
+
+// The tables' names, each after those that it calls. A call counts even if its weight is 0.
+fn call_order(source: Definition) -> List<Name> {
+  var calls = List<(Name, Name)>()
+  for name, table in source.tables {
+    for entry in table.entries {
+      called = entry.table else continue
+      if not source.tables.has(called) { fail Refusal.unknown_table(name, called) }
+      calls.push((name, called))
+    }
+  }
+
+  match graph.dependency_order(source.tables.keys(), calls) {
+    :sorted(names) => names
+    :cycle(chain) => fail Refusal.calls_itself(chain)
+  }
+}
+
+fn link_table(name: Name, source: definition.Table, ids: Map<Name, TableId>) -> Table {
+  claim if succeeds {
+    every entry in result.entries {
+      if entry.prize is :call(called) {
+        any _, id in ids { id == called }
+      }
+    }
+  }
+
+  var entries = List<Entry>(), names = Set<Name>()
+  for entry in source.entries {
+    if names.has(entry.name()) { fail Refusal.repeated_entry(name, entry.name()) }
+    names.add(entry.name())
+    entries.push(Entry { name: entry.name(), prize: link_prize(entry, ids), weight: entry.weight })
+  }
+
+  Table { name, rolls: source.rolls, nothing: source.nothing, entries }
+}
+
+fn link_prize(entry: definition.Entry, ids: Map<Name, TableId>) -> Prize {
+  if entry.item is some(item) { return :item(item, entry.count) }
+  called = entry.table else panic("an entry has an item or a table")
+  :call(ids.get(called) else panic("a table is linked before its callers"))
+}
