@@ -40,3 +40,7 @@ pub fn parse(source: [u8]) -> Definition { json.decode_strict<Definition>(source
 pub fn Entry.name(self) -> Name {
   @id else @item else @table else panic("an entry has an item or a table")
 }
+
+pub fn Table.find_entry(self, name: Str) -> Size? {
+  @entries.find_where(entry => entry.name() == name)
+}

@@ -1,0 +1,104 @@
+// The changes that a mod makes to a pack.
+import json { Json }
+import ./amount { Amount }
+import ./definition { Definition, Entry, Name, Table, Weight }
+
+pub data Mod { changes: List<Change> }
+
+pub type Change =
+  | put_table(PutTable)  // Adds a table, or replaces it.
+  | add_chest(AddChest)
+  | add_entry(AddEntry)
+  | remove_entry(RemoveEntry)
+  | set(Setting)
+
+pub data PutTable { table: Name, contents: Table }
+pub data AddChest { table: Name }
+pub data AddEntry { table: Name, entry: Entry }
+pub data RemoveEntry { table: Name, entry: Name }
+
+// A new value for one of the form's fields.
+pub type Setting =
+  | rolls(SetRolls)
+  | nothing(SetNothing)
+  | weight(SetWeight)
+  | count(SetCount)
+  | essential(SetEssential)
+
+pub data SetRolls { table: Name, to: Amount }
+pub data SetNothing { table: Name, to: Weight }
+pub data SetWeight { table: Name, entry: Name, to: Weight }
+pub data SetCount { table: Name, entry: Name, to: Amount }
+pub data SetEssential { item: Name, to: Bool }
+
+pub Mod is Json
+pub Change is Json { tag = :member("op") }
+pub Setting is Json { tag = :member("field") }
+
+// Why a change doesn't fit the pack as earlier changes have left it.
+pub type Misfit =
+  | no_table(Name)
+  | no_entry(table: Name, entry: Name)
+  | entry_exists(table: Name, entry: Name)
+  | count_of_call(table: Name, entry: Name)
+
+pub fn Misfit.message(self) -> Text {
+  match self {
+    :no_table(table) => "there's no table {table}"
+    :no_entry(table, entry) => "table {table} has no entry {entry}"
+    :entry_exists(table, entry) => "table {table} already has an entry {entry}"
+    :count_of_call(table, entry) => "{entry} in {table} calls a table, so it can't have a count"
+  }
+}
+
+pub fn parse(source: [u8]) -> Mod { json.decode_strict<Mod>(source) }
+
+pub fn apply(edit pack: Definition, change: Change) {
+  match change {
+    :put_table(put) => pack.tables[put.table] = put.contents
+    :add_chest(added) => pack.chests.push(added.table)
+    :add_entry(added) => {
+      edit table = pack.tables.get(added.table) else fail Misfit.no_table(added.table)
+      name = added.entry.name()
+      if table.find_entry(name) is not none { fail Misfit.entry_exists(added.table, name) }
+      table.entries.push(added.entry)
+    }
+    :remove_entry(removed) => {
+      at = position(pack, removed.table, removed.entry)
+      _ = pack.tables[removed.table].entries.remove(at)
+    }
+    :set(setting) => apply_setting(edit pack, setting)
+  }
+}
+
+pub fn apply_setting(edit pack: Definition, setting: Setting) {
+  match setting {
+    :rolls(set) => {
+      edit table = pack.tables.get(set.table) else fail Misfit.no_table(set.table)
+      table.rolls = set.to
+    }
+    :nothing(set) => {
+      edit table = pack.tables.get(set.table) else fail Misfit.no_table(set.table)
+      table.nothing = set.to
+    }
+    :weight(set) => {
+      at = position(pack, set.table, set.entry)
+      pack.tables[set.table].entries[at].weight = set.to
+    }
+    :count(set) => {
+      at = position(pack, set.table, set.entry)
+      edit entry = pack.tables[set.table].entries[at]
+      if entry.item is none { fail Misfit.count_of_call(set.table, set.entry) }
+      entry.count = set.to
+    }
+    :essential(set) => {
+      pack.essential.retain(item => item != set.item)
+      if set.to { pack.essential.push(set.item) }
+    }
+  }
+}
+
+fn position(pack: Definition, table: Name, entry: Name) -> Size {
+  found = pack.tables.get(table) else fail Misfit.no_table(table)
+  found.find_entry(entry) else fail Misfit.no_entry(table, entry)
+}
