@@ -1,0 +1,53 @@
+// Whether the items that are marked essential can still be found.
+import ./definition { Name }
+import ./pack { Entry, Pack, Table, calls_are_below }
+
+pub spec fn keeps_essentials(pack: Pack) -> Bool {
+  every item in pack.essential { is_obtainable(pack, item) }
+}
+
+spec fn is_obtainable(pack: Pack, item: Name) -> Bool {
+  any chest in pack.chests { can_give(pack.tables, chest, item) }
+}
+
+// The table can make a roll, and that roll can pick an entry that gives at least one of the item.
+spec fn can_give(tables: [Table], id: Int, item: Name) -> Bool {
+  decreases id
+
+  0 <= id < tables.size and tables[id].rolls.most > 0 and any entry in tables[id].entries {
+    entry.weight > 0 and match entry.prize {
+      :item(name, count) => name == item and count.most > 0
+      :call(called) => called < id and can_give(tables, called, item)
+    }
+  }
+}
+
+// The essential items that no chest can give.
+pub fn find_lost(pack: Pack) -> List<Name> {
+  claim every item in pack.essential { result.has(item) == not is_obtainable(pack, item) }
+  claim result.is_empty() == keeps_essentials(pack)
+
+  pack.essential.filter(item => not is_in_some_chest(pack, item))
+}
+
+fn is_in_some_chest(pack: Pack, item: Name) -> Bool {
+  claim result == is_obtainable(pack, item)
+
+  var gives = List<Bool>()
+  for id, table in pack.tables {
+    invariant gives.size == id
+    invariant every earlier in 0..id { gives[earlier] == can_give(pack.tables, earlier, item) }
+
+    prove calls_are_below(table.entries, id)
+    gives.push(table.rolls.most > 0 and table.entries.any(entry => leads_to(entry, item, gives)))
+  }
+
+  pack.chests.any(chest => gives[chest])
+}
+
+fn leads_to(entry: Entry, item: Name, gives: [Bool]) -> Bool {
+  entry.weight > 0 and match entry.prize {
+    :item(name, count) => name == item and count.most > 0
+    :call(called) => gives[called]
+  }
+}
