@@ -20,6 +20,20 @@ pub fn Forecast.new(take pack: Pack) -> Forecast uses nothing {
   Forecast { pack, by_table }
 }
 
+// The same as `Forecast(pack)`, but it reuses the odds of the tables that no change reaches.
+pub fn Forecast.revised(self, take pack: Pack) -> Forecast uses nothing {
+  var by_table = List<Frozen<Map<Name, Odds>>>(), is_changed = List<Bool>()
+  for id, table in pack.tables {
+    calls_changed = table.entries.any(entry => entry.prize is :call(called) and is_changed[called])
+    is_changed.push(calls_changed or @pack.tables.get(id) != table)
+    by_table.push(
+      if is_changed[id] { Frozen.of(table_odds(table, by_table)) } else { @by_table[id] }
+    )
+  }
+
+  Forecast { pack, by_table }
+}
+
 // The items that are listed in the table or below it, even with no chance.
 pub fn Forecast.items(self, table: TableId) -> List<Name> { @by_table[table].keys().sorted() }
 

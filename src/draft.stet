@@ -1,0 +1,54 @@
+// The curator's override, laid over the original pack.
+import ./definition { Definition, Name }
+import ./essentials { find_lost, keeps_essentials }
+import ./field { Field }
+import ./mods { Setting }
+import ./odds { Forecast }
+import ./pack { Pack, link }
+
+pub type Draft {
+  pub readonly original: Frozen<Definition>,  // with all of its mods
+  pub readonly settings: List<Setting>,
+  pub readonly before: Frozen<Forecast>,
+  pub readonly after: Frozen<Forecast>,
+  pub readonly lost: List<Name>,  // the essential items that can't be found
+}
+  // The pack that's shown and checked is the one that the settings make.
+  claim overridden(@original.value, @settings) == @after.pack
+  claim @lost.is_empty() == keeps_essentials(@after.pack)
+
+pub fn Draft.new(take original: Definition) -> Draft {
+  forecast = Frozen.of(Forecast(overridden(original, [])))
+  lost = find_lost(forecast.pack)
+  Draft { original: Frozen.of(original), settings: [], before: forecast, after: forecast, lost }
+}
+
+pub fn overridden(original: Definition, settings: [Setting]) -> Pack {
+  var changed = copy original
+  for setting in settings { mods.apply_setting(edit changed, setting) }
+  link(changed)
+}
+
+// The same original, with these settings in place of the draft's.
+pub fn Draft.with_settings(self, take settings: List<Setting>) -> Draft {
+  after = Frozen.of(@after.revised(overridden(@original.value, settings)))
+  Draft { original: @original, settings, before: @before, after, lost: find_lost(after.pack) }
+}
+
+// Changes one field, which has to be in the pack. If that puts it back to its original value, it
+// leaves the override.
+pub fn Draft.setting(self, setting: Setting) -> Draft {
+  field = Field.set_by(setting)
+  var settings = @settings.filter(other => Field.set_by(other) != field)
+  if setting != field.value_in(@original.value) { settings.push(setting) }
+  @with_settings(settings) catch _ { panic("a field of the pack can have any value") }
+}
+
+pub fn Draft.value(self, field: Field) -> Setting {
+  @settings.last_where(setting => Field.set_by(setting) == field)
+    else field.value_in(@original.value)
+}
+
+pub fn Draft.is_changed(self, field: Field) -> Bool {
+  @value(field) != field.value_in(@original.value)
+}

@@ -1,0 +1,70 @@
+// The values that a curator can change.
+import ./amount { Amount, parse_whole }
+import ./definition { Definition, Entry, Name }
+import ./mods { SetCount, SetEssential, SetNothing, SetRolls, SetWeight, Setting }
+
+pub type Field =
+  | rolls(table: Name)
+  | nothing(table: Name)
+  | weight(table: Name, entry: Name)
+  | count(table: Name, entry: Name)
+  | essential(item: Name)
+
+pub fn Field.set_by(setting: Setting) -> Field {
+  match setting {
+    :rolls(set) => :rolls(set.table)
+    :nothing(set) => :nothing(set.table)
+    :weight(set) => :weight(set.table, set.entry)
+    :count(set) => :count(set.table, set.entry)
+    :essential(set) => :essential(set.item)
+  }
+}
+
+pub fn value_text(setting: Setting) -> Text {
+  match setting {
+    :rolls(set) => "{set.to}"
+    :nothing(set) => "{set.to}"
+    :weight(set) => "{set.to}"
+    :count(set) => "{set.to}"
+    :essential(set) => if set.to { "yes" } else { "no" }
+  }
+}
+
+pub fn Field.label(self) -> Text {
+  match self {
+    :rolls(table) => "Rolls of {table}"
+    :nothing(table) => "Weight of nothing in {table}"
+    :weight(table, entry) => "Weight of {entry} in {table}"
+    :count(table, entry) => "Count of {entry} in {table}"
+    :essential(item) => "Essential mark on {item}"
+  }
+}
+
+// The field's value in a pack, which has to have that field.
+pub fn Field.value_in(self, pack: Definition) -> Setting {
+  match self {
+    :rolls(table) => :rolls(SetRolls { table, to: pack.tables[table].rolls })
+    :nothing(table) => :nothing(SetNothing { table, to: pack.tables[table].nothing })
+    :weight(table, entry) =>
+      :weight(SetWeight { table, entry, to: find(pack, table, entry).weight })
+    :count(table, entry) => :count(SetCount { table, entry, to: find(pack, table, entry).count })
+    :essential(item) => :essential(SetEssential { item, to: pack.essential.has(item) })
+  }
+}
+
+// Reads a value as `value_text` writes it.
+pub fn Field.parse(self, text: Str) -> Setting? {
+  match self {
+    :rolls(table) => :rolls(SetRolls { table, to: try Amount.read(text) })
+    :nothing(table) => :nothing(SetNothing { table, to: try parse_whole(text) })
+    :weight(table, entry) => :weight(SetWeight { table, entry, to: try parse_whole(text) })
+    :count(table, entry) => :count(SetCount { table, entry, to: try Amount.read(text) })
+    :essential(item) if text is "yes" | "no" => :essential(SetEssential { item, to: text == "yes" })
+    :essential(_) => none
+  }
+}
+
+fn find(pack: Definition, table: Name, entry: Name) -> Entry {
+  found = pack.tables[table]
+  found.entries[found.find_entry(entry) else panic("a field's entry is in the pack")]
+}
