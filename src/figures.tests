@@ -1,0 +1,19 @@
+expect percent(Fraction(0)) == "0%"
+expect percent(Fraction(1, 100_000_001)) == "<0.000001%"
+expect percent(Fraction(1, 100_000_000)) == "0.000001%"
+expect percent(Fraction(1, 30_000)) == "0.0033%"
+expect percent(Fraction(1, 800)) == "0.13%"
+expect percent(Fraction(2, 3)) == "66.67%"
+expect percent(Fraction(99_995, 100_000)) == ">99.99%"
+expect percent(Fraction(7, 7)) == "100%"
+expect quantity(Fraction(2501, 2)) == "1250.50"
+expect usual_wait(Fraction(1, 10_000)) == "6,932"
+expect unlucky_wait(Fraction(1, 10)) == "22"
+expect usual_wait(Fraction(1, 10_000_000_000)) == ">1 billion"
+expect usual_wait(Fraction(0)) == "never"
+
+test "only the impossible reads as 0, and only the certain as 100" (hits: u32, misses: u32) {
+  if hits == 0 and misses == 0 { return }
+  shown = percent(Fraction(hits, Int(hits) + misses)).trim_suffix("%").to_float()
+  expect (shown == 0.0) == (hits == 0) and (shown == 100.0) == (misses == 0)
+}
