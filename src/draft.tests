@@ -1,12 +1,8 @@
 import ./field { value_text }
-import ./samples { Sketch, Tiny, define }
+import ./samples { Sketch, Tiny, define, typed }
 
 type Kind = rolls | nothing | weight | count
 data Edit { kind: Kind, table: Tiny, entry: Tiny, to: Tiny }
-
-fn typed(draft: Draft, field: Field, text: Str) -> Draft {
-  draft.setting(field.parse(text) else panic("{text} isn't a value"))
-}
 
 test "after any edits, the odds are those of a fresh start" (sketch: Sketch, edits: [Edit; 4]) {
   var draft = Draft(sketch.definition())

@@ -1,6 +1,8 @@
 // Packs for the other tests.
 import ./amount { Amount }
 import ./definition { Definition, Entry, Name, Table }
+import ./draft { Draft }
+import ./field { Field }
 import ./pack { Pack }
 
 // The arguments are the insides of the JSON fields that they're named after.
@@ -17,6 +19,10 @@ pub fn define(tables: Str, chests: Str = `"chest"`, essential: Str = "") -> Defi
 
 pub fn linked(tables: Str, chests: Str = `"chest"`, essential: Str = "") -> Pack {
   pack.link(define(tables, chests, essential))
+}
+
+pub fn typed(draft: Draft, field: Field, text: Str) -> Draft {
+  draft.setting(field.parse(text) else panic("{text} isn't a value"))
 }
 
 pub type Tiny = u32 where it <= 2

@@ -1,0 +1,118 @@
+// How the odds differ between two tunings of one pack.
+import big { Nat }
+import unicode
+import ./definition { Name }
+import ./draft { Draft }
+import ./field { Field, value_text }
+import ./figures { percent, quantity, usual_wait }
+import ./fraction { Fraction }
+import ./odds { Forecast, Odds }
+import ./pack { TableId }
+
+pub type Trend = rarer | likelier | fewer | more
+
+// An item whose odds in a chest have changed.
+pub data Shift { chest: TableId, item: Name, before: Odds, after: Odds, trend: Trend }
+
+const noticeable_scale = Nat.from_u64(10).pow(100)
+
+// The chance decides, or else the average quantity. It's none if neither has changed.
+pub fn trend(before: Odds, after: Odds) -> Trend? {
+  match direction(before.chance, after.chance) {
+    -1 => :rarer
+    1 => :likelier
+    else => match direction(before.average, after.average) {
+      -1 => :fewer
+      1 => :more
+      else => none
+    }
+  }
+}
+
+// Long fractions are rounded, so two ways to the same value may differ in their last places.
+fn direction(before: Fraction, after: Fraction) -> Int {
+  if before == after { return 0 }
+  if before.is_zero() or before.is_one() or after.is_zero() or after.is_one() {
+    return after.compare(before)
+  }
+
+  after.round_scaled(noticeable_scale).compare(before.round_scaled(noticeable_scale))
+}
+
+// The two forecasts have to be of the same tables.
+pub fn shifts(before: Forecast, after: Forecast) -> List<Shift> {
+  var found = List<Shift>()
+  for chest in after.pack.chests {
+    for item in after.items(chest) {
+      was = before.odds(chest, item)
+      now = after.odds(chest, item)
+      found.push(Shift {
+        chest,
+        item,
+        trend: trend(was, now) else continue,
+        before: was,
+        after: now,
+      })
+    }
+  }
+
+  found
+}
+
+// The text of the comparison file.
+pub fn report(draft: Draft) -> Text {
+  var text = "{draft.original.name}: the override compared with the original pack\n"
+  if not draft.original.mods.is_empty() {
+    text.add("Mods in both: {draft.original.mods.join(", ")}\n")
+  }
+
+  text.add("\n{settings_section(draft)}")
+
+  changed = shifts(draft.before.value, draft.after.value)
+  for chest in draft.after.pack.chests {
+    name = draft.after.pack.tables[chest].name
+    text.add("\n{chest_section(name, changed.filter(shift => shift.chest == chest))}")
+  }
+
+  text
+    + "\nA chance is that of finding at least one in a chest, and an average is for one chest.\n"
+    + "A wait is the number of chests within which half of all players find the item.\n"
+}
+
+fn settings_section(draft: Draft) -> Text {
+  fields = Set.of(draft.settings.map(setting => Field.set_by(setting)))
+    .keys()
+    .filter(field => draft.is_changed(field))
+  if fields.is_empty() { return "No setting has changed.\n" }
+
+  var rows: List<List<Text>> = [["Setting", "Was", "Now"]]
+  for field in fields {
+    was = field.value_in(draft.original.value)
+    rows.push([field.label(), value_text(was), value_text(draft.value(field))])
+  }
+
+  unicode.format_table(rows, [:left, :right, :right])
+}
+
+fn chest_section(chest: Name, changed: [Shift]) -> Text {
+  if changed.is_empty() { return "Chest {chest}: no change\n" }
+
+  var rows: List<List<Text>> = [
+    ["Item", "Change", "Chance was", "now", "Average was", "now", "Wait was", "now"],
+  ]
+  for shift in changed {
+    rows.push([
+      shift.item,
+      shift.trend.name,
+      percent(shift.before.chance),
+      percent(shift.after.chance),
+      quantity(shift.before.average),
+      quantity(shift.after.average),
+      usual_wait(shift.before.chance),
+      usual_wait(shift.after.chance),
+    ])
+  }
+
+  "Chest {chest}\n"
+    + unicode.format_table(rows, [:left, :left, :right, :right, :right, :right, :right, :right])
+}
