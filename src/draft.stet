@@ -18,7 +18,7 @@ pub type Draft {
   claim @lost.is_empty() == keeps_essentials(@after.pack)
 
 pub fn Draft.new(take original: Definition) -> Draft {
-  forecast = Frozen.of(Forecast(overridden(original, [])))
+  forecast = Frozen.of(Forecast(link(original)))
   lost = find_lost(forecast.pack)
   Draft { original: Frozen.of(original), settings: [], before: forecast, after: forecast, lost }
 }

@@ -1,4 +1,5 @@
 // Packs for the other tests.
+import system { FakeDisk }
 import ./amount { Amount }
 import ./definition { Definition, Entry, Name, Table }
 import ./draft { Draft }
@@ -66,4 +67,15 @@ pub fn Sketch.definition(self) -> Definition {
   }
 
   Definition { name: "Sketch", chests: ["t2", "t1"], tables }
+}
+
+const example_mods = embed "../example/mods/"
+const example_pack: [u8] = embed "../example/pack.json"
+
+// A disk that has the example in the folder "pack".
+pub fn example_disk() -> FakeDisk {
+  var disk = FakeDisk.new()
+  disk.files["pack/pack.json"] = copy example_pack
+  for (name, bytes) in example_mods { disk.files["pack/mods/{name}"] = copy bytes }
+  disk
 }

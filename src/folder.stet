@@ -1,0 +1,63 @@
+// The files in a pack's folder.
+import io
+import json
+import ./definition { Name }
+import ./draft { Draft }
+import ./mods { Misfit, Mod }
+import ./override
+import ./pack { Refusal }
+
+pub data Opened {
+  draft: Draft,
+  mods: List<(Name, Mod)>,
+  override_bytes: List<u8>?,  // none if there's no override yet
+}
+
+pub data Unusable { message: Text }
+
+// Reads the pack, applies its mods in order, and then any override.
+pub fn open(folder: Path) -> Opened fails Unusable uses files.read {
+  var source = definition.parse(read(folder, "pack.json")) catch json.Error(e) {
+    fail Unusable { message: "pack.json: {e}" }
+  }
+
+  var applied = List<(Name, Mod)>()
+  for name in copy source.mods {
+    file = "mods/{name}.json"
+    mod = mods.parse(read(folder, file)) catch json.Error(e) {
+      fail Unusable { message: "{file}: {e}" }
+    }
+
+    for at, change in mod.changes {
+      mods.apply(edit source, change) catch e {
+        fail Unusable { message: "{file}: change {at + 1}: {e.message()}" }
+      }
+    }
+
+    applied.push((name, mod))
+  }
+
+  original = Draft(source) catch e { fail Unusable { message: e.message() } }
+  override_bytes = read_override(folder) catch e { fail Unusable { message: e.unquoted() } }
+  bytes = override_bytes else return Opened { draft: original, mods: applied, override_bytes: none }
+  draft = original.with_settings(override.parse(bytes)) catch e {
+    reason = match e {
+      json.Error(problem) => "{problem}"
+      Misfit(misfit) => misfit.message()
+      Refusal(refusal) => refusal.message()
+    }
+
+    fail Unusable { message: "override.json: {reason}" }
+  }
+
+  Opened { draft, mods: applied, override_bytes }
+}
+
+fn read(folder: Path, file: Str) -> List<u8> {
+  path = folder.inside(file) else fail Unusable { message: "{file} isn't in the pack's folder" }
+  io.read(path) catch e { fail Unusable { message: e.unquoted() } }
+}
+
+fn read_override(folder: Path) -> List<u8>? {
+  io.read("{folder}/override.json") catch io.Error { reason: :missing, .. } { return none }
+}
