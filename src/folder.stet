@@ -1,11 +1,15 @@
 // The files in a pack's folder.
 import io
 import json
+import ./comparison
 import ./definition { Name }
 import ./draft { Draft }
 import ./mods { Misfit, Mod }
 import ./override
 import ./pack { Refusal }
+
+// How long a save waits for another to finish.
+const lock_wait = 5s
 
 pub data Opened {
   draft: Draft,
@@ -51,6 +55,37 @@ pub fn open(folder: Path) -> Opened fails Unusable uses files.read {
   }
 
   Opened { draft, mods: applied, override_bytes }
+}
+
+pub type NotSaved =
+  | essentials_lost(List<Name>)
+  | changed_elsewhere(List<u8>?)  // This is what the override file holds now.
+  | failed(io.Error)
+
+// Saves the override and the comparison. `seen` is what the override file should hold, so that
+// another curator's work isn't replaced unawares.
+pub fn save(folder: Path, draft: Draft, edit seen: List<u8>?) fails NotSaved {
+  if not draft.lost.is_empty() { fail NotSaved.essentials_lost(draft.lost) }
+
+  {
+    _lock = io.lock("{folder}/", wait: lock_wait)
+    current = read_override(folder)
+    if current != seen { fail NotSaved.changed_elsewhere(current) }
+    write_files(folder, draft, edit seen)
+  } catch io.Error(e) {
+    fail NotSaved.failed(e)
+  }
+}
+
+fn write_files(folder: Path, draft: Draft, edit seen: List<u8>?) {
+  contents = override.encode(draft.settings)
+  report = comparison.report(draft)
+
+  // In this order, a save that's cut short can't leave the comparison of another override.
+  io.remove("{folder}/comparison.txt")
+  io.save("{folder}/override.json", contents)
+  seen = contents.into_bytes()
+  io.save("{folder}/comparison.txt", report)
 }
 
 fn read(folder: Path, file: Str) -> List<u8> {

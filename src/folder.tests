@@ -1,5 +1,6 @@
+import tasks
 import ./field { Field, value_text }
-import ./samples { example_disk }
+import ./samples { example_disk, typed }
 
 with Fs, Disk, FileInfo, FileControl = example_disk()
 
@@ -45,4 +46,55 @@ test "a refusal names the file at fault" {
 
   io.save("pack/pack.json", "\{")
   expect refusal().starts_with("pack.json: ")
+}
+
+// Opens the pack, changes one field and saves it.
+fn tune(field: Field, value: Str) {
+  var opened = open("pack")
+  save("pack", typed(opened.draft, field, value), edit opened.override_bytes)
+}
+
+test "a save adds two files to the pack's own, and reads back" {
+  tune(diamond, "7")
+  tune(:rolls("dungeon"), "1-9")
+  draft = open("pack").draft
+  expect draft.settings.map(setting => value_text(setting)) == ["7", "1-9"]
+  expect io.read_text("pack/comparison.txt") == comparison.report(draft)
+
+  given = example_disk().files
+  expect Fs.files.size == given.size + 2
+  for name, bytes in given { expect Fs.files[name] == bytes }
+}
+
+test "nothing is written while an essential item is lost" {
+  expect tune(:rolls("relics"), "0") fails NotSaved.essentials_lost(["portal_key"])
+  expect Fs.files == example_disk().files
+}
+
+test "of two curators who save at once, one is told of the other" {
+  draft = open("pack").draft
+  saved = tasks.map([7, 8], weight => {
+    var seen: List<u8>? = none
+    save("pack", typed(draft, diamond, "{weight}"), edit seen) catch :changed_elsewhere(_) {
+      return ""
+    }
+
+    "{weight}"
+  })
+
+  expect saved.join("") == value_text(open("pack").draft.value(diamond))
+}
+
+test "a power cut leaves the old override or the new, and no comparison of the other" {
+  tune(diamond, "7")
+  Disk.power_loss_after = each(0..16)
+  var allowed: List<Text> = ["8"]
+  tune(diamond, "8") catch _ { allowed.push("7") }
+  Disk.restart(each(0..10))
+
+  draft = open("pack").draft
+  expect allowed.has(value_text(draft.value(diamond)))
+  if io.exists("pack/comparison.txt") {
+    expect io.read_text("pack/comparison.txt") == comparison.report(draft)
+  }
 }
