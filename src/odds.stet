@@ -1,9 +1,9 @@
 // Each item's chance and average quantity, once nested tables are combined.
 import ./amount { Amount }
 import ./chance { Chance, at_least_once }
-import ./definition { Name }
+import ./definition { Name, Weight }
 import ./fraction { Fraction, blend }
-import ./pack { Pack, Prize, Table, TableId }
+import ./pack { Pack, Place, Table, TableId }
 import ./roll { Roll }
 
 // `chance` is that of finding at least one.
@@ -39,6 +39,31 @@ pub fn Forecast.items(self, table: TableId) -> List<Name> { @by_table[table].key
 
 pub fn Forecast.odds(self, table: TableId, item: Name) -> Odds {
   @by_table[table].get(item) else no_odds
+}
+
+pub fn Forecast.lists(self, table: TableId, item: Name) -> Bool { @by_table[table].has(item) }
+
+// What the item's chance in the chest would be, if the entry at `place` had this weight.
+pub fn Forecast.chance_if(self, chest: TableId, item: Name, place: Place, weight: Weight) -> Chance
+    uses nothing {
+  var changed = Map<TableId, Odds>()
+  for id in reverse @pack.tables_under(chest) {
+    calls_changed =
+      @pack.tables[id].entries.any(entry => entry.prize is :call(called) and changed.has(called))
+    if id != place.table and not calls_changed { continue }
+
+    var table = copy @pack.tables[id]
+    if id == place.table { table.entries[place.entry].weight = weight }
+    odds = item_odds(
+      table,
+      Roll(table),
+      item,
+      called => changed.get(called) else @by_table[called].get(item),
+    )
+    changed[id] = odds
+  }
+
+  (changed.get(chest) else @odds(chest, item)).chance
 }
 
 // `earlier` covers each table that this one calls.

@@ -10,6 +10,9 @@ pub type Prize = item(Name, Amount) | call(TableId)
 pub data Entry { name: Name, prize: Prize, weight: Weight }
 pub data Table { name: Name, rolls: Amount, nothing: Weight, entries: List<Entry> }
 
+// Where an entry is in its pack.
+pub data Place { table: TableId, entry: Size }
+
 pub type Pack {
   pub readonly tables: List<Table>,
   pub readonly chests: List<TableId>,
@@ -39,6 +42,21 @@ pub proof fn no_table_calls_itself(pack: Pack, chain: [TableId]) {
   claim chain[chain.size - 1] < chain[0]
 
   if chain.size > 2 { no_table_calls_itself(pack, chain[..chain.size - 1]) }
+}
+
+// The chest's own table and all that it can call, each before the tables that it calls.
+pub fn Pack.tables_under(self, chest: TableId) -> List<TableId> {
+  var is_reached = List.filled(chest + 1, false), found = List<TableId>()
+  is_reached[chest] = true
+  for id in reverse 0..=chest {
+    if not is_reached[id] { continue }
+    found.push(id)
+    for entry in @tables[id].entries {
+      if entry.prize is :call(called) { is_reached[called] = true }
+    }
+  }
+
+  found
 }
 
 pub type Refusal =

@@ -1,0 +1,93 @@
+import big { Integer }
+import ./draft { Draft }
+import ./samples { Sketch, Tiny, linked, typed }
+
+type Percent = Int where 0 <= it <= 100
+
+// How far `chance` is from `percent`, multiplied by 100 and by its own denominator.
+fn gap(chance: Fraction, percent: Int) -> Integer {
+  chance.numerator.to_integer()
+    .mul_int(100)
+    .sub(chance.denominator.to_integer().mul_int(percent))
+    .abs()
+}
+
+fn is_nearer(a: Fraction, b: Fraction, percent: Int) -> Bool {
+  a_gap = gap(a, percent).mul(b.denominator.to_integer())
+  a_gap.compare(gap(b, percent).mul(a.denominator.to_integer())) < 0
+}
+
+test "no other weight comes nearer" (
+  sketch: Sketch,
+  item_choice: Tiny,
+  place_choice: u8,
+  percent: Percent,
+  far: Weight,
+) {
+  draft = Draft(sketch.definition())
+  chest = draft.after.pack.chests[0]
+  items = draft.after.items(chest)
+  item = items[item_choice % items.size]
+  places = sources(draft.after.value, chest, item)
+  place = places[place_choice % places.size]
+  found = solve(draft.after.value, chest, item, place, Fraction(percent, 100))
+
+  table = draft.after.pack.tables[place.table]
+  for number in [
+    0,
+    1,
+    2,
+    3,
+    5,
+    10,
+    Int(far),
+    Int(found.weight) - 1,
+    Int(found.weight),
+    Int(found.weight) + 1,
+  ] {
+    weight = u32.of(number) else continue
+    tried = typed(draft, :weight(table.name, table.entries[place.entry].name), "{weight}")
+    chance = tried.after.odds(chest, item).chance
+    expect not is_nearer(chance, found.chance, percent)
+    if weight == found.weight { expect chance.compare(found.chance) == 0 }
+  }
+}
+
+fn weight_for(fields: Str, desired: Str) -> Weight {
+  forecast = Forecast(linked(`"chest": {` + fields + "}"))
+  chance = parse_chance(desired) else panic("{desired} isn't a chance")
+  solve(forecast, 0, "gem", Place { table: 0, entry: 0 }, chance).weight
+}
+
+test "weights that are worked out by hand" {
+  expect weight_for(`"nothing": 90, "entries": [{"item": "gem"}]`, "10") == 10
+  expect weight_for(`"rolls": 2, "nothing": 90, "entries": [{"item": "gem"}]`, "75") == 90
+}
+
+test "a tie goes to the larger weight" {
+  expect weight_for(`"nothing": 1, "entries": [{"item": "gem", "weight": 7}]`, "25") == 1
+  expect weight_for(`"nothing": 1, "entries": [{"item": "gem", "weight": 7}]`, "24.9") == 0
+}
+
+test "a weight that can't help is left alone" {
+  expect weight_for(`"entries": [{"item": "gem", "weight": 7}]`, "90") == 7
+  expect weight_for(`"rolls": 0, "nothing": 1, "entries": [{"item": "gem", "weight": 7}]`, "90")
+    == 7
+}
+
+test "more weight can make an item rarer" {
+  entries = `"entries": [{"item": "gem", "count": "0-1"}, {"id": "sure", "item": "gem"}]`
+  expect weight_for(entries, "60") == 4
+  expect weight_for(entries, "10") == heaviest
+}
+
+test "a chance is a percentage or a ratio" {
+  text = each("2.5", " 2.50 % ", "1/40", "1 in 40")
+  expect parse_chance(text) is some(chance) and chance.compare(Fraction(1, 40)) == 0
+}
+
+test "other text isn't a chance" {
+  expect parse_chance(
+    each("", ".", "%", "-1", "100.1", "3/2", "0/0", "1/", "1e3", "1.2.3", "99999999999999999999")
+  ) is none
+}
