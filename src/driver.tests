@@ -1,0 +1,21 @@
+// Runs the view with no terminal, on the pack in the fake disk's folder "pack".
+import extra/term_ui as ui
+import ./app { App }
+import ./folder
+import ./view
+
+pub const down = "\x1b[B"
+
+pub type Driver { pub app: App, pub session: ui.Session, pub screen: Text = "" }
+
+pub fn Driver.new(keys: Str = "") -> Driver {
+  var driver = Driver { app: App(folder.open("pack")), session: ui.Session.new((80, 30)) }
+  driver.press(keys)
+  driver
+}
+
+pub fn Driver.press(edit self, keys: Str) {
+  @session.send_keys(keys, uses_alt: false)
+  frame = @session.render((edit provider) => with ui.View = edit provider { view.show(edit @app) })
+  @screen = frame.text().lines().map(line => line.words().list().join(" ")).join("\n")
+}

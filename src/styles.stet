@@ -1,0 +1,13 @@
+// Styles that the parts of the screen share.
+import extra/tui { Style }
+import ./comparison { Trend }
+
+pub const plain = Style {}
+pub const strong = Style { bold: true }
+pub const muted = Style { dim: true }
+pub const alarm = Style { color: :red, bold: true }
+
+pub table of_trend(trend: Trend) -> Style {
+  :rarer or :fewer   => Style { color: :red }
+  :likelier or :more => Style { color: :green }
+}
