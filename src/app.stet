@@ -1,14 +1,24 @@
 // The state of the dialog. This module knows nothing about the screen.
 import ./definition { Name }
 import ./draft { Draft }
+import ./field { Field }
 import ./folder { Opened }
+import ./form { Row, Side }
+import ./mods { SetEssential, Setting }
 import ./pack { TableId }
+
+pub type Notice = news(Text) | problem(Text)
 
 pub type App {
   pub readonly draft: Draft,
   pub readonly chest_row: Size = 0,
   pub readonly items: List<Name> = [],  // the rows of the chest's odds
   pub item_row: Size = 0,
+  pub readonly rows: List<Row> = [],  // the rows of the chest's form
+  pub readonly row: Size = 0,
+  pub side: Side = :weight,
+  pub typed: Text? = none,  // what's being typed into the selected field
+  pub notice: Notice? = none,
 
   // Essential items that no chest lists. They're shown in every chest, so that they can be
   // unmarked.
@@ -32,4 +42,37 @@ pub fn App.select_chest(edit self, row: Size) {
   @chest_row = row
   @items = @draft.after.items(@chest()) + @strays
   @item_row = 0
+  @rows = form.rows(@draft.after.pack, @chest())
+  @select_row(0)
+}
+
+// A click can move the selection while a value is being typed, which mustn't go to the new field.
+pub fn App.select_row(edit self, row: Size) {
+  @row = row
+  @typed = none
+}
+
+pub fn App.field(self) -> Field { @rows[@row].nearest_field(@draft.after.pack, @side) }
+
+// Returns false if what's typed isn't a value for the field. It's then kept, to be corrected.
+pub fn App.accept_typed(edit self) -> Bool {
+  field = @field()
+  setting = field.parse(@typed else return true) else {
+    @notice = :problem("Type {field.hint()}.")
+    return false
+  }
+
+  @typed = none
+  @change(setting)
+  true
+}
+
+pub fn App.toggle_essential(edit self) {
+  item = @items.get(@item_row) else return
+  @change(:essential(SetEssential { item, to: not @draft.after.pack.essential.has(item) }))
+}
+
+fn App.change(edit self, setting: Setting) {
+  if setting == @draft.value(Field.set_by(setting)) { return }
+  @draft = @draft.setting(setting)
 }

@@ -5,6 +5,9 @@ import ./folder
 import ./view
 
 pub const down = "\x1b[B"
+pub const right = "\x1b[C"
+pub const back_tab = "\x1b[Z"
+pub const escape = "\x1b"
 
 pub type Driver { pub app: App, pub session: ui.Session, pub screen: Text = "" }
 

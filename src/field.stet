@@ -40,6 +40,15 @@ pub fn Field.label(self) -> Text {
   }
 }
 
+// What the field can hold.
+pub fn Field.hint(self) -> Text {
+  match self {
+    :rolls(_) | :count(_, _) => "a whole number up to 4294967295, or a rising range such as 2-4"
+    :nothing(_) | :weight(_, _) => "a whole number up to 4294967295"
+    :essential(_) => "yes or no"
+  }
+}
+
 // The field's value in a pack, which has to have that field.
 pub fn Field.value_in(self, pack: Definition) -> Setting {
   match self {

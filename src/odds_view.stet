@@ -6,13 +6,13 @@ import ./definition { Name }
 import ./figures { percent, quantity, unlucky_wait, usual_wait }
 import ./styles
 
-table Column | title: Str | width: ui.Length {
-  item       | "Item"     | :fill
-  chance     | "Chance"   | :fixed(10)
-  was        | "Was"      | :fixed(10)
-  average    | "Average"  | :fit
-  wait       | "Wait"     | :fit
-  unlucky    | "Unlucky"  | :fit
+table Column | title: Str | width: ui.Length | align: ui.Align {
+  item       | "Item"     | :fill            | :left
+  chance     | "Chance"   | :fixed(10)       | :right
+  was        | "Was"      | :fixed(10)       | :right
+  average    | "Average"  | :fit             | :right
+  wait       | "Wait"     | :fit             | :right
+  unlucky    | "Unlucky"  | :fit             | :right
 }
 
 pub fn show(edit app: App) {
@@ -20,7 +20,7 @@ pub fn show(edit app: App) {
     headings = Column.all.map(column => ui.TableColumn {
       title: column.title,
       width: column.width,
-      align: if column is :item { :left } else { :right },
+      align: column.align,
     })
 
     app.item_row = ui.table_list(
@@ -30,6 +30,7 @@ pub fn show(edit app: App) {
       app.item_row,
       (row, column) => cell(app, app.items[row], Column.all[column]),
     )
+    if ui.is_pressed(:char('e'), help: "essential") { app.toggle_essential() }
   })
 }
 

@@ -5,6 +5,8 @@ import ./comparison { Trend }
 pub const plain = Style {}
 pub const strong = Style { bold: true }
 pub const muted = Style { dim: true }
+pub const heading = Style { color: :cyan, bold: true }
+pub const changed = Style { color: :yellow, bold: true }
 pub const alarm = Style { color: :red, bold: true }
 
 pub table of_trend(trend: Trend) -> Style {

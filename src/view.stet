@@ -1,15 +1,27 @@
 // The whole screen, and the keys that work in every panel.
 import extra/term_ui as ui
 import ./app { App }
+import ./form_view
 import ./odds_view
 import ./styles
 
 pub fn show(edit app: App) {
+  // A notice lasts until the next key.
+  ui.intercept_keys(_ => {
+    app.notice = none
+    false
+  })
+
   ui.label("Treasure Odds: {app.draft.original.name}", styles.strong)
-  ui.row(height: :fill, () => { chest_list(edit app) })
+  ui.row(height: :fill, () => {
+    chest_list(edit app)
+    form_view.show(edit app)
+  })
+
   odds_view.show(edit app)
-  status_line()
-  ui.key_help()
+  status_line(app)
+  key_line(app)
+  ui.autofocus("form")
 
   if ui.is_pressed(:char('q'), help: "quit") { ui.quit() }
 }
@@ -22,9 +34,23 @@ fn chest_list(edit app: App) {
   })
 }
 
-fn status_line() {
-  ui.label(
-    "Wait: chests until half of players have one. Unlucky: 9 in 10. ★ essential",
-    styles.muted,
-  )
+fn status_line(app: App) {
+  match app.notice {
+    some(:news(text)) => ui.text(text, styles.strong)
+    some(:problem(text)) => ui.text(text, styles.alarm)
+    none => ui.label(hint(app), styles.muted)
+  }
+}
+
+fn hint(app: App) -> Text {
+  if ui.has_focus("form") { return app.field().label() }
+  "Wait: chests until half of players have one. Unlucky: 9 in 10. ★ essential"
+}
+
+fn key_line(app: App) {
+  if app.typed is none {
+    ui.key_help()
+  } else {
+    ui.label("Enter accepts the value, and Esc cancels.")
+  }
 }

@@ -1,0 +1,122 @@
+// The panel with the fields of the selected chest's tables.
+import extra/term_ui as ui
+import extra/tui { Event }
+import ./app { App }
+import ./field { value_text }
+import ./figures { percent }
+import ./form { Row, Side }
+import ./fraction { Fraction }
+import ./pack { Table }
+import ./roll { Roll }
+import ./styles
+
+table Column | title: Str       | width: ui.Length | align: ui.Align {
+  name       | "Table or entry" | :fill            | :left
+  weight     | "Weight "        | :fit             | :right
+  amount     | " Amount "       | :fit             | :right
+  share      | "One roll"       | :fit             | :right
+  percent    | "       "        | :fit             | :right
+}
+
+pub fn show(edit app: App) {
+  if app.typed is not none { ui.intercept_keys(event => continue_typing(edit app, event)) }
+
+  ui.panel("Tables", width: :fill, () => {
+    headings = Column.all.map(column => ui.TableColumn {
+      title: column.title,
+      width: column.width,
+      align: column.align,
+    })
+
+    selected = ui.table_list(
+      "form",
+      headings,
+      app.rows.size,
+      app.row,
+      (row, column) => cell(app, row, Column.all[column]),
+    )
+    if selected != app.row { app.select_row(selected) }
+    handle_keys(edit app)
+  })
+}
+
+fn handle_keys(edit app: App) {
+  if ui.is_pressed(:left) { app.side = :weight }
+  if ui.is_pressed(:right) { app.side = :amount }
+  if ui.is_pressed(:enter, help: "edit") { app.typed = value_text(app.draft.value(app.field())) }
+  for digit in "0123456789".chars {
+    if ui.is_pressed(:char(digit)) { app.typed = "{digit}" }
+  }
+}
+
+// Returns false for a key that should go on to have its usual effect.
+fn continue_typing(edit app: App, event: Event) -> Bool {
+  edit typed = app.typed else return false
+  match event {
+    :key(:char(char), :plain) => typed.push_char(char)
+    :paste(text) => typed.add(text.trim())
+    :key(:backspace, _) => _ = typed.pop()
+    :key(:escape, _) | :key(:char('c'), :ctrl) => app.typed = none
+    :key(:enter, _) => _ = app.accept_typed()
+    :key(_, _) => return not app.accept_typed()
+    else => return false
+  }
+
+  true
+}
+
+fn cell(app: App, at: Size, column: Column) {
+  row = app.rows[at]
+  table = app.draft.after.pack.tables[row.table]
+  match column {
+    :name => name_label(table, row)
+    :weight => if row.part is :heading {
+      ui.label("rolls ", styles.muted, :right)
+    } else {
+      field_label(app, at, :weight)
+    }
+    :amount => field_label(app, at, :amount)
+    :share => ui.label(
+      share_of(table, row).map(((share, out_of)) => "{share}/{out_of}") else "",
+      styles.muted,
+      :right,
+    )
+    :percent => ui.label(
+      share_of(table, row).map(((share, out_of)) => percent(Fraction(share, out_of))) else "",
+      align: :right,
+    )
+  }
+}
+
+fn name_label(table: Table, row: Row) {
+  match row.part {
+    :heading => ui.label(table.name, styles.heading)
+    :entry(at) if table.entries[at].prize is :call(_) => ui.label("→ {table.entries[at].name}")
+    :entry(at) => ui.label("  {table.entries[at].name}")
+    :nothing => ui.label("  nothing", styles.muted)
+  }
+}
+
+fn field_label(app: App, at: Size, side: Side) {
+  field = app.rows[at].field(app.draft.after.pack, side) else return ui.label("")
+  value = value_text(app.draft.value(field))
+  text = if at != app.row or field != app.field() {
+    " {value} "
+  } else if app.typed is some(typed) {
+    "[{typed}_]"
+  } else {
+    "[{value}]"
+  }
+
+  ui.label(text, if app.draft.is_changed(field) { styles.changed } else { styles.plain }, :right)
+}
+
+// The chance that one roll picks this row, as a numerator and a denominator.
+fn share_of(table: Table, row: Row) -> (Int, Int)? {
+  roll = Roll(table)
+  match row.part {
+    :heading => none
+    :entry(at) => (Int(roll.shares[at]), roll.out_of)
+    :nothing => (Int(roll.nothing), roll.out_of)
+  }
+}

@@ -1,0 +1,41 @@
+import ./driver { Driver, down, escape, right }
+import ./samples { example_disk }
+
+with Fs, Disk, FileInfo, FileControl = example_disk()
+
+const to_saddle = down.repeat(3)
+
+test "the form shows each outcome of a roll" {
+  screen = Driver().screen
+  expect screen.contains("dungeon rolls [2-4]") and screen.contains("→ gems 15 15/100 15.00%")
+  expect screen.contains("nothing 20 20/100 20.00%")
+}
+
+test "a weight that's typed changes the odds" {
+  screen = Driver("1\r{to_saddle}88\r").screen
+  expect screen.contains("saddle [88] 1 88/176 50.00%")
+  expect screen.contains("saddle 50.00% 31.48% 0.50 1 4")
+}
+
+test "moving on accepts a value, and Esc drops it" {
+  expect Driver("{to_saddle}5{right}2-3{down}").screen.contains("saddle 5 2-3 5/93")
+  expect Driver("{to_saddle}\r\x7f5\r").screen.contains("saddle [15]")
+  expect Driver("{to_saddle}5{escape}").app.draft.settings.is_empty()
+}
+
+test "a wrong value stays in its field, with what to type" {
+  var driver = Driver("4-2{down}")
+  expect driver.screen.contains("[4-2_]") and driver.screen.contains("a rising range")
+  driver.press("\x7f6\r")
+  expect driver.screen.contains("rolls [4-6]") and not driver.screen.contains("a rising range")
+}
+
+test "a click doesn't carry a half-typed value to another field" {
+  app = Driver("7\x1b[<0;30;7M\r\r").app
+  expect app.row == 3 and app.draft.settings.is_empty()
+}
+
+test "e marks an item as essential" {
+  expect Driver("\te").screen.contains("★ bread")
+  expect Driver("\tee").app.draft.settings.is_empty()
+}
