@@ -4,7 +4,7 @@ import ./draft { Draft }
 import ./field { Field }
 import ./folder { Opened }
 import ./form { Row, Side }
-import ./mods { SetEssential, Setting }
+import ./mods { Mod, SetEssential, Setting }
 import ./pack { TableId }
 
 pub type Notice = news(Text) | problem(Text)
@@ -23,6 +23,8 @@ pub type App {
   // Essential items that no chest lists. They're shown in every chest, so that they can be
   // unmarked.
   strays: List<Name>,
+  mods: Frozen<List<(Name, Mod)>>,
+  undo_steps: List<Frozen<List<Setting>>> = [],  // the override before each change
 }
 
 pub fn App.new(opened: Opened) -> App {
@@ -30,7 +32,7 @@ pub fn App.new(opened: Opened) -> App {
   marked = Set.of(draft.before.pack.essential + draft.after.pack.essential)
   strays = marked.keys()
     .filter(item => not draft.after.pack.chests.any(chest => draft.after.lists(chest, item)))
-  var app = App { draft, strays }
+  var app = App { draft, strays, mods: Frozen.of(opened.mods) }
   app.select_chest(0)
   app
 }
@@ -54,6 +56,19 @@ pub fn App.select_row(edit self, row: Size) {
 
 pub fn App.field(self) -> Field { @rows[@row].nearest_field(@draft.after.pack, @side) }
 
+// What the mods did to the selected field, in order.
+pub fn App.field_history(self) -> List<Text> {
+  field = @field()
+  var history = List<Text>()
+  for (name, mod) in @mods.value {
+    for change in mod.changes {
+      history.push("{name} {field.effect_of(change) else continue}")
+    }
+  }
+
+  history
+}
+
 // Returns false if what's typed isn't a value for the field. It's then kept, to be corrected.
 pub fn App.accept_typed(edit self) -> Bool {
   field = @field()
@@ -72,7 +87,19 @@ pub fn App.toggle_essential(edit self) {
   @change(:essential(SetEssential { item, to: not @draft.after.pack.essential.has(item) }))
 }
 
+pub fn App.reset_field(edit self) { @change(@field().value_in(@draft.original.value)) }
+
+pub fn App.undo(edit self) {
+  earlier = @undo_steps.pop() else {
+    @notice = :news("There's nothing to undo.")
+    return
+  }
+
+  @draft = @draft.with_settings(earlier.value) catch _ { panic("these settings fitted before") }
+}
+
 fn App.change(edit self, setting: Setting) {
   if setting == @draft.value(Field.set_by(setting)) { return }
+  @undo_steps.push(Frozen.of(@draft.settings))
   @draft = @draft.setting(setting)
 }

@@ -1,7 +1,7 @@
 // The values that a curator can change.
 import ./amount { Amount, parse_whole }
 import ./definition { Definition, Entry, Name }
-import ./mods { SetCount, SetEssential, SetNothing, SetRolls, SetWeight, Setting }
+import ./mods { Change, SetCount, SetEssential, SetNothing, SetRolls, SetWeight, Setting }
 
 pub type Field =
   | rolls(table: Name)
@@ -70,6 +70,22 @@ pub fn Field.parse(self, text: Str) -> Setting? {
     :count(table, entry) => :count(SetCount { table, entry, to: try Amount.read(text) })
     :essential(item) if text is "yes" | "no" => :essential(SetEssential { item, to: text == "yes" })
     :essential(_) => none
+  }
+}
+
+// What a mod's change did to this field, if anything.
+pub fn Field.effect_of(self, change: Change) -> Text? {
+  (table, entry): (Name?, Name?) = match self {
+    :rolls(name) | :nothing(name) => (name, none)
+    :weight(name, inner) | :count(name, inner) => (name, inner)
+    :essential(_) => (none, none)
+  }
+
+  match change {
+    :set(setting) if Field.set_by(setting) == self => "set {value_text(setting)}"
+    :put_table(put) if table == put.table => "wrote the table"
+    :add_entry(added) if table == added.table and entry == added.entry.name() => "added it"
+    else => none
   }
 }
 

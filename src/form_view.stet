@@ -44,6 +44,7 @@ fn handle_keys(edit app: App) {
   if ui.is_pressed(:left) { app.side = :weight }
   if ui.is_pressed(:right) { app.side = :amount }
   if ui.is_pressed(:enter, help: "edit") { app.typed = value_text(app.draft.value(app.field())) }
+  if ui.is_pressed(:char('r'), help: "reset") { app.reset_field() }
   for digit in "0123456789".chars {
     if ui.is_pressed(:char(digit)) { app.typed = "{digit}" }
   }

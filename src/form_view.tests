@@ -39,3 +39,17 @@ test "e marks an item as essential" {
   expect Driver("\te").screen.contains("★ bread")
   expect Driver("\tee").app.draft.settings.is_empty()
 }
+
+test "the selected field says which mods changed it" {
+  to_diamond = down.repeat(12)
+  story = "Weight of diamond in gems was 10: more_gems set 35, then hard_times set 10"
+  expect Driver("{to_diamond}7\r").screen.contains(story)
+  expect Driver(to_diamond + down).screen.contains("Weight of ruby in gems: more_gems added it")
+}
+
+test "r resets a field, and u undoes one change at a time" {
+  expect Driver("5\r6\rr").app.draft.settings.is_empty()
+  expect Driver("5\r6\rru").screen.contains("rolls [6]")
+  expect Driver("5\r6\rruu").screen.contains("rolls [5]")
+  expect Driver("5\ruu").screen.contains("nothing to undo")
+}

@@ -1,6 +1,7 @@
 // The whole screen, and the keys that work in every panel.
 import extra/term_ui as ui
 import ./app { App }
+import ./field { value_text }
 import ./form_view
 import ./odds_view
 import ./styles
@@ -23,6 +24,7 @@ pub fn show(edit app: App) {
   key_line(app)
   ui.autofocus("form")
 
+  if ui.is_pressed(:char('u'), help: "undo") { app.undo() }
   if ui.is_pressed(:char('q'), help: "quit") { ui.quit() }
 }
 
@@ -43,8 +45,19 @@ fn status_line(app: App) {
 }
 
 fn hint(app: App) -> Text {
-  if ui.has_focus("form") { return app.field().label() }
+  if ui.has_focus("form") { return field_story(app) }
   "Wait: chests until half of players have one. Unlucky: 9 in 10. ★ essential"
+}
+
+fn field_story(app: App) -> Text {
+  field = app.field()
+  var story = field.label()
+  if app.draft.is_changed(field) {
+    story.add(" was {value_text(field.value_in(app.draft.original.value))}")
+  }
+
+  history = app.field_history()
+  if history.is_empty() { story } else { "{story}: {history.join(", then ")}" }
 }
 
 fn key_line(app: App) {
