@@ -9,6 +9,10 @@ import ./pack { TableId }
 
 pub type Notice = news(Text) | problem(Text)
 
+pub type Dialog =
+  | quit_unsaved
+  | replace_override(List<u8>?)  // Someone else has left the override file like this.
+
 pub type App {
   pub readonly draft: Draft,
   pub readonly chest_row: Size = 0,
@@ -19,12 +23,16 @@ pub type App {
   pub side: Side = :weight,
   pub typed: Text? = none,  // what's being typed into the selected field
   pub notice: Notice? = none,
+  pub dialog: Dialog? = none,
 
   // Essential items that no chest lists. They're shown in every chest, so that they can be
   // unmarked.
   strays: List<Name>,
   mods: Frozen<List<(Name, Mod)>>,
   undo_steps: List<Frozen<List<Setting>>> = [],  // the override before each change
+  folder: Path,
+  override_bytes: List<u8>?,
+  saved: List<Setting>,
 }
 
 pub fn App.new(opened: Opened) -> App {
@@ -32,7 +40,15 @@ pub fn App.new(opened: Opened) -> App {
   marked = Set.of(draft.before.pack.essential + draft.after.pack.essential)
   strays = marked.keys()
     .filter(item => not draft.after.pack.chests.any(chest => draft.after.lists(chest, item)))
-  var app = App { draft, strays, mods: Frozen.of(opened.mods) }
+  var app = App {
+    draft,
+    strays,
+    mods: Frozen.of(opened.mods),
+    folder: opened.folder,
+    override_bytes: opened.override_bytes,
+    saved: draft.settings,
+  }
+
   app.select_chest(0)
   app
 }
@@ -102,4 +118,31 @@ fn App.change(edit self, setting: Setting) {
   if setting == @draft.value(Field.set_by(setting)) { return }
   @undo_steps.push(Frozen.of(@draft.settings))
   @draft = @draft.setting(setting)
+}
+
+pub fn App.is_unsaved(self) -> Bool { @draft.settings != @saved }
+
+// Returns true if both files were saved.
+pub fn App.save(edit self) -> Bool {
+  @dialog = none
+  folder.save(@folder, @draft, edit @override_bytes) catch e {
+    match e {
+      :essentials_lost(items) =>
+        @notice = :problem("Not saved: no chest gives essential {items.join(", ")}.")
+      :changed_elsewhere(bytes) => @dialog = :replace_override(bytes)
+      :failed(error) => @notice = :problem("The save didn't finish: {error.unquoted()}")
+    }
+
+    return false
+  }
+
+  @saved = @draft.settings
+  @notice = :news("Saved override.json and comparison.txt.")
+  true
+}
+
+// Saves over an override that someone else has changed to `theirs`.
+pub fn App.save_over(edit self, take theirs: List<u8>?) {
+  @override_bytes = theirs
+  _ = @save()
 }

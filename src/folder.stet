@@ -12,6 +12,7 @@ import ./pack { Refusal }
 const lock_wait = 5s
 
 pub data Opened {
+  folder: Path,
   draft: Draft,
   mods: List<(Name, Mod)>,
   override_bytes: List<u8>?,  // none if there's no override yet
@@ -43,7 +44,8 @@ pub fn open(folder: Path) -> Opened fails Unusable uses files.read {
 
   original = Draft(source) catch e { fail Unusable { message: e.message() } }
   override_bytes = read_override(folder) catch e { fail Unusable { message: e.unquoted() } }
-  bytes = override_bytes else return Opened { draft: original, mods: applied, override_bytes: none }
+  bytes = override_bytes
+    else return Opened { folder, draft: original, mods: applied, override_bytes: none }
   draft = original.with_settings(override.parse(bytes)) catch e {
     reason = match e {
       json.Error(problem) => "{problem}"
@@ -54,7 +56,7 @@ pub fn open(folder: Path) -> Opened fails Unusable uses files.read {
     fail Unusable { message: "override.json: {reason}" }
   }
 
-  Opened { draft, mods: applied, override_bytes }
+  Opened { folder, draft, mods: applied, override_bytes }
 }
 
 pub type NotSaved =

@@ -20,6 +20,14 @@ test "q quits, and the terminal is put back" {
   expect Stdout.out.contains("Hollow Peaks")
 }
 
+test "a typed value is saved in the pack's folder" {
+  run_as_written()
+  Stdin.after(1s, "3-5\rsq")
+  expect main() == 0
+  expect io.read_text("pack/override.json").contains(`"to": "3-5"`)
+  expect io.read_text("pack/comparison.txt").contains("Rolls of dungeon  2-4  3-5")
+}
+
 test "Ctrl-C isn't a success" {
   run_as_written()
   Stdin.after(1s, "\x03")

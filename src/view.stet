@@ -1,5 +1,6 @@
 // The whole screen, and the keys that work in every panel.
 import extra/term_ui as ui
+import extra/tui { Run }
 import ./app { App }
 import ./field { value_text }
 import ./form_view
@@ -13,7 +14,7 @@ pub fn show(edit app: App) {
     false
   })
 
-  ui.label("Treasure Odds: {app.draft.original.name}", styles.strong)
+  title_line(app)
   ui.row(height: :fill, () => {
     chest_list(edit app)
     form_view.show(edit app)
@@ -25,7 +26,32 @@ pub fn show(edit app: App) {
   ui.autofocus("form")
 
   if ui.is_pressed(:char('u'), help: "undo") { app.undo() }
-  if ui.is_pressed(:char('q'), help: "quit") { ui.quit() }
+  if ui.is_pressed(:char('s'), help: "save") { _ = app.save() }
+  if ui.is_pressed(:char('q'), help: "quit") {
+    if app.is_unsaved() { app.dialog = :quit_unsaved } else { ui.quit() }
+  }
+
+  if app.is_unsaved() and ui.is_pressed(:char('c'), mods: :ctrl) { app.dialog = :quit_unsaved }
+
+  match app.dialog {
+    some(:quit_unsaved) => quit_dialog(edit app)
+    some(:replace_override(theirs)) => replace_dialog(edit app, theirs)
+    none => {}
+  }
+}
+
+fn title_line(app: App) {
+  ui.row(gap: 2, () => {
+    ui.label("Treasure Odds: {app.draft.original.name}", styles.strong, width: :fill)
+    if app.is_unsaved() { ui.label("unsaved changes", styles.changed) }
+  })
+
+  if not app.draft.lost.is_empty() {
+    ui.label(
+      "Saving is blocked: no chest gives essential {app.draft.lost.join(", ")}",
+      styles.alarm,
+    )
+  }
 }
 
 fn chest_list(edit app: App) {
@@ -61,9 +87,32 @@ fn field_story(app: App) -> Text {
 }
 
 fn key_line(app: App) {
-  if app.typed is none {
+  if app.dialog is not none { return ui.label("") }
+  if app.typed is not none { return ui.label("Enter accepts the value, and Esc cancels.") }
+  ui.row(gap: 2, () => {
+    ui.styled_text(
+      [Run { text: "tab", style: styles.strong }, Run { text: " panel", style: styles.muted }],
+      wraps: false,
+    )
     ui.key_help()
-  } else {
-    ui.label("Enter accepts the value, and Esc cancels.")
-  }
+  })
+}
+
+fn quit_dialog(edit app: App) {
+  ui.dialog("quit", "Unsaved changes", gap: 1, () => {
+    ui.text("Save your changes before you quit?")
+    if ui.is_pressed(:char('s'), help: "save and quit") and app.save() { ui.quit() }
+    if ui.is_pressed(:char('d'), help: "discard them") { ui.quit() }
+    if ui.is_pressed(:escape, help: "go back") { app.dialog = none }
+    ui.key_help()
+  })
+}
+
+fn replace_dialog(edit app: App, theirs: List<u8>?) {
+  ui.dialog("replace", "Not saved", gap: 1, () => {
+    ui.text("override.json has been changed outside this window.")
+    if ui.is_pressed(:char('y'), help: "replace it with mine") { app.save_over(theirs) }
+    if ui.is_pressed(:escape, help: "leave it") { app.dialog = none }
+    ui.key_help()
+  })
 }

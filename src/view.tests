@@ -1,4 +1,4 @@
-import ./driver { Driver, back_tab, down }
+import ./driver { Driver, back_tab, down, escape }
 import ./samples { example_disk }
 
 with Fs, Disk, FileInfo, FileControl = example_disk()
@@ -7,4 +7,58 @@ test "each item has its chance, average and waits in the selected chest" {
   expect Driver().screen.contains("saddle 31.48% 0.36 2 7")
   expect Driver().screen.contains("★ portal_key 0.90% 0.0090 77 256")
   expect Driver(back_tab + down).screen.contains("rail 87.50% 9.00 1 2")
+}
+
+test "what's saved is there the next time" {
+  var driver = Driver("9\r")
+  expect driver.screen.contains("unsaved changes")
+  driver.press("s")
+  expect driver.screen.contains("Saved override.json") and not driver.screen.contains("unsaved")
+  expect Driver().screen.contains("rolls [9]")
+}
+
+test "losing an essential item blocks saving, until it's brought back" {
+  var driver = Driver(down.repeat(8) + "0\r")
+  expect driver.screen.contains("Saving is blocked: no chest gives essential portal_key")
+  driver.press(each("s", "qs"))
+  expect driver.screen.contains("Not saved") and not driver.session.has_quit()
+  expect Fs.files == example_disk().files
+
+  driver.press("2\rs")
+  expect Fs.files.has("pack/override.json") and not driver.screen.contains("blocked")
+}
+
+test "an essential item that a mod removed can be unmarked" {
+  removal = `{"changes": [{"op": "remove_entry", "table": "relics", "entry": "portal_key"}]}`
+  Fs.files["pack/mods/hard_times.json"] = copy removal.bytes
+  var driver = Driver("\t" + down.repeat(20) + "s")
+  expect driver.screen.contains("Not saved") and driver.screen.contains("★ portal_key 0% 0 never")
+  driver.press("es")
+  expect driver.screen.contains("Saved override.json")
+}
+
+test "quitting asks about unsaved changes" {
+  expect Driver("q").session.has_quit()
+  expect Driver("9\r\x03").screen.contains("Save your changes")
+  expect not Driver("9\rq{escape}").session.has_quit()
+  expect Driver("9\rqd").session.has_quit() and not Fs.files.has("pack/override.json")
+  expect Driver("9\rqs").session.has_quit() and Fs.files.has("pack/override.json")
+}
+
+test "another window's save is replaced only after asking" {
+  var first = Driver("8\r")
+  _ = Driver("9\rs")
+  first.press("s")
+  expect first.screen.contains("changed outside") and Driver().screen.contains("rolls [9]")
+  first.press("y")
+  expect Driver().screen.contains("rolls [8]")
+}
+
+test "a save that fails says so, and can be tried again" {
+  Fs.free_bytes = 0
+  var driver = Driver("9\rs")
+  expect driver.screen.contains("didn't finish") and driver.app.is_unsaved()
+  Fs.free_bytes = 1_000_000
+  driver.press("s")
+  expect not driver.app.is_unsaved()
 }
