@@ -6,6 +6,7 @@ import ./folder { Opened }
 import ./form { Row, Side }
 import ./mods { Mod, SetEssential, Setting }
 import ./pack { TableId }
+import ./wish { Proposal, Wish }
 
 pub type Notice = news(Text) | problem(Text)
 
@@ -24,6 +25,8 @@ pub type App {
   pub typed: Text? = none,  // what's being typed into the selected field
   pub notice: Notice? = none,
   pub dialog: Dialog? = none,
+  pub readonly wish: Wish? = none,
+  pub readonly proposal: Frozen<Proposal>? = none,  // for that wish
 
   // Essential items that no chest lists. They're shown in every chest, so that they can be
   // unmarked.
@@ -101,6 +104,35 @@ pub fn App.accept_typed(edit self) -> Bool {
 pub fn App.toggle_essential(edit self) {
   item = @items.get(@item_row) else return
   @change(:essential(SetEssential { item, to: not @draft.after.pack.essential.has(item) }))
+}
+
+// Starts a wish for the selected item.
+pub fn App.start_wish(edit self, typed: Str) {
+  item = @items.get(@item_row) else return
+  wish = Wish.start(@draft, @chest(), item, typed)
+  if wish is none {
+    @notice = :problem("No table of this chest has an entry for {item}.")
+  }
+
+  @set_wish(wish)
+}
+
+pub fn App.set_wish(edit self, take wish: Wish?) {
+  if wish == @wish { return }
+  @proposal = if wish is some(open) and open.propose(@draft) is some(found) {
+    Frozen.of(found)
+  } else {
+    none
+  }
+
+  @wish = wish
+}
+
+pub fn App.grant_wish(edit self) {
+  setting = @proposal?.setting else return
+  @set_wish(none)
+  @change(:weight(setting))
+  @notice = :news("The weight of {setting.entry} in {setting.table} is now {setting.to}.")
 }
 
 pub fn App.reset_field(edit self) { @change(@field().value_in(@draft.original.value)) }

@@ -19,6 +19,8 @@ table Column | title: Str       | width: ui.Length | align: ui.Align {
 }
 
 pub fn show(edit app: App) {
+  // A click can take the focus away in the middle of typing.
+  if not ui.has_focus("form") { app.typed = none }
   if app.typed is not none { ui.intercept_keys(event => continue_typing(edit app, event)) }
 
   ui.panel("Tables", width: :fill, () => {

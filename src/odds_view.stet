@@ -30,8 +30,16 @@ pub fn show(edit app: App) {
       app.item_row,
       (row, column) => cell(app, app.items[row], Column.all[column]),
     )
-    if ui.is_pressed(:char('e'), help: "essential") { app.toggle_essential() }
+    handle_keys(edit app)
   })
+}
+
+fn handle_keys(edit app: App) {
+  if ui.is_pressed(:enter, help: "set a chance") { app.start_wish("") }
+  if ui.is_pressed(:char('e'), help: "essential") { app.toggle_essential() }
+  for digit in "0123456789.".chars {
+    if ui.is_pressed(:char(digit)) { app.start_wish("{digit}") }
+  }
 }
 
 fn cell(app: App, item: Name, column: Column) {

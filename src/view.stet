@@ -6,6 +6,7 @@ import ./field { value_text }
 import ./form_view
 import ./odds_view
 import ./styles
+import ./wish_view
 
 pub fn show(edit app: App) {
   // A notice lasts until the next key.
@@ -33,6 +34,7 @@ pub fn show(edit app: App) {
 
   if app.is_unsaved() and ui.is_pressed(:char('c'), mods: :ctrl) { app.dialog = :quit_unsaved }
 
+  wish_view.show(edit app)
   match app.dialog {
     some(:quit_unsaved) => quit_dialog(edit app)
     some(:replace_override(theirs)) => replace_dialog(edit app, theirs)

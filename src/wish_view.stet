@@ -1,0 +1,94 @@
+// The dialog in which a desired chance is typed.
+import extra/term_ui as ui
+import ./app { App }
+import ./comparison { Shift }
+import ./figures { percent, quantity }
+import ./pack { Pack }
+import ./styles
+import ./wish { Proposal, Wish }
+
+pub fn show(edit app: App) {
+  var wish = copy app.wish else return
+  title = "{wish.item} in one {app.table_name(wish.chest)} chest"
+  ui.dialog("wish", title, width: :fixed(74), height: :percent(90), () => {
+    var is_accepted = false
+    ui.row(gap: 1, () => {
+      ui.label("Desired chance:", styles.strong)
+      is_accepted = ui.text_input("chance", edit wish.typed, placeholder: "such as 2.5% or 1 in 40")
+    })
+
+    source_list(app.draft.after.pack, edit wish)
+    app.set_wish(wish)
+
+    ui.separator()
+    if app.proposal is some(proposal) {
+      preview(app, proposal.value)
+    } else {
+      ui.text("Type a percentage from 0 to 100, or a ratio such as 1/40.", styles.muted)
+      ui.spacer()
+    }
+
+    ui.label("Enter applies it. Esc cancels. ↑↓ pick the weight. PgUp, PgDn scroll.", styles.muted)
+    if is_accepted { app.grant_wish() }
+    if ui.is_pressed(:escape) { app.set_wish(none) }
+  })
+}
+
+fn source_list(pack: Pack, edit wish: Wish) {
+  ui.label("By changing the weight of:")
+  wish.source = ui.list(
+    "sources",
+    wish.sources.size,
+    wish.source,
+    takes_focus: false,
+    height: :fixed(min(wish.sources.size, 3)),
+    at => {
+      table = pack.tables[wish.sources[at].table]
+      entry = table.entries[wish.sources[at].entry]
+      ui.label("  {entry.name} in {table.name}, now {entry.weight}")
+    },
+  )
+}
+
+fn preview(app: App, proposal: Proposal) {
+  found = proposal.solution
+  ui.text(
+    "The nearest weight is {found.weight}, which gives {percent(found.chance)}.",
+    styles.strong,
+  )
+  if not proposal.is_in_reach() {
+    ui.text(
+      "Out of reach: this weight can only give {percent(found.lowest)} to {percent(found.highest)}.",
+      styles.changed,
+    )
+  }
+
+  if not proposal.newly_lost.is_empty() {
+    ui.text(
+      "That would block saving: no chest would give {proposal.newly_lost.join(", ")}.",
+      styles.alarm,
+    )
+  }
+
+  effects = proposal.side_effects
+  ui.separator()
+  if not effects.any(shift => shift.trend is :rarer) { ui.label("Nothing else becomes rarer.") }
+
+  // The name makes each new proposal's list start at its top.
+  ui.component("{proposal.setting}", () => {
+    ui.scroll_list("effects", effects.size, takes_focus: false, at => effect_row(app, effects[at]))
+  })
+}
+
+fn effect_row(app: App, shift: Shift) {
+  (before, after) = match shift.trend {
+    :rarer | :likelier => (percent(shift.before.chance), percent(shift.after.chance))
+    :fewer | :more => (quantity(shift.before.average), quantity(shift.after.average))
+  }
+
+  ui.row(gap: 1, () => {
+    ui.label(shift.trend.name, styles.of_trend(shift.trend), width: :fixed(8))
+    ui.label("{shift.item} in {app.table_name(shift.chest)}", width: :fill)
+    ui.label("{before} → {after.pad_start(7)} ")
+  })
+}

@@ -1,0 +1,47 @@
+import ./driver { Driver, down, escape }
+import ./samples { example_disk }
+
+with Fs, Disk, FileInfo, FileControl = example_disk()
+
+const to_diamond = "\t" + down
+const to_portal_key = "\t" + down.repeat(5)
+
+test "typing a chance shows the weight, and what gets rarer in every chest" {
+  driver = Driver("{to_diamond}10")
+  expect driver.screen.contains("The nearest weight is 35, which gives 10.10%.")
+  expect driver.screen.contains("rarer emerald in dungeon 19.93% → 16.84%")
+  expect driver.screen.count("rarer") == 9
+  expect driver.screen.contains(
+    "rarer {each("emerald", "opal", "ruby")} in {each("mineshaft", "shipwreck")}"
+  )
+  expect driver.app.draft.settings.is_empty()
+}
+
+test "Enter applies the weight, and Esc doesn't" {
+  expect Driver("{to_diamond}\r1 in 10\r").screen.contains("diamond 10.10% 3.55%")
+  expect Driver("{to_diamond}10\ru").app.draft.settings.is_empty()
+
+  app = Driver("{to_diamond}10{escape}").app
+  expect app.wish is none and app.draft.settings.is_empty()
+}
+
+test "a chance that's out of one weight's reach can be had from another" {
+  var driver = Driver("{to_portal_key}20")
+  expect driver.screen.contains("Out of reach: this weight can only give 0% to 8.70%.")
+  driver.press(down)
+  expect not driver.screen.contains("Out of reach") and driver.screen.contains("rarer saddle")
+}
+
+test "it warns before an essential item is lost" {
+  var driver = Driver("{to_portal_key}0")
+  expect driver.screen.contains("no chest would give portal_key")
+
+  // Without relics in dungeons, the key can still be found in shipwrecks.
+  driver.press(down)
+  expect driver.screen.contains("weight is 0") and not driver.screen.contains("block saving")
+}
+
+test "Enter does nothing until a chance is typed" {
+  driver = Driver("{to_diamond}101\r")
+  expect driver.screen.contains("Type a percentage") and driver.app.draft.settings.is_empty()
+}
