@@ -1,6 +1,5 @@
-// Types into the built program, PROGRAM, on a terminal of its own, and checks what it draws.
-//
-// Keep this to starting, a key or two and quitting. Test whole screens with a ui.Session.
+// Tunes a very large pack in the built program, PROGRAM, on a terminal of its own. The pack has
+// 1,011 tables in four levels, and each of its 500 chests can give about 700 items.
 import exec
 import io
 import net
@@ -8,15 +7,43 @@ import settings
 import tasks
 import extra/tui
 
-const pack = `{"name": "Tiny", "chests": ["chest"],`
-  + `"tables": {"chest": {"nothing": 3, "entries": [{"item": "gem"}]}}}`
+const patience = 60s
 
-// Plays the program's output on `screen`, which is a terminal emulator, until that shows `text`.
-fn wait_for(terminal: net.Conn, edit screen: tui.Pane, text: Str) {
+fn table_json(name: Str, rolls: Str, calls: [Text]) -> Text {
+  var entries = calls.map(called => "\{\"table\": \"{called}\", \"weight\": 7}")
+  for at in 1..=40 {
+    entries.push("\{\"item\": \"{name}_item{at}\", \"weight\": {at}, \"count\": \"1-3\"}")
+  }
+
+  "\"{name}\": \{\"rolls\": \"{rolls}\", \"nothing\": 3, \"entries\": [{entries.join(", ")}]}"
+}
+
+// Every chest reaches the table "base", so a change there moves the odds of them all.
+fn large_pack() -> Text {
+  var tables: List<Text> = [table_json("base", "1-2", [])], chests = List<Text>()
+  for at in 0..10 { tables.push(table_json("common{at}", "1-3", ["base"])) }
+  for at in 0..500 {
+    tables.push(table_json("theme{at}", "1-4", ["common{at % 10}"]))
+    tables.push(
+      table_json("chest{at}", "3-12", List.filled_by(8, step => "theme{(at + step) % 500}"))
+    )
+    chests.push("\"chest{at}\"")
+  }
+
+  "\{\"name\": \"Large\", \"chests\": [{chests.join(", ")}], \"essential\": [\"base_item1\"], "
+    + "\"tables\": \{{tables.join(", ")}}}"
+}
+
+// Types the keys, and plays the program's output on `screen` until that shows `text`.
+fn press(terminal: net.Conn, edit screen: tui.Pane, keys: Str, text: Str) {
+  start = Clock.monotonic()
+  terminal.add(keys.bytes)
   while not screen.frame(0).text().contains(text) {
-    output = tasks.limit_waits(10s, () => terminal.next()) catch _ { none }
+    output = tasks.limit_waits(patience, () => terminal.next()) catch _ { none }
     _ = screen.push(output else panic("it didn't show {text}, but {screen.frame(0).text()}"))
   }
+
+  Console.print("{text}: {Clock.monotonic() - start}")
 }
 
 fn main() {
@@ -29,14 +56,21 @@ fn main() {
     input_permit: exec.any_input(),
   }
 
-  io.save("pack.json", pack)
+  io.save("pack.json", large_pack())
   :started(child) = exec.start("{program} .", options) else panic("it didn't start")
   terminal = Exec.stream(child, :input) else panic("it has no terminal")
   var screen = tui.Pane.new(80, 24, 0)
-  wait_for(terminal, edit screen, "25.00%")
+  press(terminal, edit screen, "", "[3-12]")
+  press(terminal, edit screen, "0-4294967295\r", "[0-4294967295]")
+  press(terminal, edit screen, "u", "[3-12]")
+  press(terminal, edit screen, "\t0.01", "which gives 0.010%")
+  press(terminal, edit screen, "\r", "is now")
+  press(terminal, edit screen, "s", "Saved")
   terminal.add("q".bytes)
 
   // Read to the end, since it can't end while the terminal's buffer is full.
-  while tasks.limit_waits(10s, () => terminal.next()) is not none {}
+  while tasks.limit_waits(patience, () => terminal.next()) is not none {}
   if not exec.wait_for_end(child) is :exited(0) { panic("it didn't end cleanly") }
+  if not io.read_text("override.json").contains("base_item1") { panic("the weight wasn't saved") }
+  if io.read_text("comparison.txt").count("rarer") != 500 * 39 { panic("the comparison is wrong") }
 }
