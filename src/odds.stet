@@ -16,19 +16,29 @@ pub type Forecast { pub readonly pack: Pack, by_table: List<Frozen<Map<Name, Odd
 
 pub fn Forecast.new(take pack: Pack) -> Forecast uses nothing {
   var by_table = List<Frozen<Map<Name, Odds>>>()
-  for table in pack.tables { by_table.push(Frozen.of(table_odds(table, by_table))) }
+  for table in pack.tables {
+    by_table.push(Frozen.of(table_odds(table, listed_items(table, by_table), by_table)))
+  }
+
   Forecast { pack, by_table }
 }
 
-// The same as `Forecast(pack)`, but it reuses the odds of the tables that no change reaches.
+// The same as `Forecast(pack)`, but it reuses the odds that no change reaches. The pack may differ
+// from this forecast's only in its fields' values.
 pub fn Forecast.revised(self, take pack: Pack) -> Forecast uses nothing {
-  var by_table = List<Frozen<Map<Name, Odds>>>(), is_changed = List<Bool>()
+  var by_table = copy @by_table, moved = List<Set<Name>>()  // the items to redo, for each table
   for id, table in pack.tables {
-    calls_changed = table.entries.any(entry => entry.prize is :call(called) and is_changed[called])
-    is_changed.push(calls_changed or @pack.tables.get(id) != table)
-    by_table.push(
-      if is_changed[id] { Frozen.of(table_odds(table, by_table)) } else { @by_table[id] }
-    )
+    var items = if table == @pack.tables[id] { Set<Name>() } else { Set.of(by_table[id].keys()) }
+    for entry in table.entries {
+      if entry.prize is :call(called) { items.add_all(moved[called]) }
+    }
+
+    if not items.is_empty() {
+      redone = table_odds(table, items, by_table)
+      by_table[id].edit_value(known => for item, odds in redone { known[item] = odds })
+    }
+
+    moved.push(items)
   }
 
   Forecast { pack, by_table }
@@ -37,7 +47,7 @@ pub fn Forecast.revised(self, take pack: Pack) -> Forecast uses nothing {
 // The items that are listed in the table or below it, even with no chance.
 pub fn Forecast.items(self, table: TableId) -> List<Name> { @by_table[table].keys().sorted() }
 
-pub fn Forecast.odds(self, table: TableId, item: Name) -> Odds {
+pub fn Forecast.odds(self, table: TableId, item: Name) -> read Odds {
   @by_table[table].get(item) else no_odds
 }
 
@@ -67,7 +77,7 @@ pub fn Forecast.chance_if(self, chest: TableId, item: Name, place: Place, weight
 }
 
 // `earlier` covers each table that this one calls.
-fn table_odds(table: Table, earlier: [Frozen<Map<Name, Odds>>]) -> Map<Name, Odds> {
+fn listed_items(table: Table, earlier: [Frozen<Map<Name, Odds>>]) -> Set<Name> {
   var items = Set<Name>()
   for entry in table.entries {
     match entry.prize {
@@ -76,6 +86,14 @@ fn table_odds(table: Table, earlier: [Frozen<Map<Name, Odds>>]) -> Map<Name, Odd
     }
   }
 
+  items
+}
+
+fn table_odds(
+  table: Table,
+  items: Set<Name>,
+  earlier: [Frozen<Map<Name, Odds>>],
+) -> Map<Name, Odds> {
   roll = Roll(table)
   Map.of(
     items.keys(),
