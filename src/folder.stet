@@ -4,6 +4,7 @@ import json
 import ./comparison
 import ./definition { Name }
 import ./draft { Draft }
+import ./essentials { keeps_essentials }
 import ./mods { Misfit, Mod }
 import ./override
 import ./pack { Refusal }
@@ -67,6 +68,8 @@ pub type NotSaved =
 // Saves the override and the comparison. `seen` is what the override file should hold, so that
 // another curator's work isn't replaced unawares.
 pub fn save(folder: Path, draft: Draft, edit seen: List<u8>?) fails NotSaved {
+  claim (fails :essentials_lost(_)) == not keeps_essentials(draft.after.pack)
+
   if not draft.lost.is_empty() { fail NotSaved.essentials_lost(draft.lost) }
 
   {

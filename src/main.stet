@@ -8,8 +8,17 @@ import system
 import terminal
 import extra/term_ui as ui
 import ./app { App }
+import ./draft { overridden }
+import ./essentials { keeps_essentials }
 import ./folder
 import ./view
+
+// An override is written only if it leaves every essential item obtainable.
+claim before folder.write_files(_, saved, _) {
+  keeps_essentials(overridden(saved.original.value, saved.settings))
+}
+
+claim never uses files except [files.read, io.lock, folder.write_files]
 
 // Tunes the treasure tables of the mod pack in FOLDER, which has a pack.json.
 data Options { folder: cli.File }
@@ -25,7 +34,7 @@ fn run_on_screen(edit app: App) -> ui.Ending {
     ui.run(
       edit app,
       ui.Options { uses_alt: false },
-      (edit draft, edit provider) => with ui.View = edit provider { view.show(edit draft) },
+      (edit state, edit provider) => with ui.View = edit provider { view.show(edit state) },
     )
   })
 
