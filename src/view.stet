@@ -101,7 +101,7 @@ fn key_line(app: App) {
 }
 
 fn quit_dialog(edit app: App) {
-  ui.dialog("quit", "Unsaved changes", gap: 1, () => {
+  ui.dialog("quit", "Unsaved changes", width: :fixed(54), gap: 1, () => {
     ui.text("Save your changes before you quit?")
     if ui.is_pressed(:char('s'), help: "save and quit") and app.save() { ui.quit() }
     if ui.is_pressed(:char('d'), help: "discard them") { ui.quit() }

@@ -62,3 +62,22 @@ test "a save that fails says so, and can be tried again" {
   driver.press("s")
   expect not driver.app.is_unsaved()
 }
+
+test "whatever is pressed, a saved pack opens with its essential items" (choices: [u8; 30]) {
+  var driver = Driver()
+  for choice in choices {
+    events = driver.session.active_events()
+    driver.session.send_event(events[choice % events.size])
+    driver.press("")
+  }
+
+  reopened = Driver().app.draft
+  expect reopened.lost.is_empty()
+  if not driver.app.is_unsaved() { expect reopened.after.pack == driver.app.draft.after.pack }
+}
+
+test "a screen of any size can be drawn" (columns: u8, rows: u8) {
+  var driver = Driver(each("9", "\t5", "9\rq"))
+  driver.session.resize((Int(columns), Int(rows)))
+  driver.press("")
+}

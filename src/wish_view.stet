@@ -10,7 +10,7 @@ import ./wish { Proposal, Wish }
 pub fn show(edit app: App) {
   var wish = copy app.wish else return
   title = "{wish.item} in one {app.table_name(wish.chest)} chest"
-  ui.dialog("wish", title, width: :fixed(74), height: :percent(90), () => {
+  ui.dialog("wish", title, width: :fill, height: :fill, () => {
     var is_accepted = false
     ui.row(gap: 1, () => {
       ui.label("Desired chance:", styles.strong)
@@ -77,6 +77,21 @@ fn preview(app: App, proposal: Proposal) {
   // The name makes each new proposal's list start at its top.
   ui.component("{proposal.setting}", () => {
     ui.scroll_list("effects", effects.size, takes_focus: false, at => effect_row(app, effects[at]))
+    take_page_keys("effects")
+  })
+}
+
+// The list of weights would otherwise get these keys first.
+fn take_page_keys(list: Str) {
+  (first, end) = ui.visible_items(list)
+  ui.intercept_keys(event => {
+    match event {
+      :key(:page_down, _) => ui.scroll_by(list, end - first)
+      :key(:page_up, _) => ui.scroll_by(list, first - end)
+      else => return false
+    }
+
+    true
   })
 }
 
@@ -88,7 +103,7 @@ fn effect_row(app: App, shift: Shift) {
 
   ui.row(gap: 1, () => {
     ui.label(shift.trend.name, styles.of_trend(shift.trend), width: :fixed(8))
+    ui.label("{before.pad_start(10)} → {after.pad_end(10)}")
     ui.label("{shift.item} in {app.table_name(shift.chest)}", width: :fill)
-    ui.label("{before} → {after.pad_start(7)} ")
   })
 }

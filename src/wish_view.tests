@@ -6,13 +6,18 @@ with Fs, Disk, FileInfo, FileControl = example_disk()
 const to_diamond = "\t" + down
 const to_portal_key = "\t" + down.repeat(5)
 
+fn shows_rarer(driver: Driver, find: Str) -> Bool {
+  driver.screen.lines().any(line => line.contains("rarer") and line.contains(find))
+}
+
 test "typing a chance shows the weight, and what gets rarer in every chest" {
   driver = Driver("{to_diamond}10")
   expect driver.screen.contains("The nearest weight is 35, which gives 10.10%.")
-  expect driver.screen.contains("rarer emerald in dungeon 19.93% → 16.84%")
+  expect driver.screen.contains("rarer 19.93% → 16.84% emerald in dungeon")
   expect driver.screen.count("rarer") == 9
-  expect driver.screen.contains(
-    "rarer {each("emerald", "opal", "ruby")} in {each("mineshaft", "shipwreck")}"
+  expect shows_rarer(
+    driver,
+    "{each("emerald", "opal", "ruby")} in {each("mineshaft", "shipwreck")}",
   )
   expect driver.app.draft.settings.is_empty()
 }
@@ -29,7 +34,7 @@ test "a chance that's out of one weight's reach can be had from another" {
   var driver = Driver("{to_portal_key}20")
   expect driver.screen.contains("Out of reach: this weight can only give 0% to 8.70%.")
   driver.press(down)
-  expect not driver.screen.contains("Out of reach") and driver.screen.contains("rarer saddle")
+  expect not driver.screen.contains("Out of reach") and shows_rarer(driver, "saddle in dungeon")
 }
 
 test "it warns before an essential item is lost" {
@@ -44,4 +49,13 @@ test "it warns before an essential item is lost" {
 test "Enter does nothing until a chance is typed" {
   driver = Driver("{to_diamond}101\r")
   expect driver.screen.contains("Type a percentage") and driver.app.draft.settings.is_empty()
+}
+
+test "Page Down shows the effects that don't fit" {
+  var driver = Driver()
+  driver.session.resize((80, 16))
+  driver.press("{to_diamond}10")
+  expect not shows_rarer(driver, "ruby in shipwreck")
+  driver.press("\x1b[6~")
+  expect shows_rarer(driver, "ruby in shipwreck") and driver.screen.contains("weight is 35")
 }
