@@ -157,6 +157,7 @@ pub fn App.is_unsaved(self) -> Bool { @draft.settings != @saved }
 // Returns true if both files were saved.
 pub fn App.save(edit self) -> Bool {
   @dialog = none
+  @set_wish(none)  // It would cover the notice.
   folder.save(@folder, @draft, edit @override_bytes) catch e {
     match e {
       :essentials_lost(items) =>

@@ -32,7 +32,13 @@ pub fn show(edit app: App) {
     if app.is_unsaved() { app.dialog = :quit_unsaved } else { ui.quit() }
   }
 
-  if app.is_unsaved() and ui.is_pressed(:char('c'), mods: :ctrl) { app.dialog = :quit_unsaved }
+  // Ctrl-C asks too, even over another dialog. A second one quits.
+  ui.intercept_keys(event => {
+    should_ask =
+      event is :key(:char('c'), :ctrl) and app.is_unsaved() and app.dialog != :quit_unsaved
+    if should_ask { app.dialog = :quit_unsaved }
+    should_ask
+  })
 
   wish_view.show(edit app)
   match app.dialog {

@@ -45,6 +45,13 @@ test "quitting asks about unsaved changes" {
   expect Driver("9\rqs").session.has_quit() and Fs.files.has("pack/override.json")
 }
 
+test "Ctrl-C in the chance dialog asks too, and a second one quits" {
+  var driver = Driver("9\r\t5\x03")
+  expect driver.screen.contains("Save your changes") and not driver.session.has_quit()
+  driver.press("\x03")
+  expect driver.session.has_quit()
+}
+
 test "another window's save is replaced only after asking" {
   var first = Driver("8\r")
   _ = Driver("9\rs")
