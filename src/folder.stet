@@ -24,14 +24,14 @@ pub data Unusable { message: Text }
 // Reads the pack, applies its mods in order, and then any override.
 pub fn open(folder: Path) -> Opened fails Unusable uses files.read {
   var source = definition.parse(read(folder, "pack.json")) catch json.Error(e) {
-    fail Unusable { message: "pack.json: {e}" }
+    fail Unusable { message: "pack.json: {describe(e)}" }
   }
 
   var applied = List<(Name, Mod)>()
   for name in copy source.mods {
     file = "mods/{name}.json"
     mod = mods.parse(read(folder, file)) catch json.Error(e) {
-      fail Unusable { message: "{file}: {e}" }
+      fail Unusable { message: "{file}: {describe(e)}" }
     }
 
     for at, change in mod.changes {
@@ -49,7 +49,7 @@ pub fn open(folder: Path) -> Opened fails Unusable uses files.read {
     else return Opened { folder, draft: original, mods: applied, override_bytes: none }
   draft = original.with_settings(override.parse(bytes)) catch e {
     reason = match e {
-      json.Error(problem) => "{problem}"
+      json.Error(problem) => describe(problem)
       Misfit(misfit) => misfit.message()
       Refusal(refusal) => refusal.message()
     }
@@ -91,6 +91,11 @@ fn write_files(folder: Path, draft: Draft, edit seen: List<u8>?) {
   io.save("{folder}/override.json", contents)
   seen = contents.into_bytes()
   io.save("{folder}/comparison.txt", report)
+}
+
+// The error's own text hides the names of tables, in case they're private.
+fn describe(error: json.Error) -> Text {
+  if error.path.is_empty() { "{error}" } else { "{error.path}: {error.reason}" }
 }
 
 fn read(folder: Path, file: Str) -> List<u8> {

@@ -44,6 +44,9 @@ test "a refusal names the file at fault" {
   io.remove("pack/mods/more_gems.json")
   expect refusal() == "pack/mods/more_gems.json: no such file or folder"
 
+  io.save("pack/pack.json", `{"name": "A", "chests": [], "tables": {"vault": {"rolls": "4-2"}}}`)
+  expect refusal().starts_with("pack.json: tables.vault.rolls: must be a whole number")
+
   io.save("pack/pack.json", "\{")
   expect refusal().starts_with("pack.json: ")
 }
