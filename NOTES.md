@@ -13,3 +13,18 @@
 4. I can't save while an essential item can't be found in any chest.
 5. When I type a chance, no other whole-number weight comes nearer to it, and I'm told of each item that becomes rarer, in any chest.
 6. What I save is what I get when I open the pack again, and the pack's own files are never changed.
+
+## Other rules
+- A table whose weights are all 0 gives nothing, and a count that comes up 0 isn't a find.
+- Loops are looked for after all the mods are applied. One is refused even if its weight is 0, or no chest reaches it.
+- A change that doesn't fit, such as one to an entry that an earlier mod removed, stops the pack from opening. That goes for the override too.
+- A weight, a count or a number of rolls is at most 4,294,967,295. A typed percentage has at most 16 decimal places.
+- Odds are exact fractions until a denominator passes about 300 digits, and are then rounded to about 150 decimal places. A change beyond the 100th place isn't listed, unless it's to or from 0% or 100%.
+- A wait of more than a billion chests reads ">1 billion".
+- If two weights are equally near a desired chance, one on each side, the larger wins. An entry keeps its weight if that already gives the chance that was found.
+- A chance that's out of a weight's reach still gets the nearest weight, with a warning.
+- An item is "rarer" or "likelier" when its chance moves, and "fewer" or "more" when only its average does.
+- A field that's put back to its original value leaves the override.
+- A save asks first if override.json has changed since it was read. It doesn't read the pack or its mods again.
+- A save that's cut short leaves the old override or the new one. The comparison may then be missing, but is never of the other override.
+- Quitting by q or Ctrl-C asks about unsaved changes. A second Ctrl-C, or a signal, drops them.
