@@ -1,6 +1,6 @@
 // Whether the items that are marked essential can still be found.
 import ./definition { Name }
-import ./pack { Entry, Pack, Table, calls_are_below }
+import ./pack { Entry, Pack, Table }
 
 pub spec fn keeps_essentials(pack: Pack) -> Bool {
   every item in pack.essential { is_obtainable(pack, item) }
@@ -38,7 +38,6 @@ fn is_in_some_chest(pack: Pack, item: Name) -> Bool {
     invariant gives.size == id
     invariant every earlier in 0..id { gives[earlier] == can_give(pack.tables, earlier, item) }
 
-    prove calls_are_below(table.entries, id)
     gives.push(table.rolls.most > 0 and table.entries.any(entry => leads_to(entry, item, gives)))
   }
 

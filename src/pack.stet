@@ -22,11 +22,11 @@ pub type Pack {
   claim calls_go_backward(@tables)
   claim @chests.size > 0 and every chest in @chests { chest < @tables.size }
 
-pub spec fn calls_go_backward(tables: [Table]) -> Bool {
+spec fn calls_go_backward(tables: [Table]) -> Bool {
   every id in 0..tables.size { calls_are_below(tables[id].entries, id) }
 }
 
-pub spec fn calls_are_below(entries: [Entry], limit: Int) -> Bool {
+spec fn calls_are_below(entries: [Entry], limit: Int) -> Bool {
   every entry in entries {
     if entry.prize is :call(called) { called < limit }
   }
