@@ -1,5 +1,7 @@
 import tasks
 import ./field { Field, value_text }
+import ./modded { Modded, item_names }
+import ./model
 import ./samples { example_disk, typed }
 
 with Fs, Disk, FileInfo, FileControl = example_disk()
@@ -24,6 +26,26 @@ test "mods apply in the pack's order, and the override comes last" {
   )
   draft = open("pack").draft
   expect value_text(draft.value(diamond)) == "7" and draft.is_changed(diamond)
+}
+
+test "a modded pack opens with the model's odds" (seed: u64) {
+  run_as_written()
+  made = Modded(seed)
+  Fs.files = made.files
+  draft = open("pack").draft
+  expect draft.original.value == made.expected
+  expect draft.after.pack.chests.map(id => draft.after.pack.tables[id].name) == made.expected.chests
+
+  for at, chest in draft.after.pack.chests {
+    for item in item_names {
+      shown = draft.after.odds(chest, item)
+      real = model.odds(made.expected, made.expected.chests[at], item)
+      expect model.agree(model.in_steps(shown.chance), real.chance, 140)
+      expect model.agree(model.in_steps(shown.average), real.average, 140)
+      expect shown.chance.is_zero() == real.chance.is_zero()
+      expect shown.chance.is_one() == (real.chance == model.certain)
+    }
+  }
 }
 
 test "a loop that only two mods together make is refused" {
