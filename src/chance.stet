@@ -1,4 +1,5 @@
 // What becomes of a chance when it's tried many times.
+import big { Nat }
 import ./amount { Amount }
 import ./fraction { Fraction, blend }
 
@@ -6,6 +7,11 @@ pub type Chance = Fraction where it.is_at_most_one()
 
 // A wait of more tries than this isn't worked out.
 pub const longest_wait = 1_000_000_000
+
+// Whether two chances are less than 1/`scale` apart. An impossible or certain one is like no other.
+pub fn are_alike(a: Chance, b: Chance, scale: Nat) -> Bool {
+  a.is_one() == b.is_one() and a.is_near(b, scale)
+}
 
 // The chance of at least one success, when the number of tries is drawn from `tries`.
 pub fn at_least_once(each_try: Chance, tries: Amount) -> Chance {

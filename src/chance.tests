@@ -36,3 +36,13 @@ expect likely_wait(Fraction(1, 100), Fraction(9, 10)) == 230
 expect likely_wait(Fraction(1, 1_000_000_000), half) == 693_147_181
 expect likely_wait(Fraction(1, 1_500_000_000), half) is none
 expect likely_wait(Fraction(0), half) is none
+
+test "chances are alike if they're close, unless just one is impossible or certain" {
+  hundred = Nat.from_u64(100)
+  expect are_alike(half, Fraction(each(491, 500, 509), 1000), hundred)
+  expect not are_alike(half, Fraction(each(49, 51), 100), hundred)
+
+  (end, close) = each((Fraction(0), Fraction(1, 1000)), (Fraction(1), Fraction(999, 1000)))
+  expect not are_alike(end, close, hundred) and not are_alike(close, end, hundred)
+  expect are_alike(end, end, hundred)
+}

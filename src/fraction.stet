@@ -29,6 +29,14 @@ pub fn Fraction.compare(self, other: Fraction) -> Int {
   @numerator.mul(other.denominator).compare(other.numerator.mul(@denominator))
 }
 
+// Whether the two are less than 1/`scale` apart. Only 0 is near to 0.
+pub fn Fraction.is_near(self, other: Fraction, scale: Nat) -> Bool {
+  if @is_zero() != other.is_zero() { return false }
+  mine = @numerator.mul(other.denominator).to_integer()
+  gap = mine.sub(other.numerator.mul(@denominator).to_integer()).magnitude
+  gap.mul(scale).compare(@denominator.mul(other.denominator)) < 0
+}
+
 pub fn Fraction.times(self, other: Fraction) -> Fraction {
   claim result.is_zero() == (@is_zero() or other.is_zero())
   claim if @is_at_most_one() and other.is_at_most_one() {

@@ -1,11 +1,15 @@
 // Finds the whole-number weight that comes nearest to a desired chance.
-import ./chance { Chance }
+import big { Nat }
+import ./chance { Chance, are_alike }
 import ./definition { Name, Weight }
 import ./fraction { Fraction, blend }
 import ./odds { Forecast }
 import ./pack { Place, TableId }
 
 const heaviest: Weight = u32.max_value()
+
+// Long fractions are rounded, so two ways to the same chance may differ beyond this place.
+const trusted_scale = Nat.from_u64(10).pow(140)
 
 // `lowest` and `highest` are the limits of what any weight could give.
 pub data Solution { weight: Weight, chance: Chance, lowest: Chance, highest: Chance }
@@ -52,7 +56,7 @@ pub fn solve(
   desired: Chance,
 ) -> Solution {
   var solution = search(desired, weight => forecast.chance_if(chest, item, place, weight))
-  if solution.chance.compare(forecast.odds(chest, item).chance) == 0 {
+  if are_alike(solution.chance, forecast.odds(chest, item).chance, trusted_scale) {
     solution.weight = forecast.pack.tables[place.table].entries[place.entry].weight
   }
 

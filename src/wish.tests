@@ -160,3 +160,15 @@ test "where more weight makes an item rarer, its reach runs downward" {
   expect wish_for(draft, each("100", "60", "4294967297/8589934592")).is_in_reach()
   expect not wish_for(draft, "50").is_in_reach()
 }
+
+test "a weight that can't help is left alone, even when the odds are rounded" {
+  gem = `"item": "gem", "count": "0-2", "weight": 7`
+  tables = `"gems": {"entries": [{`
+    + gem
+    + `}, {"id": "twin", `
+    + gem
+    + "}]},"
+    + `"chest": {"rolls": "1-300", "nothing": 999, "entries": [{"table": "gems"}]}`
+  proposal = wish_for(Draft(define(tables)), each("1", "99"))
+  expect proposal.setting.to == 7 and proposal.side_effects.is_empty()
+}
