@@ -1,6 +1,7 @@
 // How the odds differ between two tunings of one pack.
 import big { Nat }
 import unicode
+import ./chance { are_alike }
 import ./definition { Name }
 import ./draft { Draft }
 import ./field { Field, value_text }
@@ -14,29 +15,18 @@ pub type Trend = rarer | likelier | fewer | more
 // An item whose odds in a chest have changed.
 pub data Shift { chest: TableId, item: Name, before: Odds, after: Odds, trend: Trend }
 
+// Long fractions are rounded, so two ways to the same value may differ in their last places.
 const noticeable_scale = Nat.from_u64(10).pow(100)
 
 // The chance decides, or else the average quantity. It's none if neither has changed.
 pub fn trend(before: Odds, after: Odds) -> Trend? {
-  match direction(before.chance, after.chance) {
-    -1 => :rarer
-    1 => :likelier
-    else => match direction(before.average, after.average) {
-      -1 => :fewer
-      1 => :more
-      else => none
-    }
-  }
-}
-
-// Long fractions are rounded, so two ways to the same value may differ in their last places.
-fn direction(before: Fraction, after: Fraction) -> Int {
-  if before == after { return 0 }
-  if before.is_zero() or before.is_one() or after.is_zero() or after.is_one() {
-    return after.compare(before)
+  if before == after { return none }
+  if not are_alike(before.chance, after.chance, noticeable_scale) {
+    return if after.chance.compare(before.chance) < 0 { :rarer } else { :likelier }
   }
 
-  after.round_scaled(noticeable_scale).compare(before.round_scaled(noticeable_scale))
+  if before.average.is_near(after.average, noticeable_scale) { return none }
+  if after.average.compare(before.average) < 0 { :fewer } else { :more }
 }
 
 // The two forecasts have to be of the same tables.

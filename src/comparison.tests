@@ -33,3 +33,41 @@ test "scaling every weight changes nothing, even when the odds are rounded" {
   scaled = typed(typed(draft, :nothing("chest"), "6000"), :weight("chest", "opal"), "1000")
   expect shifts(scaled.before.value, scaled.after.value).is_empty()
 }
+
+// One in 10^places.
+fn tiny(places: Int) -> Fraction {
+  var value = Fraction(1)
+  for _ in 0..places { value = value.times(Fraction(1, 10)) }
+  value
+}
+
+fn with_chance(chance: Fraction) -> Odds { Odds { chance, average: Fraction(2) } }
+fn with_average(average: Fraction) -> Odds { Odds { chance: tiny(200), average } }
+
+test "a change as far out as the 100th place is listed" {
+  (low, high) = each((tiny(100), tiny(99)), (tiny(99).complement(), tiny(100).complement()))
+  expect trend(with_chance(high), with_chance(low)) == :rarer
+  expect trend(with_chance(low), with_chance(high)) == :likelier
+  expect trend(with_average(high), with_average(low)) == :fewer
+  expect trend(with_average(low), with_average(high)) == :more
+}
+
+test "a smaller one is listed only if it's to or from 0% or 100%" {
+  (low, high) = each((Fraction(0), tiny(120)), (tiny(120).complement(), Fraction(1)))
+  expect trend(with_chance(high), with_chance(low)) == :rarer
+  expect trend(with_chance(low), with_chance(high)) == :likelier
+  expect trend(with_chance(tiny(101)), with_chance(tiny(120))) is none
+}
+
+test "rounding isn't a change, even to a chance whose 101st and last digit is 5" {
+  nested = `"gems": {"rolls": 100, "nothing": 7, "entries": [{"item": "opal", "weight": 3}]},`
+    + `"chest": {"nothing": 1, "entries": [{"table": "gems"}]}`
+  factor = each(1, 10, 1000, 1_000_000)
+  draft = typed(Draft(define(nested)), :nothing("gems"), "{700 * factor}")
+  scaled = typed(draft, :weight("gems", "opal"), "{300 * factor}")
+  expect shifts(scaled.before.value, scaled.after.value).is_empty()
+}
+
+test "nor is it a change to an average of exactly 1" {
+  expect trend(with_average(Fraction(1)), with_average(tiny(150).complement())) is none
+}
