@@ -11,7 +11,7 @@ spec fn is_obtainable(pack: Pack, item: Name) -> Bool {
 }
 
 // The table can make a roll, and that roll can pick an entry that gives at least one of the item.
-spec fn can_give(tables: [Table], id: Int, item: Name) -> Bool {
+pub spec fn can_give(tables: [Table], id: Int, item: Name) -> Bool {
   decreases id
 
   0 <= id < tables.size and tables[id].rolls.most > 0 and any entry in tables[id].entries {

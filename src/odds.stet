@@ -2,21 +2,48 @@
 import ./amount { Amount }
 import ./chance { Chance, at_least_once }
 import ./definition { Name, Weight }
+import ./essentials { can_give }
 import ./fraction { Fraction, blend }
-import ./pack { Pack, Place, Table, TableId }
+import ./pack { Entry, Pack, Place, Table, TableId }
 import ./roll { Roll }
+
+part proofs/odds
 
 // `chance` is that of finding at least one.
 pub data Odds { chance: Chance, average: Fraction }
 
 const no_odds = Odds { chance: Fraction(0), average: Fraction(0) }
 
+type ByItem = Frozen<Map<Name, Odds>>
+
 // A pack, and for each of its tables the odds of every item that's listed in it or below it.
-pub type Forecast { pub readonly pack: Pack, by_table: List<Frozen<Map<Name, Odds>>> }
+pub type Forecast { pub readonly pack: Pack, by_table: List<ByItem> }
+  claim @by_table.size == @pack.tables.size
+  claim every id in 0..@by_table.size { has_true_ends(@by_table[id].value, @pack.tables, id) }
+
+// The table always makes a roll, and whatever that picks gives at least one of the item.
+pub spec fn always_gives(tables: [Table], id: Int, item: Name) -> Bool {
+  decreases id
+
+  0 <= id < tables.size
+    and tables[id].rolls.least > 0
+    and tables[id].nothing == 0
+    and (any entry in tables[id].entries { entry.weight > 0 })
+    and every entry in tables[id].entries {
+      entry.weight == 0 or match entry.prize {
+        :item(name, count) => name == item and count.least > 0
+        :call(called) => called < id and always_gives(tables, called, item)
+      }
+    }
+}
 
 pub fn Forecast.new(take pack: Pack) -> Forecast uses nothing {
-  var by_table = List<Frozen<Map<Name, Odds>>>()
-  for table in pack.tables {
+  var by_table = List<ByItem>()
+  for id, table in pack.tables {
+    invariant by_table.size == id
+    invariant every done in 0..id { has_true_ends(by_table[done].value, pack.tables, done) }
+
+    proof earlier_odds_suffice(pack, id, by_table)
     by_table.push(Frozen.of(table_odds(table, listed_items(table, by_table), by_table)))
   }
 
@@ -26,28 +53,96 @@ pub fn Forecast.new(take pack: Pack) -> Forecast uses nothing {
 // The same as `Forecast(pack)`, but it reuses the odds that no change reaches. The pack may differ
 // from this forecast's only in its fields' values.
 pub fn Forecast.revised(self, take pack: Pack) -> Forecast uses nothing {
-  var by_table = copy @by_table, moved = List<Set<Name>>()  // the items to redo, for each table
-  for id, table in pack.tables {
-    var items = if table == @pack.tables[id] { Set<Name>() } else { Set.of(by_table[id].keys()) }
-    for entry in table.entries {
-      if entry.prize is :call(called) { items.add_all(moved[called]) }
+  require pack.tables.size == @pack.tables.size
+
+  var by_table = List<ByItem>(), moved = List<Set<Name>>()  // the items to redo, for each table
+  for id in 0..pack.tables.size {
+    invariant by_table.size == id and moved.size == id
+    invariant every done in 0..id { has_true_ends(by_table[done].value, pack.tables, done) }
+    invariant every done in 0..id {
+      differs_only_in(by_table[done], @by_table[done], moved[done])
     }
 
-    if not items.is_empty() {
-      redone = table_odds(table, items, by_table)
-      by_table[id].edit_value(known => for item, odds in redone { known[item] = odds })
-    }
-
+    table = pack.tables[id]
+    items = @items_to_redo(id, table, by_table, moved)
+    proof earlier_odds_suffice(pack, id, by_table)
+    proof earlier_odds_suffice(@pack, id, @by_table)
+    by_item = updated(@by_table[id], table_odds(table, items, by_table))
+    prove every item: Name { follows_entries(by_item.get(item), table, item, by_table) }
+    by_table.push(by_item)
     moved.push(items)
   }
 
   Forecast { pack, by_table }
 }
 
+// The items whose odds may move when the table at `id` becomes `table`.
+fn Forecast.items_to_redo(
+  self,
+  id: TableId,
+  table: Table,
+  earlier: [ByItem],
+  moved: [Set<Name>],
+) -> Set<Name> {
+  proved require id < @by_table.size and earlier.size == id and moved.size == id
+  proved require every done in 0..id {
+    differs_only_in(earlier[done], @by_table[done], moved[done])
+  }
+
+  claim every item: Name {
+    result.has(item) or follows_entries(@by_table[id].get(item), table, item, earlier)
+  }
+
+  if table != @pack.tables[id] {
+    return listed_items(table, earlier).union(Set.of(@by_table[id].keys()))
+  }
+
+  var items = Set<Name>()
+  for at, entry in table.entries {
+    invariant every item: Name {
+      items.has(item)
+        or every done in 0..at { calls_alike(table.entries[done], item, earlier, @by_table) }
+    }
+
+    if entry.prize is :call(called) { items.add_all(moved[called]) }
+  }
+
+  proof earlier_odds_suffice(@pack, id, @by_table)
+  prove every item: Name {
+    follows_entries(@by_table[id].get(item), table, item, @by_table)
+  }
+
+  prove every item: Name {
+    if not items.has(item) {
+      follows_entries(@by_table[id].get(item), table, item, earlier)
+    }
+  } by {
+    still_follows(@by_table[id].get(item), table, item, earlier, @by_table)
+  }
+
+  items
+}
+
+fn updated(take by_item: ByItem, redone: Map<Name, Odds>) -> ByItem {
+  claim every item: Name {
+    result.get(item) == (redone.get(item) else (old by_item).get(item))
+  }
+
+  if not redone.is_empty() {
+    by_item.edit_value(known => for item, odds in redone { known[item] = odds })
+  }
+
+  by_item
+}
+
 // The items that are listed in the table or below it, even with no chance.
 pub fn Forecast.items(self, table: TableId) -> List<Name> { @by_table[table].keys().sorted() }
 
 pub fn Forecast.odds(self, table: TableId, item: Name) -> read Odds {
+  // Only an impossible find has a chance of 0, and only a certain one has a chance of 1.
+  claim result.chance.is_zero() == not can_give(@pack.tables, table, item)
+  claim result.chance.is_one() == always_gives(@pack.tables, table, item)
+
   @by_table[table].get(item) else no_odds
 }
 
@@ -56,7 +151,7 @@ pub fn Forecast.lists(self, table: TableId, item: Name) -> Bool { @by_table[tabl
 // What the item's chance in the chest would be, if the entry at `place` had this weight.
 pub fn Forecast.chance_if(self, chest: TableId, item: Name, place: Place, weight: Weight) -> Chance
     uses nothing {
-  var changed = Map<TableId, Odds>()
+  var by_table = copy @by_table, changed = Set<TableId>()
   for id in reverse @pack.tables_under(chest) {
     calls_changed =
       @pack.tables[id].entries.any(entry => entry.prize is :call(called) and changed.has(called))
@@ -64,20 +159,21 @@ pub fn Forecast.chance_if(self, chest: TableId, item: Name, place: Place, weight
 
     var table = copy @pack.tables[id]
     if id == place.table { table.entries[place.entry].weight = weight }
-    odds = item_odds(
-      table,
-      Roll(table),
-      item,
-      called => changed.get(called) else @by_table[called].get(item),
-    )
-    changed[id] = odds
+    by_table[id] = Frozen.of(table_odds(table, Set.of([item]), by_table))
+    changed.add(id)
   }
 
-  (changed.get(chest) else @odds(chest, item)).chance
+  (by_table[chest].get(item) else no_odds).chance
 }
 
 // `earlier` covers each table that this one calls.
-fn listed_items(table: Table, earlier: [Frozen<Map<Name, Odds>>]) -> Set<Name> {
+fn listed_items(table: Table, earlier: [ByItem]) -> Set<Name> {
+  claim every item: Name {
+    if not result.has(item) {
+      every entry in table.entries { not may_give(entry, item, earlier) }
+    }
+  }
+
   var items = Set<Name>()
   for entry in table.entries {
     match entry.prize {
@@ -89,25 +185,40 @@ fn listed_items(table: Table, earlier: [Frozen<Map<Name, Odds>>]) -> Set<Name> {
   items
 }
 
-fn table_odds(
-  table: Table,
-  items: Set<Name>,
-  earlier: [Frozen<Map<Name, Odds>>],
-) -> Map<Name, Odds> {
+fn table_odds(table: Table, items: Set<Name>, earlier: [ByItem]) -> Map<Name, Odds> {
+  claim every item: Name {
+    if items.has(item) {
+      result.has(item) and follows_entries(result.get(item), table, item, earlier)
+    } else {
+      not result.has(item)
+    }
+  }
+
   roll = Roll(table)
-  Map.of(
-    items.keys(),
-    item => (item, item_odds(table, roll, item, called => earlier[called].get(item))),
-  )
+  Map.of(items.keys(), item => (item, item_odds(table, roll, item, earlier)))
 }
 
-fn item_odds(table: Table, roll: Roll, item: Name, odds_in: fn(TableId) -> Odds?) -> Odds {
+fn item_odds(table: Table, roll: Roll, item: Name, earlier: [ByItem]) -> Odds {
+  proved require roll.is_of(table)
+  claim follows_entries(result, table, item, earlier)
+
   // The odds of one roll, if it's known to pick one of the entries that can give the item.
   var picked = no_odds, share = 0
   for at, entry in table.entries {
+    invariant 0 <= share <= roll.shares[..at].sum()
+    invariant if share == 0 { picked.chance.is_zero() }
+    invariant if share > 0 {
+      any done in 0..at { table.entries[done].weight > 0 }
+    }
+
+    invariant picked.chance.is_zero()
+      == every done in 0..at { not may_give(table.entries[done], item, earlier) }
+    invariant (share == roll.shares[..at].sum() and (share == 0 or picked.chance.is_one()))
+      == every done in 0..at { never_misses(table.entries[done], item, earlier) }
+
     odds = match entry.prize {
       :item(name, count) => if name == item { count_odds(count) } else { continue }
-      :call(called) => odds_in(called) else continue
+      :call(called) => earlier[called].get(item) else continue
     }
 
     if roll.shares[at] == 0 { continue }
@@ -124,6 +235,8 @@ fn item_odds(table: Table, roll: Roll, item: Name, odds_in: fn(TableId) -> Odds?
 
 // A count that comes up 0 isn't a find.
 fn count_odds(count: Amount) -> Odds {
+  claim is_possible(result) == (count.most > 0) and is_certain(result) == (count.least > 0)
+
   chance = if count.least > 0 { Fraction(1) } else { Fraction(count.most, count.choices()) }
   Odds { chance, average: count.average() }
 }

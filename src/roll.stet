@@ -11,10 +11,14 @@ pub type Roll {
   // The chances add up to exactly one, including getting nothing.
   claim @out_of > 0 and @shares.sum() + @nothing == @out_of
 
+pub spec fn Roll.is_of(self, table: Table) -> Bool {
+  @shares.size == table.entries.size
+    and (every at, entry in table.entries { @shares[at] == entry.weight })
+    and (@nothing == table.nothing or every entry in table.entries { entry.weight == 0 })
+}
+
 pub fn Roll.new(table: Table) -> Roll {
-  claim result.shares.size == table.entries.size
-  claim every at, entry in table.entries { result.shares[at] == entry.weight }
-  claim if any entry in table.entries { entry.weight > 0 } { result.nothing == table.nothing }
+  claim result.is_of(table)
 
   shares = table.entries.map(entry => entry.weight)
   total = shares.sum(share => Int(share))
