@@ -17,6 +17,11 @@ pub type Draft {
   claim overridden(@original.value, @settings) == @after.pack
   claim @lost.is_empty() == keeps_essentials(@after.pack)
 
+  // The lost items are just the essential ones whose chance is 0 in every chest.
+  claim every item: Name {
+    @lost.has(item) == (@after.pack.essential.has(item) and @after.has_no_chance(item))
+  }
+
 pub fn Draft.new(take original: Definition) -> Draft {
   forecast = Frozen.of(Forecast(link(original)))
   lost = find_lost(forecast.pack)

@@ -6,7 +6,7 @@ pub spec fn keeps_essentials(pack: Pack) -> Bool {
   every item in pack.essential { is_obtainable(pack, item) }
 }
 
-spec fn is_obtainable(pack: Pack, item: Name) -> Bool {
+pub spec fn is_obtainable(pack: Pack, item: Name) -> Bool {
   any chest in pack.chests { can_give(pack.tables, chest, item) }
 }
 
@@ -24,7 +24,10 @@ pub spec fn can_give(tables: [Table], id: Int, item: Name) -> Bool {
 
 // The essential items that no chest can give.
 pub fn find_lost(pack: Pack) -> List<Name> {
-  claim every item in pack.essential { result.has(item) == not is_obtainable(pack, item) }
+  claim every item: Name {
+    result.has(item) == (pack.essential.has(item) and not is_obtainable(pack, item))
+  }
+
   claim result.is_empty() == keeps_essentials(pack)
 
   pack.essential.filter(item => not is_in_some_chest(pack, item))

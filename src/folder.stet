@@ -69,6 +69,8 @@ pub type NotSaved =
 // another curator's work isn't replaced unawares.
 pub fn save(folder: Path, draft: Draft, edit seen: List<u8>?) fails NotSaved {
   claim (fails :essentials_lost(_)) == not keeps_essentials(draft.after.pack)
+  claim (fails :essentials_lost(_))
+    == any item in draft.after.pack.essential { draft.after.has_no_chance(item) }
 
   if not draft.lost.is_empty() { fail NotSaved.essentials_lost(draft.lost) }
 

@@ -2,7 +2,7 @@
 import ./amount { Amount }
 import ./chance { Chance, at_least_once }
 import ./definition { Name, Weight }
-import ./essentials { can_give }
+import ./essentials { can_give, is_obtainable }
 import ./fraction { Fraction, blend }
 import ./pack { Entry, Pack, Place, Table, TableId }
 import ./roll { Roll }
@@ -144,6 +144,12 @@ pub fn Forecast.odds(self, table: TableId, item: Name) -> read Odds {
   claim result.chance.is_one() == always_gives(@pack.tables, table, item)
 
   @by_table[table].get(item) else no_odds
+}
+
+pub spec fn Forecast.has_no_chance(self, item: Name) -> Bool {
+  claim result == not is_obtainable(@pack, item)
+
+  every chest in @pack.chests { @odds(chest, item).chance.is_zero() }
 }
 
 pub fn Forecast.lists(self, table: TableId, item: Name) -> Bool { @by_table[table].has(item) }
