@@ -17,3 +17,10 @@ test "only the impossible reads as 0, and only the certain as 100" (hits: u32, m
   shown = percent(Fraction(hits, Int(hits) + misses)).trim_suffix("%").to_float()
   expect (shown == 0.0) == (hits == 0) and (shown == 100.0) == (misses == 0)
 }
+
+test "a chance that's too fine to be exact still doesn't read as 0 or 100" {
+  var slim = Fraction(1, 3)
+  for _ in 0..20 { slim = slim.times(slim) }
+  expect percent(slim) == "<0.000001%" and percent(slim.complement()) == ">99.99%"
+  expect usual_wait(slim) == ">1 billion"
+}

@@ -83,6 +83,8 @@ pub fn Fraction.complement(self) -> Fraction {
 
 // The whole number that's nearest to this fraction times `scale`. A half rounds up.
 pub fn Fraction.round_scaled(self, scale: Nat) -> Nat {
+  claim if @numerator.value() * scale.value() >= @denominator.value() { result.value() > 0 }
+
   doubled = @numerator.mul(scale).shl(1).add(@denominator)
   (doubled.div_rem(@denominator.shl(1)) else panic("a denominator isn't zero")).quotient
 }
