@@ -18,8 +18,51 @@ pub data Shift { chest: TableId, item: Name, before: Odds, after: Odds, trend: T
 // Long fractions are rounded, so two ways to the same value may differ in their last places.
 const noticeable_scale = Nat.from_u64(10).pow(100)
 
+// The chance has fallen by at least 1 in 10^100, or to 0, or from 1.
+spec fn is_rarer(before: Fraction, after: Fraction) -> Bool {
+  opaque
+
+  common = before.denominator.value() * after.denominator.value()
+  fall = before.lead_over(after)
+  fall > 0 and (fall * big.power(10, 100) >= common or after.is_zero() or before.is_one())
+}
+
+pub spec fn becomes_rarer(before: Forecast, after: Forecast, chest: TableId, item: Name) -> Bool {
+  claim if result { before.listed_odds(chest, item) is not none }
+
+  is_rarer(before.chance(chest, item), after.chance(chest, item))
+}
+
+pub spec fn lists_as_rarer(listed: [Shift], chest: TableId, item: Name) -> Bool {
+  any shift in listed {
+    shift.chest == chest and shift.item == item and shift.trend is :rarer
+  }
+}
+
+pub spec fn has_all_rarer(
+  listed: [Shift],
+  before: Forecast,
+  after: Forecast,
+  chest: TableId,
+) -> Bool {
+  every item: Name {
+    if after.listed_odds(chest, item) is not none and becomes_rarer(before, after, chest, item) {
+      lists_as_rarer(listed, chest, item)
+    }
+  }
+}
+
+pub spec fn has_no_false_rarer(listed: [Shift], before: Forecast, after: Forecast) -> Bool {
+  every shift in listed {
+    if shift.trend is :rarer { becomes_rarer(before, after, shift.chest, shift.item) }
+  }
+}
+
 // The chance decides, or else the average quantity. It's none if neither has changed.
 pub fn trend(before: Odds, after: Odds) -> Trend? {
+  claim (result == :rarer) == is_rarer(before.chance, after.chance)
+  claim (result == :likelier) == is_rarer(after.chance, before.chance)
+
   if before == after { return none }
   if not are_alike(before.chance, after.chance, noticeable_scale) {
     return if after.chance.compare(before.chance) < 0 { :rarer } else { :likelier }
@@ -31,19 +74,37 @@ pub fn trend(before: Odds, after: Odds) -> Trend? {
 
 // The two forecasts have to be of the same tables.
 pub fn shifts(before: Forecast, after: Forecast) -> List<Shift> {
+  claim every chest in after.pack.chests { has_all_rarer(result, before, after, chest) }
+  claim has_no_false_rarer(result, before, after)
+
   var found = List<Shift>()
-  for chest in after.pack.chests {
-    for item in after.items(chest) {
-      was = before.odds(chest, item)
-      now = after.odds(chest, item)
-      found.push(Shift {
-        chest,
-        item,
-        trend: trend(was, now) else continue,
-        before: was,
-        after: now,
-      })
+  for at, chest in after.pack.chests {
+    invariant every done in 0..at { has_all_rarer(found, before, after, after.pack.chests[done]) }
+    invariant has_no_false_rarer(found, before, after)
+
+    found.append(chest_shifts(before, after, chest))
+  }
+
+  found
+}
+
+fn chest_shifts(before: Forecast, after: Forecast, chest: TableId) -> List<Shift> {
+  claim has_all_rarer(result, before, after, chest) and has_no_false_rarer(result, before, after)
+
+  var found = List<Shift>()
+  items = after.items(chest)
+  for at, item in items {
+    invariant every done in 0..at {
+      if becomes_rarer(before, after, chest, items[done]) {
+        lists_as_rarer(found, chest, items[done])
+      }
     }
+
+    invariant has_no_false_rarer(found, before, after)
+
+    was = before.odds(chest, item)
+    now = after.odds(chest, item)
+    found.push(Shift { chest, item, trend: trend(was, now) else continue, before: was, after: now })
   }
 
   found

@@ -43,6 +43,8 @@ pub fn Draft.with_settings(self, take settings: List<Setting>) -> Draft {
 // Changes one field, which has to be in the pack. If that puts it back to its original value, it
 // leaves the override.
 pub fn Draft.setting(self, setting: Setting) -> Draft {
+  claim result.after.lists_all_of(@after.value)
+
   field = Field.set_by(setting)
   var settings = @settings.filter(other => Field.set_by(other) != field)
   if setting != field.value_in(@original.value) { settings.push(setting) }

@@ -24,13 +24,25 @@ pub fn Fraction.is_zero(self) -> Bool { @numerator.is_zero() }
 pub fn Fraction.is_one(self) -> Bool { @numerator.compare(@denominator) == 0 }
 pub fn Fraction.is_at_most_one(self) -> Bool { @numerator.compare(@denominator) <= 0 }
 
+// This fraction minus `other`, times both of their denominators.
+pub spec fn Fraction.lead_over(self, other: Fraction) -> Int {
+  @numerator.value() * other.denominator.value() - other.numerator.value() * @denominator.value()
+}
+
 // Returns -1, 0 or 1, as this is less than, equal to or greater than `other`.
 pub fn Fraction.compare(self, other: Fraction) -> Int {
+  claim result == @lead_over(other).sign()
+
   @numerator.mul(other.denominator).compare(other.numerator.mul(@denominator))
 }
 
 // Whether the two are less than 1/`scale` apart. Only 0 is near to 0.
 pub fn Fraction.is_near(self, other: Fraction, scale: Nat) -> Bool {
+  claim result
+    == (@is_zero() == other.is_zero()
+      and @lead_over(other).abs() * scale.value()
+        < @denominator.value() * other.denominator.value())
+
   if @is_zero() != other.is_zero() { return false }
   mine = @numerator.mul(other.denominator).to_integer()
   gap = mine.sub(other.numerator.mul(@denominator).to_integer()).magnitude

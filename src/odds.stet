@@ -54,10 +54,12 @@ pub fn Forecast.new(take pack: Pack) -> Forecast uses nothing {
 // from this forecast's only in its fields' values.
 pub fn Forecast.revised(self, take pack: Pack) -> Forecast uses nothing {
   require pack.tables.size == @pack.tables.size
+  claim result.lists_all_of(self)
 
   var by_table = List<ByItem>(), moved = List<Set<Name>>()  // the items to redo, for each table
   for id in 0..pack.tables.size {
     invariant by_table.size == id and moved.size == id
+    invariant every done in 0..id { has_items_of(by_table[done], @by_table[done]) }
     invariant every done in 0..id { has_true_ends(by_table[done].value, pack.tables, done) }
     invariant every done in 0..id {
       differs_only_in(by_table[done], @by_table[done], moved[done])
@@ -136,9 +138,15 @@ fn updated(take by_item: ByItem, redone: Map<Name, Odds>) -> ByItem {
 }
 
 // The items that are listed in the table or below it, even with no chance.
-pub fn Forecast.items(self, table: TableId) -> List<Name> { @by_table[table].keys().sorted() }
+pub fn Forecast.items(self, table: TableId) -> List<Name> {
+  claim every item: Name { result.has(item) == (@listed_odds(table, item) is not none) }
+
+  @by_table[table].keys().sorted()
+}
 
 pub fn Forecast.odds(self, table: TableId, item: Name) -> read Odds {
+  claim result.chance == @chance(table, item)
+
   // Only an impossible find has a chance of 0, and only a certain one has a chance of 1.
   claim result.chance.is_zero() == not can_give(@pack.tables, table, item)
   claim result.chance.is_one() == always_gives(@pack.tables, table, item)
@@ -146,10 +154,23 @@ pub fn Forecast.odds(self, table: TableId, item: Name) -> read Odds {
   @by_table[table].get(item) else no_odds
 }
 
+pub spec fn Forecast.listed_odds(self, table: TableId, item: Name) -> Odds? {
+  odds_in(@by_table, table, item)
+}
+
+pub spec fn Forecast.chance(self, table: TableId, item: Name) -> Fraction {
+  (@listed_odds(table, item) else no_odds).chance
+}
+
+pub spec fn Forecast.lists_all_of(self, other: Forecast) -> Bool {
+  @by_table.size == other.by_table.size
+    and every id in 0..@by_table.size { has_items_of(@by_table[id], other.by_table[id]) }
+}
+
 pub spec fn Forecast.has_no_chance(self, item: Name) -> Bool {
   claim result == not is_obtainable(@pack, item)
 
-  every chest in @pack.chests { @odds(chest, item).chance.is_zero() }
+  every chest in @pack.chests { @chance(chest, item).is_zero() }
 }
 
 pub fn Forecast.lists(self, table: TableId, item: Name) -> Bool { @by_table[table].has(item) }

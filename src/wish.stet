@@ -1,6 +1,6 @@
 // A desired chance that's being typed, and what granting it would do.
 import ./chance { Chance }
-import ./comparison { Shift, shifts }
+import ./comparison { Shift, becomes_rarer, lists_as_rarer, shifts }
 import ./definition { Name }
 import ./draft { Draft }
 import ./mods { SetWeight }
@@ -31,6 +31,20 @@ pub fn Wish.start(draft: Draft, chest: TableId, item: Name, typed: Str) -> Wish?
 
 // It's none unless a chance has been typed.
 pub fn Wish.propose(self, draft: Draft) -> Proposal? {
+  claim (result is none) == (solver.parse_chance(@typed) is none)
+
+  // Apart from the wish itself, just what becomes rarer is listed as rarer, in every chest.
+  claim if result is some(proposal) {
+    granted = draft.setting(:weight(proposal.setting)).after
+    every chest in granted.pack.chests {
+      every item: Name {
+        (chest == @chest and item == @item)
+          or lists_as_rarer(proposal.side_effects, chest, item)
+            == becomes_rarer(draft.after.value, granted.value, chest, item)
+      }
+    }
+  }
+
   desired = try solver.parse_chance(@typed)
   place = @sources[@source]
   solution = solver.solve(draft.after.value, @chest, @item, place, desired)

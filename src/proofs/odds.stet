@@ -76,3 +76,7 @@ proof fn still_follows(odds: Odds?, table: Table, item: Name, now: [ByItem], was
   require every entry in table.entries { calls_alike(entry, item, now, was) }
   claim follows_entries(odds, table, item, now)
 }
+
+spec fn has_items_of(now: ByItem, was: ByItem) -> Bool {
+  every item: Name { now.has(item) or not was.has(item) }
+}
