@@ -135,3 +135,10 @@ proof fn quotient_keeps_order(a: Int, b: Int, scale: Int, quotient: Int, remaind
   require scale > 0, 0 <= remainder < b, a * scale == quotient * b + remainder
   claim (quotient < scale) == (a < b) and (quotient == scale and remainder == 0) == (a == b)
 }
+
+pub proof fn order_is_transitive(a: Fraction, b: Fraction, c: Fraction) {
+  claim if a.lead_over(b) <= 0 and b.lead_over(c) <= 0 { a.lead_over(c) <= 0 }
+
+  prove a.lead_over(c) * b.denominator.value()
+    == a.lead_over(b) * c.denominator.value() + b.lead_over(c) * a.denominator.value()
+}

@@ -2,7 +2,7 @@
 import big { Nat }
 import ./chance { Chance, are_alike }
 import ./definition { Name, Weight }
-import ./fraction { Fraction, blend }
+import ./fraction { Fraction, blend, order_is_transitive }
 import ./odds { Forecast }
 import ./pack { Place, TableId }
 
@@ -13,6 +13,16 @@ const trusted_scale = Nat.from_u64(10).pow(140)
 
 // `lowest` and `highest` are the limits of what any weight could give.
 pub data Solution { weight: Weight, chance: Chance, lowest: Chance, highest: Chance }
+
+pub fn Solution.reaches(self, desired: Chance) -> Bool {
+  @lowest.compare(desired) <= 0 and desired.compare(@highest) <= 0
+}
+
+// The ends count, and can be in either order.
+spec fn is_between(chance: Fraction, a: Fraction, b: Fraction) -> Bool {
+  (a.lead_over(chance) <= 0 and chance.lead_over(b) <= 0)
+    or (b.lead_over(chance) <= 0 and chance.lead_over(a) <= 0)
+}
 
 // Reads a percentage, such as "2.5" or "2.5%", or a ratio, such as "1/40" or "1 in 40".
 pub fn parse_chance(text: Str) -> Chance? {
@@ -55,6 +65,12 @@ pub fn solve(
   place: Place,
   desired: Chance,
 ) -> Solution {
+  claim result.reaches(desired) == is_between(
+    desired,
+    forecast.chance_if(chest, item, place, 0),
+    forecast.chance_if(chest, item, place, u32.max_value()),
+  )
+
   var solution = search(desired, weight => forecast.chance_if(chest, item, place, weight))
   if are_alike(solution.chance, forecast.odds(chest, item).chance, trusted_scale) {
     solution.weight = forecast.pack.tables[place.table].entries[place.entry].weight
@@ -66,27 +82,58 @@ pub fn solve(
 // As a weight grows, a roll's chance moves steadily toward that of its entry, and each table above
 // follows. So bisection works. The chance falls if the table's other entries are the better source.
 fn search(desired: Chance, chance_at: fn(Weight) -> Chance) -> Solution {
+  claim result.chance == chance_at(result.weight)
+  claim result.reaches(desired) == is_between(desired, chance_at(0), chance_at(heaviest))
+
+  // A chance that's in reach is met, or else is passed by one step up or down.
+  claim if result.reaches(desired) {
+    desired.compare(result.chance) == 0
+      or (result.weight > 0 and is_between(desired, chance_at(result.weight - 1), result.chance))
+      or (result.weight < heaviest
+        and is_between(desired, result.chance, chance_at(result.weight + 1)))
+  }
+
   (at_zero, at_heaviest) = (chance_at(0), chance_at(heaviest))
   slope = at_heaviest.compare(at_zero)
+  (lowest, highest) = if slope < 0 { (at_heaviest, at_zero) } else { (at_zero, at_heaviest) }
   aim = if desired.compare(at_heaviest) == slope { at_heaviest } else { desired }
-
-  var weight = first_weight(tried => chance_at(tried).compare(aim) * slope >= 0)
-  if weight > 0 {
-    halfway = blend(chance_at(weight - 1), 1, chance_at(weight), 1)
-    if halfway.compare(aim) == slope { weight -= 1 }
+  proof between_follows_slope(desired, at_zero, at_heaviest)
+  if slope == 0 or aim.compare(at_zero) != slope {
+    return Solution { weight: 0, chance: at_zero, lowest, highest }
   }
 
-  (lowest, highest) = if slope < 0 { (at_heaviest, at_zero) } else { (at_zero, at_heaviest) }
-  Solution { weight, chance: chance_at(weight), lowest, highest }
+  // The chance at `low` falls short of the aim, and the one at `high` doesn't.
+  var low: Weight = 0, at_low = at_zero, high = heaviest, at_high = at_heaviest
+  while high - low > 1 {
+    invariant low < high and at_low == chance_at(low) and at_high == chance_at(high)
+    invariant aim.lead_over(at_low).sign() == slope and aim.lead_over(at_high).sign() != slope
+
+    middle = low + (high - low) / 2
+    chance = chance_at(middle)
+    if aim.compare(chance) == slope {
+      (low, at_low) = (middle, chance)
+    } else {
+      (high, at_high) = (middle, chance)
+    }
+  }
+
+  prove is_between(aim, at_low, at_high)
+  halfway = blend(at_low, 1, at_high, 1)
+  (weight, chance) = if halfway.compare(aim) == slope { (low, at_low) } else { (high, at_high) }
+  Solution { weight, chance, lowest, highest }
 }
 
-// `is_enough` has to hold from some weight on.
-fn first_weight(is_enough: fn(Weight) -> Bool) -> Weight {
-  var low: Weight = 0, high = heaviest
-  while low < high {
-    middle = low + (high - low) / 2
-    if is_enough(middle) { high = middle } else { low = middle + 1 }
+proof fn between_follows_slope(chance: Fraction, from: Fraction, to: Fraction) {
+  claim if is_between(chance, from, to) and from.lead_over(to) <= 0 {
+    from.lead_over(chance) <= 0 and chance.lead_over(to) <= 0
   }
 
-  low
+  claim if is_between(chance, from, to) and to.lead_over(from) <= 0 {
+    to.lead_over(chance) <= 0 and chance.lead_over(from) <= 0
+  }
+
+  order_is_transitive(from, to, chance)
+  order_is_transitive(chance, from, to)
+  order_is_transitive(to, from, chance)
+  order_is_transitive(chance, to, from)
 }

@@ -69,6 +69,17 @@ test "a tie goes to the larger weight" {
   expect weight_for(`"nothing": 1, "entries": [{"item": "gem", "weight": 7}]`, "24.9") == 0
 }
 
+test "it does so too where more weight makes an item rarer" {
+  entries = `"entries": [{"item": "gem", "count": "0-1"}, {"id": "sure", "item": "gem"}]`
+  expect weight_for(entries, "87.5") == 1 and weight_for(entries, "87.6") == 0
+}
+
+test "the weights next to the heaviest are told apart" {
+  weight = heaviest - u32(each(0..3))
+  fields = `"nothing": 4294967295, "entries": [{"item": "gem"}]`
+  expect weight_for(fields, "{weight}/{Int(weight) + heaviest}") == weight
+}
+
 test "a weight that can't help is left alone" {
   expect weight_for(`"entries": [{"item": "gem", "weight": 7}]`, "90") == 7
   expect weight_for(`"rolls": 0, "nothing": 1, "entries": [{"item": "gem", "weight": 7}]`, "90")

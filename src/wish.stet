@@ -64,6 +64,4 @@ pub fn Wish.propose(self, draft: Draft) -> Proposal? {
   Proposal { desired, solution, setting, side_effects, newly_lost }
 }
 
-pub fn Proposal.is_in_reach(self) -> Bool {
-  @solution.lowest.compare(@desired) <= 0 and @desired.compare(@solution.highest) <= 0
-}
+pub fn Proposal.is_in_reach(self) -> Bool { @solution.reaches(@desired) }
