@@ -27,4 +27,5 @@
 - A field that's put back to its original value leaves the override.
 - A save asks first if override.json has changed since it was read. It doesn't read the pack or its mods again.
 - A save that's cut short leaves the old override or the new one. The comparison may then be missing, but is never of the other override.
+- After a save of changes fails, the form counts as unsaved until a save succeeds, even if those changes are undone.
 - Quitting by q or Ctrl-C asks about unsaved changes. A second Ctrl-C, or a signal, drops them.

@@ -35,7 +35,7 @@ pub type App {
   undo_steps: List<Frozen<List<Setting>>> = [],  // the override before each change
   folder: Path,
   override_bytes: List<u8>?,
-  saved: List<Setting>,
+  saved: List<Setting>?,  // none if a failed save may have left either override
 }
 
 pub fn App.new(opened: Opened) -> App {
@@ -163,7 +163,10 @@ pub fn App.save(edit self) -> Bool {
       :essentials_lost(items) =>
         @notice = :problem("Not saved: no chest gives essential {items.join(", ")}.")
       :changed_elsewhere(bytes) => @dialog = :replace_override(bytes)
-      :failed(error) => @notice = :problem("The save didn't finish: {error.unquoted()}")
+      :failed(error) => {
+        @notice = :problem("The save didn't finish: {error.unquoted()}")
+        if @is_unsaved() { @saved = none }
+      }
     }
 
     return false

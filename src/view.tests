@@ -70,6 +70,22 @@ test "a save that fails says so, and can be tried again" {
   expect not driver.app.is_unsaved()
 }
 
+test "a change that's undone after a failed save is unsaved, if the save got it to the disk" {
+  Fs.free_bytes = each(0, 500)
+  var driver = Driver("9\rsu")
+  expect driver.app.draft.settings.is_empty()
+  expect driver.screen.contains("unsaved changes") or Driver().app.draft.settings.is_empty()
+
+  Fs.free_bytes = 1_000_000
+  driver.press("s")
+  expect not driver.app.is_unsaved() and Driver().app.draft.settings.is_empty()
+}
+
+test "a failed save of no changes leaves nothing unsaved" {
+  Fs.free_bytes = 0
+  expect Driver("sq").session.has_quit()
+}
+
 test "whatever is pressed, a saved pack opens with its essential items" (choices: [u8; 30]) {
   var driver = Driver()
   for choice in choices {
