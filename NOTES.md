@@ -18,6 +18,7 @@
 - A table whose weights are all 0 gives nothing, and a count that comes up 0 isn't a find.
 - Loops are looked for after all the mods are applied. One is refused even if its weight is 0, or no chest reaches it.
 - A change that doesn't fit, such as one to an entry that an earlier mod removed, stops the pack from opening. That goes for the override too.
+- A pack doesn't open if a link makes one of its own files the same file as override.json or comparison.txt.
 - A weight, a count or a number of rolls is at most 4,294,967,295. A typed percentage has at most 16 decimal places.
 - Odds are exact fractions until a denominator passes about 300 digits, and are then rounded to about 150 decimal places. A change beyond the 100th place isn't listed, unless it's to or from 0% or 100%.
 - A wait of more than a billion chests reads ">1 billion".

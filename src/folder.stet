@@ -102,7 +102,28 @@ fn describe(error: json.Error) -> Text {
 
 fn read(folder: Path, file: Str) -> List<u8> {
   path = folder.inside(file) else fail Unusable { message: "{file} isn't in the pack's folder" }
-  io.read(path) catch e { fail Unusable { message: e.unquoted() } }
+  {
+    if output_at(folder, path) is some(output) {
+      fail Unusable { message: "{file} is the same file as {output}, which a save replaces" }
+    }
+
+    io.read(path)
+  } catch io.Error(e) {
+    fail Unusable { message: e.unquoted() }
+  }
+}
+
+// Which of a save's two files is the same as the one at `path`, because of a link.
+fn output_at(folder: Path, path: Path) -> Text? {
+  if io.is_same_file(path, "{folder}/override.json") { return "override.json" }
+
+  // If the comparison is a link that can't be followed, a save only removes that link.
+  is_comparison = io.is_same_file(path, "{folder}/comparison.txt") catch e {
+    if e.reason is :denied | :invalid | :not_folder { return none }
+    fail e
+  }
+
+  if is_comparison { "comparison.txt" } else { none }
 }
 
 fn read_override(folder: Path) -> List<u8>? {

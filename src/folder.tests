@@ -1,3 +1,5 @@
+import file_details
+import system
 import tasks
 import ./field { Field, value_text }
 import ./modded { Modded, item_names }
@@ -89,6 +91,26 @@ test "a save adds two files to the pack's own, and reads back" {
   given = example_disk().files
   expect Fs.files.size == given.size + 2
   for name, bytes in given { expect Fs.files[name] == bytes }
+}
+
+test "an override that's a link to a mod is refused, since a save would change the mod" {
+  put_change("mods/hard_times.json", `{"op": "set", "field": "rolls", "table": "gems", "to": 2}`)
+  file_details.make_symlink("mods/hard_times.json", "pack/override.json")
+  expect refusal()
+    == "mods/hard_times.json is the same file as override.json, which a save replaces"
+}
+
+test "so is a file of the pack that's a link to one that's saved" {
+  (file, up) = each(("pack.json", "."), ("mods/hard_times.json", ".."))
+  output = each("override.json", "comparison.txt")
+  Fs.files["pack/{output}"] = Fs.files.swap_remove("pack/{file}") else panic("it's in the example")
+  file_details.make_symlink(system.any_path("{up}/{output}"), system.any_path("pack/{file}"))
+  expect refusal() == "{file} is the same file as {output}, which a save replaces"
+}
+
+test "a comparison that's a broken link doesn't stop the pack from opening" {
+  file_details.make_symlink("comparison.txt", "pack/comparison.txt")
+  expect refusal() == "opened"
 }
 
 test "nothing is written while an essential item is lost" {
