@@ -21,6 +21,9 @@ pub data Opened {
 
 pub data Unusable { message: Text }
 
+fn override_path(folder: Path) -> Path { "{folder}/override.json" }
+fn comparison_path(folder: Path) -> Path { "{folder}/comparison.txt" }
+
 // Reads the pack, applies its mods in order, and then any override.
 pub fn open(folder: Path) -> Opened fails Unusable uses files.read {
   var source = definition.parse(read(folder, "pack.json")) catch json.Error(e) {
@@ -85,14 +88,22 @@ pub fn save(folder: Path, draft: Draft, edit seen: List<u8>?) fails NotSaved {
 }
 
 fn write_files(folder: Path, draft: Draft, edit seen: List<u8>?) {
+  // It touches just these two files, and each gets what this draft makes.
+  claim never uses files except [io.remove, io.save]
+  claim before io.remove(path, _) { path == comparison_path(folder) }
+  claim before io.save(path, written, _) {
+    (path == override_path(folder) and written == override.encode(draft.settings).bytes)
+      or (path == comparison_path(folder) and written == comparison.report(draft).bytes)
+  }
+
   contents = override.encode(draft.settings)
   report = comparison.report(draft)
 
   // In this order, a save that's cut short can't leave the comparison of another override.
-  io.remove("{folder}/comparison.txt")
-  io.save("{folder}/override.json", contents)
+  io.remove(comparison_path(folder))
+  io.save(override_path(folder), contents)
   seen = contents.into_bytes()
-  io.save("{folder}/comparison.txt", report)
+  io.save(comparison_path(folder), report)
 }
 
 // The error's own text hides the names of tables, in case they're private.
@@ -115,10 +126,10 @@ fn read(folder: Path, file: Str) -> List<u8> {
 
 // Which of a save's two files is the same as the one at `path`, because of a link.
 fn output_at(folder: Path, path: Path) -> Text? {
-  if io.is_same_file(path, "{folder}/override.json") { return "override.json" }
+  if io.is_same_file(path, override_path(folder)) { return "override.json" }
 
   // If the comparison is a link that can't be followed, a save only removes that link.
-  is_comparison = io.is_same_file(path, "{folder}/comparison.txt") catch e {
+  is_comparison = io.is_same_file(path, comparison_path(folder)) catch e {
     if e.reason is :denied | :invalid | :not_folder { return none }
     fail e
   }
@@ -127,5 +138,5 @@ fn output_at(folder: Path, path: Path) -> Text? {
 }
 
 fn read_override(folder: Path) -> List<u8>? {
-  io.read("{folder}/override.json") catch io.Error { reason: :missing, .. } { return none }
+  io.read(override_path(folder)) catch io.Error { reason: :missing, .. } { return none }
 }

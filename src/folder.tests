@@ -1,6 +1,7 @@
 import file_details
 import system
 import tasks
+import ./definition { Definition }
 import ./field { Field, value_text }
 import ./modded { Modded, item_names }
 import ./model
@@ -30,24 +31,28 @@ test "mods apply in the pack's order, and the override comes last" {
   expect value_text(draft.value(diamond)) == "7" and draft.is_changed(diamond)
 }
 
-test "a modded pack opens with the model's odds" (seed: u64) {
-  run_as_written()
-  made = Modded(seed)
-  Fs.files = made.files
-  draft = open("pack").draft
-  expect draft.original.value == made.expected
-  expect draft.after.pack.chests.map(id => draft.after.pack.tables[id].name) == made.expected.chests
+fn expect_modeled_odds(draft: Draft, expected: Definition) {
+  expect draft.after.pack.chests.map(id => draft.after.pack.tables[id].name) == expected.chests
 
   for at, chest in draft.after.pack.chests {
     for item in item_names {
       shown = draft.after.odds(chest, item)
-      real = model.odds(made.expected, made.expected.chests[at], item)
+      real = model.odds(expected, expected.chests[at], item)
       expect model.agree(model.in_steps(shown.chance), real.chance, 140)
       expect model.agree(model.in_steps(shown.average), real.average, 140)
       expect shown.chance.is_zero() == real.chance.is_zero()
       expect shown.chance.is_one() == (real.chance == model.certain)
     }
   }
+}
+
+test "a modded pack opens with the model's odds" (seed: u64) {
+  run_as_written()
+  made = Modded(seed)
+  Fs.files = made.files
+  draft = open("pack").draft
+  expect draft.original.value == made.expected
+  expect_modeled_odds(draft, made.expected)
 }
 
 test "a loop that only two mods together make is refused" {
@@ -75,6 +80,11 @@ test "a refusal names the file at fault" {
   expect refusal().starts_with("pack.json: ")
 }
 
+test "an override that can't be read isn't taken to be missing" {
+  io.make_folders("pack/override.json")
+  expect refusal().starts_with("pack/override.json: ")
+}
+
 // Opens the pack, changes one field and saves it.
 fn tune(field: Field, value: Str) {
   var opened = open("pack")
@@ -91,6 +101,42 @@ test "a save adds two files to the pack's own, and reads back" {
   given = example_disk().files
   expect Fs.files.size == given.size + 2
   for name, bytes in given { expect Fs.files[name] == bytes }
+}
+
+test "any edits to a modded pack read back, unless they lose an essential item" (seed: u64) {
+  run_as_written()
+  var made = Modded(seed)
+  Fs.files = made.files
+
+  // The second visit starts from the first one's override.
+  for _ in 0..2 {
+    var opened = open("pack")
+    for _ in 0..6 {
+      table = made.any_table()
+      opened.draft = opened.draft.setting(made.set_field(table))
+    }
+
+    edited = made.expected
+    expect_modeled_odds(opened.draft, edited)
+    lost = edited.essential.filter(item => {
+      edited.chests.all(chest => model.odds(edited, chest, item).chance.is_zero())
+    })
+
+    expect opened.draft.lost.sorted() == lost.sorted()
+    if not lost.is_empty() {
+      files = copy Fs.files
+      expect save("pack", opened.draft, edit opened.override_bytes) fails :essentials_lost(_)
+      expect Fs.files == files
+      return
+    }
+
+    save("pack", opened.draft, edit opened.override_bytes)
+    reopened = open("pack").draft
+    expect reopened == opened.draft
+    expect reopened.after.pack.essential.sorted() == edited.essential.sorted()
+    expect io.read_text("pack/comparison.txt") == comparison.report(reopened)
+    for name, bytes in made.files { expect Fs.files[name] == bytes }
+  }
 }
 
 test "an override that's a link to a mod is refused, since a save would change the mod" {
