@@ -27,6 +27,32 @@ test "so is a longer loop, even one that has no weight and that no chest uses" {
   expect refusal(tables) == "table a calls itself: a -> b -> a"
 }
 
+test "of all the ways that three tables can call each other, just those with a loop are refused" {
+  names: List<Name> = ["chest", "a", "b"]
+  weight = u32(each(0, 1))
+  for pattern in 0..512 {
+    var source = define(`"chest": {}, "a": {}, "b": {}`), calls = Set<(Name, Name)>()
+    for bit in 0..9 {
+      if ((pattern >> bit) & 1) == 0 { continue }
+      (caller, called) = (names[bit / 3], names[bit % 3])
+      source.tables[caller].entries.push(definition.Entry { table: called, weight })
+      calls.add((caller, called))
+    }
+
+    var reaches = copy calls
+    for middle in names {
+      for (from, to) in names.flat_map(from => names.map(to => (from, to))) {
+        if reaches.has((from, middle)) and reaches.has((middle, to)) { reaches.add((from, to)) }
+      }
+    }
+
+    var chain = List<Name>()
+    _ = link(source) catch :calls_itself(named) { chain = named }
+    expect chain.is_empty() == names.all(name => not reaches.has((name, name)))
+    for at, name in chain { expect calls.has((name, chain[(at + 1) % chain.size])) }
+  }
+}
+
 test "missing tables are refused" {
   expect refusal(`"chest": {"entries": [{"table": "gems"}]}`)
     == "table chest calls gems, which doesn't exist"

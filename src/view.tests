@@ -9,6 +9,22 @@ test "each item has its chance, average and waits in the selected chest" {
   expect Driver(back_tab + down).screen.contains("rail 87.50% 9.00 1 2")
 }
 
+test "on the screen, only an impossible find reads 0%, and only a certain one reads 100%" {
+  (fields, shown) = each(
+    (`"rolls": 0`, "gem 0% 0 never"),
+    (`"nothing": 4294967295`, "gem <0.000001% <0.000001 >1 billion"),
+    (`"nothing": 1, "rolls": 5000`, "gem >99.99% 2500.00 1"),
+    (`"rolls": 5000`, "gem 100% 5000.00 1"),
+  )
+  Fs.files["pack/pack.json"] = concat([
+    `{"name": "Ends", "chests": ["chest"], "essential": ["gem"], "tables": {"chest": {`,
+    fields,
+    `, "entries": [{"item": "gem"}]}}}`,
+  ])
+  screen = Driver("s").screen
+  expect screen.contains(shown) and screen.contains("Not saved") == shown.contains(" 0%")
+}
+
 test "what's saved is there the next time" {
   var driver = Driver("9\r")
   expect driver.screen.contains("unsaved changes")

@@ -59,3 +59,11 @@ test "Page Down shows the effects that don't fit" {
   driver.press("\x1b[6~")
   expect shows_rarer(driver, "ruby in shipwreck") and driver.screen.contains("weight is 35")
 }
+
+test "it says that nothing else becomes rarer only if that's so" {
+  expect Driver("{to_diamond}3.55").screen.contains("Nothing else becomes rarer.")
+
+  driver = Driver("{to_diamond}1")
+  expect not driver.screen.contains("Nothing else") and driver.screen.count("rarer") == 2
+  expect shows_rarer(driver, "diamond in {each("mineshaft", "shipwreck")}")
+}
