@@ -1,3 +1,5 @@
+import ./modded { Modded, item_names }
+import ./model
 import ./samples { define, typed }
 
 const tables = `"gems": {"entries": [{"item": "opal"}, {"item": "ruby"}]},`
@@ -26,6 +28,30 @@ test "the report has each changed setting, and each item whose odds moved" {
     A wait is the number of chests within which half of all players find the item.
 
     """
+}
+
+test "the report of a modded pack has just the items that move in the model" (seed: u64) {
+  var made = Modded(seed)
+  original = copy made.expected
+  var draft = Draft(original)
+  for _ in 0..3 {
+    table = made.any_table()
+    draft = draft.setting(made.set_field(table))
+  }
+
+  sections = report(draft).split_text("\n\n").map(section => "{section}")
+  for at, chest in original.chests {
+    expected = item_names.filter_map(item => {
+      moved =
+        try model.trend(model.odds(original, chest, item), model.odds(made.expected, chest, item))
+      "{item} {moved.name}"
+    })
+
+    lines = sections[2 + at].lines()
+    expect lines[0]
+      == if expected.is_empty() { "Chest {chest}: no change" } else { "Chest {chest}" }
+    expect lines[min(2, lines.size)..].map(line => line.words().list()[..2].join(" ")) == expected
+  }
 }
 
 test "scaling every weight changes nothing, even when the odds are rounded" {

@@ -55,6 +55,19 @@ test "a modded pack opens with the model's odds" (seed: u64) {
   expect_modeled_odds(draft, made.expected)
 }
 
+test "if a hand-written override sets a field twice, the later value counts" {
+  set = `{"op": "set", "field": "weight", "table": "gems", "entry": "diamond", "to": `
+  put_change("override.json", set + "7}, " + set + "10}")
+  draft = open("pack").draft
+  expect value_text(draft.value(diamond)) == "10" and draft.after == draft.before
+  expect comparison.report(draft).contains("No setting has changed.")
+}
+
+test "a chest that two mods add is listed once" {
+  put_change("mods/hard_times.json", `{"op": "add_chest", "table": "shipwreck"}`)
+  expect open("pack").draft.after.pack.chests.size == 3
+}
+
 test "a loop that only two mods together make is refused" {
   put_change(
     "mods/hard_times.json",

@@ -1,6 +1,7 @@
 // A plain version of the odds, which shares no code with the program's. It follows calls by name,
 // and counts in fixed steps of 2^-1024, so it can tell the odds of very rare items apart.
 import big { Integer }
+import ./comparison { Trend }
 import ./definition { Definition, Name }
 import ./fraction { Fraction }
 
@@ -82,4 +83,21 @@ pub fn in_steps(value: Fraction) -> Integer {
 // Whether they're less than 10^-places apart.
 pub fn agree(a: Integer, b: Integer, places: Size) -> Bool {
   a.sub(b).abs().mul(Integer.from_int(10).pow(places)).compare(certain) < 0
+}
+
+// -1 for a fall and 1 for a rise, unless it's beyond the 100th place.
+fn direction(before: Integer, after: Integer, ends: [Integer]) -> Int {
+  if agree(before, after, 100) and not ends.has(before) and not ends.has(after) { return 0 }
+  after.compare(before)
+}
+
+pub fn trend(before: Modeled, after: Modeled) -> Trend? {
+  chance = direction(before.chance, after.chance, [zero, certain])
+  match (chance, direction(before.average, after.average, [zero])) {
+    (-1, _) => :rarer
+    (1, _) => :likelier
+    (_, -1) => :fewer
+    (_, 1) => :more
+    else => none
+  }
 }

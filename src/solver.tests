@@ -86,6 +86,11 @@ test "a weight that can't help is left alone" {
     == 7
 }
 
+test "a weight that helps only in the 130th place is still changed" {
+  expect weight_for(`"rolls": 130, "nothing": 1, "entries": [{"item": "gem", "weight": 9}]`, "100")
+    > 9
+}
+
 test "more weight can make an item rarer" {
   entries = `"entries": [{"item": "gem", "count": "0-1"}, {"id": "sure", "item": "gem"}]`
   expect weight_for(entries, "60") == 4

@@ -53,6 +53,15 @@ test "an essential item that a mod removed can be unmarked" {
   expect driver.screen.contains("Saved override.json")
 }
 
+test "so can one that only the override marks" {
+  mark = `{"changes": [{"op": "set", "field": "essential", "item": "cake", "to": true}]}`
+  Fs.files["pack/override.json"] = copy mark.bytes
+  var driver = Driver("\t" + down.repeat(20) + "s")
+  expect driver.screen.contains("Not saved: no chest gives essential cake.")
+  driver.press("es")
+  expect driver.screen.contains("Saved override.json")
+}
+
 test "quitting asks about unsaved changes" {
   expect Driver("q").session.has_quit()
   expect Driver("9\r\x03").screen.contains("Save your changes")

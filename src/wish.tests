@@ -3,7 +3,7 @@ import ./comparison { Trend }
 import ./definition { Definition, Weight }
 import ./fraction { Fraction }
 import ./modded { Modded, item_names }
-import ./model { Modeled, agree, in_steps }
+import ./model { agree, in_steps }
 import ./samples { define }
 
 // A wish that's made in a generated pack.
@@ -89,24 +89,6 @@ test "a chance is in reach if it's between those of the lightest and heaviest we
     == (lowest.compare(trial.desired) < 0 and trial.desired.compare(highest) < 0)
 }
 
-// -1 for a fall and 1 for a rise, unless it's beyond the 100th place.
-fn modeled_move(before: Integer, after: Integer, ends: [Integer]) -> Int {
-  if agree(before, after, 100) and not ends.has(before) and not ends.has(after) { return 0 }
-  after.compare(before)
-}
-
-fn modeled_trend(before: Modeled, after: Modeled) -> Trend? {
-  zero = Integer.from_int(0)
-  chance = modeled_move(before.chance, after.chance, [zero, model.certain])
-  match (chance, modeled_move(before.average, after.average, [zero])) {
-    (-1, _) => :rarer
-    (1, _) => :likelier
-    (_, -1) => :fewer
-    (_, 1) => :more
-    else => none
-  }
-}
-
 test "the side effects are all that moves in any chest, with the rarer first" (seed: u64) {
   trial = Trial(seed)
   granted = trial.pack_with(trial.proposal.setting.to)
@@ -117,7 +99,7 @@ test "the side effects are all that moves in any chest, with the rarer first" (s
       if not before.chance.is_zero() { had.add(item) }
       if not after.chance.is_zero() { kept.add(item) }
       if chest == trial.chest and item == trial.item { continue }
-      expected.add((chest, item, modeled_trend(before, after) else continue))
+      expected.add((chest, item, model.trend(before, after) else continue))
     }
   }
 

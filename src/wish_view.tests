@@ -67,3 +67,13 @@ test "it says that nothing else becomes rarer only if that's so" {
   expect not driver.screen.contains("Nothing else") and driver.screen.count("rarer") == 2
   expect shows_rarer(driver, "diamond in {each("mineshaft", "shipwreck")}")
 }
+
+test "an item whose chance stays the same is shown by its average" {
+  Fs.files["pack/pack.json"] = concat([
+    `{"name": "Coins", "chests": ["chest"], "tables": {`,
+    `"purse": {"entries": [{"item": "amber"}, {"item": "coin"}]},`,
+    `"hoard": {"nothing": 1, "entries": [{"item": "coin", "count": 9}]},`,
+    `"chest": {"entries": [{"table": "purse"}, {"table": "hoard"}]}}}`,
+  ])
+  expect Driver("\t37.5{down}").screen.contains("fewer 2.50 → 1.50 coin in chest")
+}
