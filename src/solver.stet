@@ -72,7 +72,9 @@ pub fn solve(
   )
 
   var solution = search(desired, weight => forecast.chance_if(chest, item, place, weight))
-  if are_alike(solution.chance, forecast.odds(chest, item).chance, trusted_scale) {
+  current = forecast.odds(chest, item).chance
+  if are_alike(solution.chance, current, trusted_scale) {
+    solution.chance = current
     solution.weight = forecast.pack.tables[place.table].entries[place.entry].weight
   }
 

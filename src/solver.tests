@@ -86,6 +86,22 @@ test "a weight that can't help is left alone" {
     == 7
 }
 
+test "a weight that's left alone gives the chance that's shown, to its last rounded place" {
+  calls = `{"id": "a", "table": "t0"}, {"id": "b", "table": "t0"}, {"id": "c", "table": "t0"}`
+  forecast = Forecast(
+    linked(
+      `"t0": {"rolls": "0-2", "nothing": 2, "entries": [{"item": "gem", "weight": 2},`
+        + `{"id": "maybe", "item": "gem", "count": "0-1"}]},`
+        + `"t1": {"rolls": "1-2", "entries": [`
+        + calls
+        + "]},"
+        + `"chest": {"rolls": "1-2", "nothing": 2, "entries": [{"table": "t1", "weight": 2}]}`
+    )
+  )
+  found = solve(forecast, 2, "gem", Place { table: 0, entry: 1 }, Fraction(0))
+  expect found.weight == 1 and found.chance.compare(forecast.odds(2, "gem").chance) == 0
+}
+
 test "a weight that helps only in the 130th place is still changed" {
   expect weight_for(`"rolls": 130, "nothing": 1, "entries": [{"item": "gem", "weight": 9}]`, "100")
     > 9
