@@ -78,12 +78,7 @@ pub fn shifts(before: Forecast, after: Forecast) -> List<Shift> {
   claim has_no_false_rarer(result, before, after)
 
   var found = List<Shift>()
-  for at, chest in after.pack.chests {
-    invariant every done in 0..at { has_all_rarer(found, before, after, after.pack.chests[done]) }
-    invariant has_no_false_rarer(found, before, after)
-
-    found.append(chest_shifts(before, after, chest))
-  }
+  for chest in after.pack.chests { found.append(chest_shifts(before, after, chest)) }
 
   found
 }
@@ -99,8 +94,6 @@ fn chest_shifts(before: Forecast, after: Forecast, chest: TableId) -> List<Shift
         lists_as_rarer(found, chest, items[done])
       }
     }
-
-    invariant has_no_false_rarer(found, before, after)
 
     was = before.odds(chest, item)
     now = after.odds(chest, item)

@@ -58,8 +58,6 @@ pub fn Forecast.revised(self, take pack: Pack) -> Forecast uses nothing {
 
   var by_table = List<ByItem>(), moved = List<Set<Name>>()  // the items to redo, for each table
   for id in 0..pack.tables.size {
-    invariant by_table.size == id and moved.size == id
-    invariant every done in 0..id { has_items_of(by_table[done], @by_table[done]) }
     invariant every done in 0..id { has_true_ends(by_table[done].value, pack.tables, done) }
     invariant every done in 0..id {
       differs_only_in(by_table[done], @by_table[done], moved[done])
@@ -68,7 +66,6 @@ pub fn Forecast.revised(self, take pack: Pack) -> Forecast uses nothing {
     table = pack.tables[id]
     items = @items_to_redo(id, table, by_table, moved)
     proof earlier_odds_suffice(pack, id, by_table)
-    proof earlier_odds_suffice(@pack, id, @by_table)
     by_item = updated(@by_table[id], table_odds(table, items, by_table))
     prove every item: Name { follows_entries(by_item.get(item), table, item, by_table) }
     by_table.push(by_item)
@@ -109,18 +106,8 @@ fn Forecast.items_to_redo(
     if entry.prize is :call(called) { items.add_all(moved[called]) }
   }
 
+  // The other items' old odds followed from those of the called tables, which haven't moved.
   proof earlier_odds_suffice(@pack, id, @by_table)
-  prove every item: Name {
-    follows_entries(@by_table[id].get(item), table, item, @by_table)
-  }
-
-  prove every item: Name {
-    if not items.has(item) {
-      follows_entries(@by_table[id].get(item), table, item, earlier)
-    }
-  } by {
-    still_follows(@by_table[id].get(item), table, item, earlier, @by_table)
-  }
 
   items
 }

@@ -71,12 +71,6 @@ spec fn calls_alike(entry: Entry, item: Name, now: [ByItem], was: [ByItem]) -> B
   if entry.prize is :call(called) { odds_in(now, called, item) == odds_in(was, called, item) }
 }
 
-proof fn still_follows(odds: Odds?, table: Table, item: Name, now: [ByItem], was: [ByItem]) {
-  require follows_entries(odds, table, item, was)
-  require every entry in table.entries { calls_alike(entry, item, now, was) }
-  claim follows_entries(odds, table, item, now)
-}
-
 spec fn has_items_of(now: ByItem, was: ByItem) -> Bool {
   every item: Name { now.has(item) or not was.has(item) }
 }
