@@ -2,7 +2,7 @@
 // and counts in fixed steps of 2^-1024, so it can tell the odds of very rare items apart.
 import big { Integer }
 import ./comparison { Trend }
-import ./definition { Definition, Name }
+import ./definition { Definition, Name, Weight }
 import ./fraction { Fraction }
 
 const bits = 1024
@@ -100,4 +100,12 @@ pub fn trend(before: Modeled, after: Modeled) -> Trend? {
     (_, 1) => :more
     else => none
   }
+}
+
+pub fn reweighted(take pack: Definition, table: Name, name: Name, weight: Weight) -> Definition {
+  for edit entry in pack.tables[table].entries {
+    if entry.name() == name { entry.weight = weight }
+  }
+
+  pack
 }

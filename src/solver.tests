@@ -1,5 +1,7 @@
 import big { Integer }
+import ./definition { Definition }
 import ./draft { Draft }
+import ./model
 import ./samples { Sketch, Tiny, linked, typed }
 
 type Percent = Int where 0 <= it <= 100
@@ -15,6 +17,19 @@ fn gap(chance: Fraction, percent: Int) -> Integer {
 fn is_nearer(a: Fraction, b: Fraction, percent: Int) -> Bool {
   a_gap = gap(a, percent).mul(b.denominator.to_integer())
   a_gap.compare(gap(b, percent).mul(a.denominator.to_integer())) < 0
+}
+
+// Rounding can part two chances that are the same. The model has twice as many places.
+fn are_really_equal(
+  pack: Definition,
+  item: Name,
+  table: Name,
+  entry: Name,
+  weights: (Weight, Weight),
+) -> Bool {
+  first = model.odds(model.reweighted(pack, table, entry, weights.0), pack.chests[0], item)
+  second = model.odds(model.reweighted(pack, table, entry, weights.1), pack.chests[0], item)
+  model.agree(first.chance, second.chance, 300)
 }
 
 test "no other weight comes nearer" (
@@ -33,6 +48,7 @@ test "no other weight comes nearer" (
   found = solve(draft.after.value, chest, item, place, Fraction(percent, 100))
 
   table = draft.after.pack.tables[place.table]
+  entry = table.entries[place.entry].name
   for number in [
     0,
     1,
@@ -46,9 +62,10 @@ test "no other weight comes nearer" (
     Int(found.weight) + 1,
   ] {
     weight = u32.of(number) else continue
-    tried = typed(draft, :weight(table.name, table.entries[place.entry].name), "{weight}")
+    tried = typed(draft, :weight(table.name, entry), "{weight}")
     chance = tried.after.odds(chest, item).chance
     expect not is_nearer(chance, found.chance, percent)
+      or are_really_equal(draft.original.value, item, table.name, entry, (weight, found.weight))
     if weight == found.weight { expect chance.compare(found.chance) == 0 }
   }
 }
@@ -100,6 +117,17 @@ test "a weight that's left alone gives the chance that's shown, to its last roun
   )
   found = solve(forecast, 2, "gem", Place { table: 0, entry: 1 }, Fraction(0))
   expect found.weight == 1 and found.chance.compare(forecast.odds(2, "gem").chance) == 0
+}
+
+test "a weight is left alone if its entry is just as good a source as the rest of its table" {
+  tables = `"t0": {"rolls": "1-2", "nothing": 1, "entries": [{"item": "gem", "weight": 2},`
+    + `{"id": "a", "item": "gem", "count": "0-2"}, {"id": "b", "item": "gem", "count": "0-2"}]},`
+    + `"t1": {"rolls": "1-2", "nothing": 1, "entries": [{"item": "coin"},`
+    + `{"table": "t0", "weight": 2}, {"id": "a", "table": "t0", "weight": 2}]},`
+    + `"chest": {"rolls": "1-2", "nothing": 1, "entries": [{"table": "t1", "weight": 2},`
+    + `{"table": "t0"}, {"item": "gem", "count": "0-2"}]}`
+  forecast = Forecast(linked(tables))
+  expect solve(forecast, 2, "gem", Place { table: 0, entry: each(1, 2) }, Fraction(0)).weight == 1
 }
 
 test "a weight that helps only in the 130th place is still changed" {

@@ -51,12 +51,7 @@ fn Trial.new(seed: u64) -> Trial {
 }
 
 fn Trial.pack_with(self, weight: Weight) -> Definition {
-  var changed = copy @pack
-  for edit entry in changed.tables[@proposal.setting.table].entries {
-    if entry.name() == @proposal.setting.entry { entry.weight = weight }
-  }
-
-  changed
+  model.reweighted(@pack, @proposal.setting.table, @proposal.setting.entry, weight)
 }
 
 fn Trial.chance_with(self, weight: Weight) -> Integer {
