@@ -20,9 +20,9 @@
 - A change that doesn't fit, such as one to an entry that an earlier mod removed, stops the pack from opening. That goes for the override too.
 - A pack doesn't open if a link makes one of its own files the same file as override.json or comparison.txt.
 - A weight, a count or a number of rolls is at most 4,294,967,295. A typed percentage has at most 16 decimal places.
-- Odds are exact fractions until a denominator passes about 300 digits, and are then rounded to about 150 decimal places. A change beyond the 100th place isn't listed, unless it's to or from 0% or 100%.
+- Odds are exact fractions until a denominator passes about 300 digits, and are then rounded to about 150 decimal places. A change of less than 1 in 10^100 isn't listed, unless it's to or from 0% or 100%.
 - A wait of more than a billion chests reads ">1 billion".
-- If two weights are equally near a desired chance, one on each side, the larger wins. An entry keeps its weight if that already gives the chance that was found.
+- If two weights are equally near a desired chance, one on each side, the larger wins. An entry keeps its weight if that already gives the chance that was found, to 140 places, unless just one of the two is 0% or 100%.
 - A chance that's out of a weight's reach still gets the nearest weight, with a warning.
 - An item is "rarer" or "likelier" when its chance moves, and "fewer" or "more" when only its average does.
 - A field that's put back to its original value leaves the override.
