@@ -1,5 +1,7 @@
+import ./figures { percent, quantity }
 import ./pack { link }
 import ./samples { Sketch, linked, sketch_items }
+import ./tower { Level, stacked }
 
 // The model follows every way that a chest can be filled. A spread has the chance of ending up with
 // each quantity of one item.
@@ -93,4 +95,15 @@ test "the most rolls, nested twenty deep, are still short of certain" {
 
   chance = Forecast(linked(tables, chests: `"t20"`)).odds(20, "ruby").chance
   expect chance.compare(Fraction(999_999, 1_000_000)) > 0 and not chance.is_one()
+}
+
+test "as many levels of billions of rolls make up for levels of one in billions" {
+  levels = each(1, 17, 40)
+  rare = Level { nothing: u32.max_value() }
+  many = Level { rolls: Amount { least: u32.max_value(), most: u32.max_value() } }
+  forecast = Forecast(link(stacked(List.filled(levels, rare) + List.filled(levels, many))))
+
+  // That's one gem on average, which is found with a chance of 1 - 1/e.
+  odds = forecast.odds(forecast.pack.chests[0], "gem")
+  expect percent(odds.chance) == "63.21%" and quantity(odds.average) == "1.00"
 }
