@@ -29,6 +29,12 @@ pub spec fn Fraction.lead_over(self, other: Fraction) -> Int {
   @numerator.value() * other.denominator.value() - other.numerator.value() * @denominator.value()
 }
 
+// It differs from `numerator` / `denominator` by at most one part in 2^512 of that value.
+pub spec fn Fraction.approximates(self, numerator: Int, denominator: Int) -> Bool {
+  (@numerator.value() * denominator - numerator * @denominator.value()).abs() * big.power(2, 512)
+    <= numerator * @denominator.value()
+}
+
 // Returns -1, 0 or 1, as this is less than, equal to or greater than `other`.
 pub fn Fraction.compare(self, other: Fraction) -> Int {
   claim result == @lead_over(other).sign()
@@ -50,6 +56,10 @@ pub fn Fraction.is_near(self, other: Fraction, scale: Nat) -> Bool {
 }
 
 pub fn Fraction.times(self, other: Fraction) -> Fraction {
+  claim result.approximates(
+    @numerator.value() * other.numerator.value(),
+    @denominator.value() * other.denominator.value(),
+  )
   claim result.is_zero() == (@is_zero() or other.is_zero())
   claim if @is_at_most_one() and other.is_at_most_one() {
     result.is_at_most_one() and result.is_one() == (@is_one() and other.is_one())
@@ -61,6 +71,11 @@ pub fn Fraction.times(self, other: Fraction) -> Fraction {
 // The weighted average of two fractions.
 pub fn blend(a: Fraction, a_weight: Int, b: Fraction, b_weight: Int) -> Fraction {
   require a_weight >= 0, b_weight >= 0, a_weight > 0 or b_weight > 0
+  claim result.approximates(
+    a.numerator.value() * b.denominator.value() * a_weight
+      + b.numerator.value() * a.denominator.value() * b_weight,
+    a.denominator.value() * b.denominator.value() * (a_weight + b_weight),
+  )
   claim result.is_zero() == ((a_weight == 0 or a.is_zero()) and (b_weight == 0 or b.is_zero()))
   claim if a.is_at_most_one() and b.is_at_most_one() {
     result.is_at_most_one()
@@ -103,6 +118,7 @@ pub fn Fraction.round_scaled(self, scale: Nat) -> Nat {
 
 fn shortened(take numerator: Nat, take denominator: Nat) -> Fraction {
   proved require denominator.value() > 0
+  claim result.approximates(numerator.value(), denominator.value())
   claim result.is_zero() == (numerator.value() == 0)
   claim result.is_one() == (numerator.value() == denominator.value())
   claim result.is_at_most_one() == (numerator.value() <= denominator.value())

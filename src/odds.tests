@@ -1,7 +1,7 @@
 import ./figures { percent, quantity }
 import ./pack { link }
 import ./samples { Sketch, linked, sketch_items }
-import ./tower { Level, stacked }
+import ./tower { Level, any_levels, has_digits_of, stacked }
 
 // The model follows every way that a chest can be filled. A spread has the chance of ending up with
 // each quantity of one item.
@@ -106,4 +106,13 @@ test "as many levels of billions of rolls make up for levels of one in billions"
   // That's one gem on average, which is found with a chance of 1 - 1/e.
   odds = forecast.odds(forecast.pack.chests[0], "gem")
   expect percent(odds.chance) == "63.21%" and quantity(odds.average) == "1.00"
+}
+
+test "at any depth, the odds are right to 140 significant digits" (seed: u64) {
+  levels = any_levels(seed)
+  forecast = Forecast(link(stacked(levels)))
+  for id, real in tower.modeled(levels) {
+    odds = forecast.odds(id, "gem")
+    expect has_digits_of(odds.chance, real.chance) and has_digits_of(odds.average, real.average)
+  }
 }
