@@ -18,8 +18,8 @@ pub fn at_least_once(each_try: Chance, tries: Amount) -> Chance {
   claim result.is_zero() == (each_try.is_zero() or tries.most == 0)
   claim result.is_one() == (each_try.is_one() and tries.least > 0)
 
-  miss = each_try.complement()
-  power(miss, tries.least).times(average_power(miss, tries.choices())).complement()
+  // This doesn't multiply the chances of missing, since rounding those would lose a tiny chance.
+  in_tries(each_try, tries.least).either(in_fewer_tries(each_try, tries.choices()))
 }
 
 // The fewest tries after which the chance of a success is at least `confidence`. It's none if
@@ -47,27 +47,31 @@ pub fn likely_wait(each_try: Chance, confidence: Chance) -> Int? {
   if misses < longest_wait { misses + 1 } else { none }
 }
 
-fn power(base: Chance, exponent: Size) -> Chance {
-  claim result.is_zero() == (base.is_zero() and exponent > 0)
-  claim result.is_one() == (base.is_one() or exponent == 0)
+// The chance of a success in `count` tries.
+fn in_tries(each_try: Chance, count: Size) -> Chance {
+  claim result.is_zero() == (each_try.is_zero() or count == 0)
+  claim result.is_one() == (each_try.is_one() and count > 0)
 
-  if exponent == 0 { return Fraction(1) }
-  if exponent == 1 { return base }
-  pairs = power(base.times(base), exponent / 2)
-  if exponent % 2 == 0 { pairs } else { pairs.times(base) }
+  if count == 0 { return Fraction(0) }
+  if count == 1 { return each_try }
+  in_pairs = in_tries(each_try.either(each_try), count / 2)
+  if count % 2 == 0 { in_pairs } else { in_pairs.either(each_try) }
 }
 
-// The average of the first `count` powers of `base`, starting with its power 0. It doesn't use the
-// formula for a geometric series, whose division would magnify any rounding.
-fn average_power(base: Chance, count: Size) -> Chance {
-  require count >= 1
-  claim not result.is_zero()
-  claim result.is_one() == (base.is_one() or count == 1)
+// The same, when each number of tries below `limit` is equally likely. It doesn't use the formula
+// for a geometric series, whose subtraction and division would magnify any rounding.
+fn in_fewer_tries(each_try: Chance, limit: Size) -> Chance {
+  require limit >= 1
+  claim result.is_zero() == (each_try.is_zero() or limit == 1)
+  claim not result.is_one()
 
-  if count == 1 { return Fraction(1) }
-  if count % 2 == 1 {
-    return blend(Fraction(1), 1, base.times(average_power(base, count - 1)), count - 1)
+  if limit == 1 { return Fraction(0) }
+
+  // There's either no try at all, or a first one and then fewer than `limit - 1`.
+  if limit % 2 == 1 {
+    return blend(Fraction(0), 1, each_try.either(in_fewer_tries(each_try, limit - 1)), limit - 1)
   }
 
-  blend(Fraction(1), 1, base, 1).times(average_power(base.times(base), count / 2))
+  // There are some pairs of tries, and half of the time one more.
+  blend(Fraction(0), 1, each_try, 1).either(in_fewer_tries(each_try.either(each_try), limit / 2))
 }

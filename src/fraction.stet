@@ -2,7 +2,9 @@
 //
 // Each level of nested rolls multiplies the length of an exact chance, so a few levels could take
 // billions of digits. A fraction is therefore exact only until its denominator passes
-// `max_exact_bits`. It's then rounded, in a way that never makes it 0 or 1.
+// `max_exact_bits`. It's then rounded, in a way that never makes it 0 or 1, and that keeps
+// `rounded_bits` significant bits however small it is, since many rolls can make a tiny chance
+// large.
 import big { Nat }
 
 const max_exact_bits = 1024
@@ -68,6 +70,27 @@ pub fn Fraction.times(self, other: Fraction) -> Fraction {
   shortened(@numerator.mul(other.numerator), @denominator.mul(other.denominator))
 }
 
+// The chance that at least one of two independent events happens, given the chance of each.
+pub fn Fraction.either(self, other: Fraction) -> Fraction {
+  require @is_at_most_one(), other.is_at_most_one()
+  claim result.approximates(
+    @numerator.value() * other.denominator.value()
+      + other.numerator.value() * @denominator.value()
+      - @numerator.value() * other.numerator.value(),
+    @denominator.value() * other.denominator.value(),
+  )
+  claim result.is_at_most_one()
+  claim result.is_zero() == (@is_zero() and other.is_zero())
+  claim result.is_one() == (@is_one() or other.is_one())
+
+  neither = Fraction {
+    numerator: @complement().numerator.mul(other.complement().numerator),
+    denominator: @denominator.mul(other.denominator),
+  }
+
+  shortened(neither.complement().numerator, neither.denominator)
+}
+
 // The weighted average of two fractions.
 pub fn blend(a: Fraction, a_weight: Int, b: Fraction, b_weight: Int) -> Fraction {
   require a_weight >= 0, b_weight >= 0, a_weight > 0 or b_weight > 0
@@ -124,14 +147,25 @@ fn shortened(take numerator: Nat, take denominator: Nat) -> Fraction {
   claim result.is_at_most_one() == (numerator.value() <= denominator.value())
 
   if denominator.bit_length() <= max_exact_bits { return Fraction { numerator, denominator } }
+  if numerator.is_zero() { return Fraction(0) }
 
   // A value that lies between two steps goes halfway between them, and so stays off 0 and 1.
-  steps_in_one = nat(1).shl(rounded_bits)
+  leading_zeros = max(denominator.bit_length() - numerator.bit_length(), 0)
+  steps_in_one = nat(1).shl(leading_zeros + rounded_bits)
   steps = numerator.mul(steps_in_one).div_rem(denominator) else panic("a denominator isn't zero")
   proof quotient_keeps_order(
     numerator.value(),
     denominator.value(),
     steps_in_one.value(),
+    steps.quotient.value(),
+    steps.remainder.value(),
+  )
+  proof leading_zeros_suffice(numerator, denominator, leading_zeros)
+  proof big.exponents_add(2, leading_zeros, rounded_bits)
+  proof half_step_is_small(
+    numerator.value(),
+    denominator.value(),
+    big.power(2, leading_zeros),
     steps.quotient.value(),
     steps.remainder.value(),
   )
@@ -150,6 +184,24 @@ proof fn scaling_keeps_order(a: Int, b: Int, factor: Int) {
 proof fn quotient_keeps_order(a: Int, b: Int, scale: Int, quotient: Int, remainder: Int) {
   require scale > 0, 0 <= remainder < b, a * scale == quotient * b + remainder
   claim (quotient < scale) == (a < b) and (quotient == scale and remainder == 0) == (a == b)
+}
+
+proof fn leading_zeros_suffice(a: Nat, b: Nat, zeros: Int) {
+  require a.value() > 0, zeros >= 0, zeros >= b.bit_length() - a.bit_length()
+  claim b.value() <= 2 * a.value() * big.power(2, zeros)
+
+  big.exponents_add(2, a.bit_length(), zeros)
+  big.power_of_two_is_monotonic(b.bit_length(), a.bit_length() + zeros)
+  prove big.power(2, a.bit_length()) <= 2 * a.value()
+}
+
+// If a/b times `lift` is at least a half, then half a step is at most one part in 2^512 of a/b.
+proof fn half_step_is_small(a: Int, b: Int, lift: Int, quotient: Int, remainder: Int) {
+  require 0 <= remainder < b, b <= 2 * a * lift
+  require a * (lift * big.power(2, 512)) == quotient * b + remainder
+  claim ((2 * quotient + min(remainder, 1)) * b - a * (2 * lift * big.power(2, 512))).abs()
+      * big.power(2, 512)
+    <= a * (2 * lift * big.power(2, 512))
 }
 
 pub proof fn order_is_transitive(a: Fraction, b: Fraction, c: Fraction) {

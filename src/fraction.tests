@@ -18,10 +18,17 @@ expect Fraction(1, 3).complement().compare(Fraction(4, 6)) == 0
 expect Fraction(1, 8).round_scaled(nat(100)) == nat(13)
 expect Fraction(1, 3).round_scaled(nat(100)) == nat(33)
 
-test "a tiny fraction stays short, and never becomes zero" {
-  tiny = squared(Fraction(1, 3), 100)
-  expect tiny.denominator.bit_length() <= max_exact_bits
+test "a tiny fraction keeps few digits after its zeros, and never becomes zero" {
+  tiny = squared(Fraction(1, 3), 14)
+  expect tiny.numerator.bit_length() <= max_exact_bits
   expect not tiny.is_zero() and not tiny.complement().is_one()
+}
+
+test "a chance that's nearly certain stays short, and never becomes one" {
+  var likely = Fraction(2, 3)
+  for _ in 0..100 { likely = likely.either(likely) }
+  expect likely.denominator.bit_length() <= max_exact_bits
+  expect not likely.is_one() and not likely.complement().is_zero()
 }
 
 test "a rounded fraction is right to 140 places" {
