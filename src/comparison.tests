@@ -1,6 +1,8 @@
+import ./amount { Amount }
 import ./modded { Modded, item_names }
 import ./model
 import ./samples { define, typed }
+import ./tower { Level, stacked }
 
 const tables = `"gems": {"entries": [{"item": "opal"}, {"item": "ruby"}]},`
   + `"chest": {"entries": [{"table": "gems"}, {"item": "bread"}]},`
@@ -96,4 +98,16 @@ test "rounding isn't a change, even to a chance whose 101st and last digit is 5"
 
 test "nor is it a change to an average of exactly 1" {
   expect trend(with_average(Fraction(1)), with_average(tiny(150).complement())) is none
+}
+
+test "nor is it a change to an average of sixty digits" {
+  most = Level { rolls: Amount { least: u32.max_value(), most: u32.max_value() } }
+  levels = List.filled(40, Level { weight: 6, nothing: 1 }) + List.filled(7, most)
+  var draft = Draft(stacked(levels))
+  for at in 1..40 {
+    draft = typed(draft, :nothing("t{at}"), "100000000")
+    draft = typed(draft, :weight("t{at}", "t{at - 1}"), "600000000")
+  }
+
+  expect shifts(draft.before.value, draft.after.value).map(shift => shift.trend) == []
 }
