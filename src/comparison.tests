@@ -2,7 +2,7 @@ import ./amount { Amount }
 import ./modded { Modded, item_names }
 import ./model
 import ./samples { define, typed }
-import ./tower { Level, stacked }
+import ./tower { Level, any_levels, stacked }
 
 const tables = `"gems": {"entries": [{"item": "opal"}, {"item": "ruby"}]},`
   + `"chest": {"entries": [{"table": "gems"}, {"item": "bread"}]},`
@@ -110,4 +110,24 @@ test "nor is it a change to an average of sixty digits" {
   }
 
   expect shifts(draft.before.value, draft.after.value).map(shift => shift.trend) == []
+}
+
+test "at any depth, scaling weights changes no odds, and one more gem does" (seed: u64) {
+  // A lighter weight of nothing makes for a larger average.
+  lightening = each(0, 28)
+  levels = any_levels(seed).map(level => Level { ..level, nothing: level.nothing >> lightening })
+  draft = Draft(stacked(levels))
+  scaled = levels.map(level => {
+    factor = u32.max_value() / max(level.weight, level.nothing)
+    Level { ..level, weight: level.weight * factor, nothing: level.nothing * factor }
+  })
+
+  expect shifts(draft.after.value, Draft(stacked(scaled)).after.value).map(shift => shift.trend)
+    == []
+
+  // The change is the whole of the average, so it's listed unless that's beyond the 100th place.
+  doubled = typed(draft, :count("t0", "gem"), "2")
+  average = draft.after.odds(levels.size - 1, "gem").average
+  expect shifts(draft.after.value, doubled.after.value).map(shift => shift.trend is :more)
+    == if average.compare(tiny(100)) >= 0 { [true] } else { [] }
 }
