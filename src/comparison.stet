@@ -6,7 +6,7 @@ import ./definition { Name }
 import ./draft { Draft }
 import ./field { Field, value_text }
 import ./figures { percent, quantity, usual_wait }
-import ./fraction { Fraction }
+import ./fraction { Fraction, trusted_scale }
 import ./odds { Forecast, Odds }
 import ./pack { TableId }
 
@@ -69,6 +69,7 @@ pub fn trend(before: Odds, after: Odds) -> Trend? {
   }
 
   if before.average.is_near(after.average, noticeable_scale) { return none }
+  if before.average.is_relatively_near(after.average, trusted_scale) { return none }
   if after.average.compare(before.average) < 0 { :fewer } else { :more }
 }
 

@@ -10,6 +10,9 @@ import big { Nat }
 const max_exact_bits = 1024
 const rounded_bits = 512
 
+// Two ways to the same value may be rounded differently, by less than one part in this.
+pub const trusted_scale = Nat.from_u64(10).pow(140)
+
 // It isn't kept in lowest terms, so use `compare` and not `==`.
 pub type Fraction { pub readonly numerator: Nat, pub readonly denominator: Nat }
   claim @denominator.value() > 0
@@ -52,9 +55,21 @@ pub fn Fraction.is_near(self, other: Fraction, scale: Nat) -> Bool {
         < @denominator.value() * other.denominator.value())
 
   if @is_zero() != other.is_zero() { return false }
+  @gap(other).mul(scale).compare(@denominator.mul(other.denominator)) < 0
+}
+
+// Whether `other` differs from this fraction by less than one part in `scale`.
+pub fn Fraction.is_relatively_near(self, other: Fraction, scale: Nat) -> Bool {
+  claim result
+    == (@lead_over(other).abs() * scale.value() < @numerator.value() * other.denominator.value())
+
+  @gap(other).mul(scale).compare(@numerator.mul(other.denominator)) < 0
+}
+
+// How far apart the two are, times both of their denominators.
+fn Fraction.gap(self, other: Fraction) -> Nat {
   mine = @numerator.mul(other.denominator).to_integer()
-  gap = mine.sub(other.numerator.mul(@denominator).to_integer()).magnitude
-  gap.mul(scale).compare(@denominator.mul(other.denominator)) < 0
+  mine.sub(other.numerator.mul(@denominator).to_integer()).magnitude
 }
 
 pub fn Fraction.times(self, other: Fraction) -> Fraction {

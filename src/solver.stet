@@ -1,15 +1,11 @@
 // Finds the whole-number weight that comes nearest to a desired chance.
-import big { Nat }
 import ./chance { Chance, are_alike }
 import ./definition { Name, Weight }
-import ./fraction { Fraction, blend, order_is_transitive }
+import ./fraction { Fraction, blend, order_is_transitive, trusted_scale }
 import ./odds { Forecast }
 import ./pack { Place, TableId }
 
 const heaviest: Weight = u32.max_value()
-
-// Long fractions are rounded, so two ways to the same chance may differ beyond this place.
-const trusted_scale = Nat.from_u64(10).pow(140)
 
 // `lowest` and `highest` are the limits of what any weight could give.
 pub data Solution { weight: Weight, chance: Chance, lowest: Chance, highest: Chance }
