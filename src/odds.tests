@@ -1,7 +1,7 @@
-import ./figures { percent, quantity }
+import ./figures { percent, quantity, unlucky_wait }
 import ./pack { link }
 import ./samples { Sketch, linked, sketch_items }
-import ./tower { Level, any_levels, has_digits_of, stacked }
+import ./tower { Level, any_levels, has_digits_of, relayed, stacked }
 
 // The model follows every way that a chest can be filled. A spread has the chance of ending up with
 // each quantity of one item.
@@ -115,4 +115,11 @@ test "at any depth, the odds are right to 140 significant digits" (seed: u64) {
     odds = forecast.odds(id, "gem")
     expect has_digits_of(odds.chance, real.chance) and has_digits_of(odds.average, real.average)
   }
+}
+
+test "nine players in ten find a 90% item in one chest, even when its chance is rounded" {
+  weights: List<Weight> = [1, 12]
+  relays = List.filled(8, weights)
+  forecast = Forecast(link(relayed(Level { weight: 9, nothing: 1 }, relays)))
+  expect unlucky_wait(forecast.odds(relays.size, "gem").chance) == "1"
 }

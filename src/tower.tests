@@ -89,3 +89,18 @@ pub fn has_digits_of(value: Fraction, real: Integer) -> Bool {
   steps = quotient(value.numerator.shl(bits).to_integer(), value.denominator.to_integer())
   steps.sub(real).abs().mul(Integer.from_int(10).pow(140)).compare(real) < 0
 }
+
+// Like `stacked`, for one level and then tables whose entries all call the one before. Those have
+// the first level's odds, in ever longer fractions.
+pub fn relayed(first: Level, relays: [List<Weight>]) -> Definition {
+  var pack = stacked([first] + List.filled(relays.size, Level {}))
+  for at, weights in relays {
+    pack.tables["t{at + 1}"].entries = List.filled_by(weights.size, way => Entry {
+      id: "e{way}",
+      table: "t{at}",
+      weight: weights[way],
+    })
+  }
+
+  pack
+}

@@ -1,10 +1,11 @@
 import big { Integer, Nat }
 import ./comparison { Trend }
-import ./definition { Definition, Weight }
+import ./definition { Definition, Entry, Weight }
 import ./fraction { Fraction }
 import ./modded { Modded, item_names }
 import ./model { agree, in_steps }
 import ./samples { define }
+import ./tower { Level, relayed }
 
 // A wish that's made in a generated pack.
 data Trial {
@@ -148,4 +149,17 @@ test "a weight that can't help is left alone, even when the odds are rounded" {
     + `"chest": {"rolls": "1-300", "nothing": 999, "entries": [{"table": "gems"}]}`
   proposal = wish_for(Draft(define(tables)), each("1", "99"))
   expect proposal.setting.to == 7 and proposal.side_effects.is_empty()
+}
+
+// The chest gets one more entry, which always gives a gem.
+fn with_sure_gem(take pack: Definition) -> Draft {
+  pack.tables[pack.chests[0]].entries.push(Entry { item: "gem" })
+  Draft(pack)
+}
+
+test "the very chance that a weight of 0 gives is in reach, even when it's rounded" {
+  weights: List<Weight> = [1, 2, 3]
+  relays = List.filled(5, weights)
+  proposal = wish_for(with_sure_gem(relayed(Level { weight: 9, nothing: 1 }, relays)), "90")
+  expect proposal.setting.to == 0 and proposal.is_in_reach()
 }
