@@ -1,6 +1,9 @@
 import big { Integer, Nat }
+import random
+import ./amount { Amount }
 import ./comparison { Trend }
 import ./definition { Definition, Entry, Weight }
+import ./figures { unlucky_wait, usual_wait }
 import ./fraction { Fraction }
 import ./modded { Modded, item_names }
 import ./model { agree, in_steps }
@@ -151,15 +154,40 @@ test "a weight that can't help is left alone, even when the odds are rounded" {
   expect proposal.setting.to == 7 and proposal.side_effects.is_empty()
 }
 
-// The chest gets one more entry, which always gives a gem.
-fn with_sure_gem(take pack: Definition) -> Draft {
-  pack.tables[pack.chests[0]].entries.push(Entry { item: "gem" })
+// The chest gets one more entry, which gives `gems` gems.
+fn with_entry(take pack: Definition, gems: u32) -> Draft {
+  count = Amount { least: gems, most: gems }
+  pack.tables[pack.chests[0]].entries.push(Entry { item: "gem", count })
   Draft(pack)
 }
 
 test "the very chance that a weight of 0 gives is in reach, even when it's rounded" {
   weights: List<Weight> = [1, 2, 3]
   relays = List.filled(5, weights)
-  proposal = wish_for(with_sure_gem(relayed(Level { weight: 9, nothing: 1 }, relays)), "90")
+  proposal = wish_for(with_entry(relayed(Level { weight: 9, nothing: 1 }, relays), 1), "90")
   expect proposal.setting.to == 0 and proposal.is_in_reach()
+}
+
+type Tenths = u32 where 1 <= it <= 9
+
+test "tables that only pass a chance on change neither its waits nor its reach" (
+  tenths: Tenths,
+  seed: u64,
+) {
+  var rng = random.new(seed)
+  relays = List.filled_by(10, _ => List.filled_by(3, _ => u32(rng.between(1, 100))))
+  pack = relayed(Level { weight: tenths, nothing: 10 - tenths }, relays)
+
+  draft = Draft(pack)
+  for table in 0..=relays.size {
+    (chance, exact) = (draft.after.odds(table, "gem").chance, Fraction(tenths, 10))
+    expect usual_wait(chance) == usual_wait(exact) and unlucky_wait(chance) == unlucky_wait(exact)
+  }
+
+  // With a weight of 0 the new entry leaves the chance as it was. Any other moves it one way.
+  for (gems, beyond) in [(1, tenths * 10 - 1), (0, tenths * 10 + 1)] {
+    widened = with_entry(pack, u32(gems))
+    expect wish_for(widened, "{tenths * 10}").is_in_reach()
+    expect not wish_for(widened, "{beyond}").is_in_reach()
+  }
 }
