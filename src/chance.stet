@@ -1,7 +1,7 @@
 // What becomes of a chance when it's tried many times.
 import big { Nat }
 import ./amount { Amount }
-import ./fraction { Fraction, blend }
+import ./fraction { Fraction, blend, trusted_scale }
 
 pub type Chance = Fraction where it.is_at_most_one()
 
@@ -11,6 +11,16 @@ pub const longest_wait = 1_000_000_000
 // Whether two chances are less than 1/`scale` apart. An impossible or certain one is like no other.
 pub fn are_alike(a: Chance, b: Chance, scale: Nat) -> Bool {
   a.is_one() == b.is_one() and a.is_near(b, scale)
+}
+
+// Whether two chances are the same, as far as can be told after rounding.
+pub fn are_same(a: Chance, b: Chance) -> Bool {
+  claim result
+    == (a.is_zero() == b.is_zero()
+      and a.is_one() == b.is_one()
+      and a.lead_over(b).abs() * big.power(10, 140) < a.denominator.value() * b.denominator.value())
+
+  are_alike(a, b, trusted_scale)
 }
 
 // The chance of at least one success, when the number of tries is drawn from `tries`.
@@ -44,7 +54,9 @@ pub fn likely_wait(each_try: Chance, confidence: Chance) -> Int? {
     }
   }
 
-  if misses < longest_wait { misses + 1 } else { none }
+  // Rounding may have put a run that's just enough on the wrong side.
+  tries = if are_same(all_missed, allowed_miss) { misses } else { misses + 1 }
+  if tries <= longest_wait { tries } else { none }
 }
 
 // The chance of a success in `count` tries.

@@ -1,7 +1,7 @@
 // Finds the whole-number weight that comes nearest to a desired chance.
-import ./chance { Chance, are_alike }
+import ./chance { Chance, are_same }
 import ./definition { Name, Weight }
-import ./fraction { Fraction, blend, order_is_transitive, trusted_scale }
+import ./fraction { Fraction, blend, order_is_transitive }
 import ./odds { Forecast }
 import ./pack { Place, TableId }
 
@@ -11,7 +11,14 @@ const heaviest: Weight = u32.max_value()
 pub data Solution { weight: Weight, chance: Chance, lowest: Chance, highest: Chance }
 
 pub fn Solution.reaches(self, desired: Chance) -> Bool {
-  @lowest.compare(desired) <= 0 and desired.compare(@highest) <= 0
+  (@lowest.compare(desired) <= 0 and desired.compare(@highest) <= 0)
+    or are_same(desired, @lowest)
+    or are_same(desired, @highest)
+}
+
+// The ends may have been rounded.
+spec fn is_in_range(chance: Chance, a: Chance, b: Chance) -> Bool {
+  is_between(chance, a, b) or are_same(chance, a) or are_same(chance, b)
 }
 
 // The ends count, and can be in either order.
@@ -61,7 +68,7 @@ pub fn solve(
   place: Place,
   desired: Chance,
 ) -> Solution {
-  claim result.reaches(desired) == is_between(
+  claim result.reaches(desired) == is_in_range(
     desired,
     forecast.chance_if(chest, item, place, 0),
     forecast.chance_if(chest, item, place, u32.max_value()),
@@ -69,7 +76,7 @@ pub fn solve(
 
   var solution = search(desired, weight => forecast.chance_if(chest, item, place, weight))
   current = forecast.odds(chest, item).chance
-  if are_alike(solution.chance, current, trusted_scale) {
+  if are_same(solution.chance, current) {
     solution.chance = current
     solution.weight = forecast.pack.tables[place.table].entries[place.entry].weight
   }
@@ -81,10 +88,10 @@ pub fn solve(
 // follows. So bisection works. The chance falls if the table's other entries are the better source.
 fn search(desired: Chance, chance_at: fn(Weight) -> Chance) -> Solution {
   claim result.chance == chance_at(result.weight)
-  claim result.reaches(desired) == is_between(desired, chance_at(0), chance_at(heaviest))
+  claim result.reaches(desired) == is_in_range(desired, chance_at(0), chance_at(heaviest))
 
-  // A chance that's in reach is met, or else is passed by one step up or down.
-  claim if result.reaches(desired) {
+  // A chance that's between the ends is met, or else is passed by one step up or down.
+  claim if is_between(desired, chance_at(0), chance_at(heaviest)) {
     desired.compare(result.chance) == 0
       or (result.weight > 0 and is_between(desired, chance_at(result.weight - 1), result.chance))
       or (result.weight < heaviest
