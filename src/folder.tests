@@ -167,6 +167,25 @@ test "so is a file of the pack that's a link to one that's saved" {
   expect refusal() == "{file} is the same file as {output}, which a save replaces"
 }
 
+test "an override that's a link to the comparison is refused, since a save would lose it" {
+  file_details.make_symlink("comparison.txt", "pack/override.json")
+  expect refusal() == "override.json is a link to a file that's missing"
+
+  put_change("comparison.txt", "")
+  expect refusal() == "override.json is the same file as comparison.txt, which a save replaces"
+}
+
+test "a link that's made while the pack is open doesn't let a save change a mod" {
+  var opened = open("pack")
+  file_details.make_symlink("mods/hard_times.json", "pack/override.json")
+  mod = Fs.files["pack/mods/hard_times.json"]
+
+  // This is what's seen once the curator agrees to replace an override that has changed.
+  opened.override_bytes = mod
+  save("pack", opened.draft, edit opened.override_bytes) catch _ {}
+  expect Fs.files["pack/mods/hard_times.json"] == mod
+}
+
 test "a comparison that's a broken link doesn't stop the pack from opening" {
   file_details.make_symlink("comparison.txt", "pack/comparison.txt")
   expect refusal() == "opened"
