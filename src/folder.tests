@@ -191,6 +191,45 @@ test "a comparison that's a broken link doesn't stop the pack from opening" {
   expect refusal() == "opened"
 }
 
+// `to` is where the file links to, or else "missing" or "plain".
+fn plant(file: Str, to: Str) {
+  match to {
+    "missing" => {}
+    "plain" => put_change(file, "")
+    else => file_details.make_symlink(system.any_path(to), system.any_path("pack/{file}"))
+  }
+}
+
+test "whatever links where, and whenever, a save reads back and leaves the pack's files alone" {
+  run_as_written()
+  mod = "mods/hard_times.json"
+  override_to = each("missing", "plain", "comparison.txt", "spare.json", mod, "pack.json")
+  comparison_to = each("missing", "plain", "override.json", "spare.json", mod)
+  spare_to = each("missing", "plain", "comparison.txt", mod)
+  draft = typed(open("pack").draft, diamond, "7")
+
+  plant("override.json", override_to)
+  plant("comparison.txt", comparison_to)
+  plant("spare.json", spare_to)
+  is_opened = refusal() == "opened"
+
+  // The curator agrees to replace whatever is there.
+  var seen = read_override("pack") catch _ { none }, is_saved = true
+  save("pack", draft, edit seen) catch _ { is_saved = false }
+
+  for name, bytes in example_disk().files { expect Fs.files[name] == bytes }
+  if is_opened { expect is_saved }
+  if is_saved {
+    expect open("pack").draft == draft
+    expect io.read_text("pack/comparison.txt") == comparison.report(draft)
+  }
+
+  // A link is no reason to refuse, unless it leads to a file that has another use.
+  has_own_file =
+    override_to is "missing" | "plain" or (override_to, spare_to) == ("spare.json", "plain")
+  if has_own_file and comparison_to is "missing" | "plain" { expect is_opened }
+}
+
 test "nothing is written while an essential item is lost" {
   expect tune(:rolls("relics"), "0") fails NotSaved.essentials_lost(["portal_key"])
   expect Fs.files == example_disk().files
