@@ -163,6 +163,7 @@ pub fn App.save(edit self) -> Bool {
       :essentials_lost(items) =>
         @notice = :problem("Not saved: no chest gives essential {items.join(", ")}.")
       :changed_elsewhere(bytes) => @dialog = :replace_override(bytes)
+      :bad_link(message) => @notice = :problem("Not saved: {message}.")
       :failed(error) => {
         @notice = :problem("The save didn't finish: {error.unquoted()}")
         if @is_unsaved() { @saved = none }

@@ -1,4 +1,5 @@
 // The files in a pack's folder.
+import file_details
 import io
 import json
 import ./comparison
@@ -23,6 +24,7 @@ pub data Unusable { message: Text }
 
 fn override_path(folder: Path) -> Path { "{folder}/override.json" }
 fn comparison_path(folder: Path) -> Path { "{folder}/comparison.txt" }
+fn mod_file(name: Name) -> Text { "mods/{name}.json" }
 
 // Reads the pack, applies its mods in order, and then any override.
 pub fn open(folder: Path) -> Opened fails Unusable uses files.read {
@@ -30,9 +32,11 @@ pub fn open(folder: Path) -> Opened fails Unusable uses files.read {
     fail Unusable { message: "pack.json: {describe(e)}" }
   }
 
+  check_links(folder, source.mods)
+
   var applied = List<(Name, Mod)>()
   for name in copy source.mods {
-    file = "mods/{name}.json"
+    file = mod_file(name)
     mod = mods.parse(read(folder, file)) catch json.Error(e) {
       fail Unusable { message: "{file}: {describe(e)}" }
     }
@@ -66,6 +70,7 @@ pub fn open(folder: Path) -> Opened fails Unusable uses files.read {
 pub type NotSaved =
   | essentials_lost(List<Name>)
   | changed_elsewhere(List<u8>?)  // This is what the override file holds now.
+  | bad_link(message: Text)
   | failed(io.Error)
 
 // Saves the override and the comparison. `seen` is what the override file should hold, so that
@@ -79,6 +84,7 @@ pub fn save(folder: Path, draft: Draft, edit seen: List<u8>?) fails NotSaved {
 
   {
     _lock = io.lock("{folder}/", wait: lock_wait)
+    check_links(folder, draft.original.mods) catch e { fail NotSaved.bad_link(e.message) }
     current = read_override(folder)
     if current != seen { fail NotSaved.changed_elsewhere(current) }
     write_files(folder, draft, edit seen)
@@ -111,30 +117,48 @@ fn describe(error: json.Error) -> Text {
   if error.path.is_empty() { "{error}" } else { "{error.path}: {error.reason}" }
 }
 
+fn path_of(folder: Path, file: Str) -> Path {
+  folder.inside(file) else fail Unusable { message: "{file} isn't in the pack's folder" }
+}
+
 fn read(folder: Path, file: Str) -> List<u8> {
-  path = folder.inside(file) else fail Unusable { message: "{file} isn't in the pack's folder" }
+  io.read(path_of(folder, file)) catch io.Error(e) { fail Unusable { message: e.unquoted() } }
+}
+
+// Fails if a link could make a save replace one of the pack's own files, or the override that it
+// has just written.
+fn check_links(folder: Path, mod_names: [Name]) fails Unusable {
   {
-    if output_at(folder, path) is some(output) {
-      fail Unusable { message: "{file} is the same file as {output}, which a save replaces" }
+    for file in ["pack.json"] + mod_names.map(name => mod_file(name)) {
+      path = path_of(folder, file)
+      if io.is_same_file(path, override_path(folder)) { fail replaced(file, "override.json") }
+      if is_comparison(folder, path) { fail replaced(file, "comparison.txt") }
     }
 
-    io.read(path)
+    path = override_path(folder)
+    if file_details.metadata(path, follow: false)?.kind != :link { return }
+
+    // The missing file could be the comparison.
+    if io.stat(path) is none {
+      fail Unusable { message: "override.json is a link to a file that's missing" }
+    }
+
+    if is_comparison(folder, path) { fail replaced("override.json", "comparison.txt") }
   } catch io.Error(e) {
     fail Unusable { message: e.unquoted() }
   }
 }
 
-// Which of a save's two files is the same as the one at `path`, because of a link.
-fn output_at(folder: Path, path: Path) -> Text? {
-  if io.is_same_file(path, override_path(folder)) { return "override.json" }
+fn replaced(file: Str, output: Str) -> Unusable {
+  Unusable { message: "{file} is the same file as {output}, which a save replaces" }
+}
 
-  // If the comparison is a link that can't be followed, a save only removes that link.
-  is_comparison = io.is_same_file(path, comparison_path(folder)) catch e {
-    if e.reason is :denied | :invalid | :not_folder { return none }
+fn is_comparison(folder: Path, path: Path) -> Bool {
+  io.is_same_file(path, comparison_path(folder)) catch e {
+    // If the comparison is a link that can't be followed, a save only removes that link.
+    if e.reason is :denied | :invalid | :not_folder { return false }
     fail e
   }
-
-  if is_comparison { "comparison.txt" } else { none }
 }
 
 fn read_override(folder: Path) -> List<u8>? {

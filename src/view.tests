@@ -1,3 +1,5 @@
+import file_details
+import io
 import ./driver { Driver, back_tab, down, escape }
 import ./samples { example_disk }
 
@@ -84,6 +86,16 @@ test "another window's save is replaced only after asking" {
   expect first.screen.contains("changed outside") and Driver().screen.contains("rolls [9]")
   first.press("y")
   expect Driver().screen.contains("rolls [8]")
+}
+
+test "a save that a new link makes harmful is refused, and the changes are kept" {
+  var driver = Driver("9\r")
+  file_details.make_symlink("pack.json", "pack/override.json")
+  driver.press("s")
+  expect driver.screen.contains("Not saved: pack.json is the same file as override.json")
+  io.remove("pack/override.json")
+  driver.press("s")
+  expect Driver().screen.contains("rolls [9]")
 }
 
 test "a save that fails says so, and can be tried again" {
