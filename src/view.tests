@@ -72,6 +72,14 @@ test "quitting asks about unsaved changes" {
   expect Driver("9\rqs").session.has_quit() and Fs.files.has("pack/override.json")
 }
 
+test "a value that's changed and typed back leaves nothing unsaved" {
+  var driver = Driver("9\r{down}7\rs")
+  driver.press("\x1b[A8\r9\r")
+  expect not driver.screen.contains("unsaved")
+  driver.press("q")
+  expect driver.session.has_quit()
+}
+
 test "Ctrl-C in the chance dialog asks too, and a second one quits" {
   var driver = Driver("9\r\t5\x03")
   expect driver.screen.contains("Save your changes") and not driver.session.has_quit()
