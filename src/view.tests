@@ -1,6 +1,8 @@
 import file_details
 import io
 import ./driver { Driver, back_tab, down, escape }
+import ./field { Field }
+import ./folder
 import ./samples { example_disk }
 
 with Fs, Disk, FileInfo, FileControl = example_disk()
@@ -78,6 +80,33 @@ test "a value that's changed and typed back leaves nothing unsaved" {
   expect not driver.screen.contains("unsaved")
   driver.press("q")
   expect driver.session.has_quit()
+}
+
+type Step = rolls_8 | rolls_9 | weight_8 | reset_weight | mark | undo | save
+
+fn take_step(edit app: App, step: Step) {
+  app.select_row(if step is :rolls_8 | :rolls_9 { 0 } else { 1 })
+  match step {
+    :rolls_8 | :rolls_9 | :weight_8 => {
+      app.typed = if step is :rolls_9 { "9" } else { "8" }
+      expect app.accept_typed()
+    }
+    :reset_weight => app.reset_field()
+    :mark => app.toggle_essential()
+    :undo => app.undo()
+    :save => expect app.save()
+  }
+}
+
+test "the form is unsaved just when opening the pack again would show other values" {
+  run_as_written()
+  fields: List<Field> = [:rolls("dungeon"), :weight("dungeon", "supplies"), :essential("bread")]
+  var app = App(folder.open("pack"))
+  for step in [Step.rolls_8, :weight_8, :save, each(Step.all), each(Step.all), each(Step.all)] {
+    take_step(edit app, step)
+    on_disk = folder.open("pack").draft
+    expect app.is_unsaved() == fields.any(field => app.draft.value(field) != on_disk.value(field))
+  }
 }
 
 test "Ctrl-C in the chance dialog asks too, and a second one quits" {
