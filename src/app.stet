@@ -35,7 +35,7 @@ pub type App {
   undo_steps: List<Frozen<List<Setting>>> = [],  // the override before each change
   folder: Path,
   override_bytes: List<u8>?,
-  saved: List<Setting>?,  // none if a failed save may have left either override
+  saved: Set<Setting>?,  // none if a failed save may have left either override
 }
 
 pub fn App.new(opened: Opened) -> App {
@@ -49,7 +49,7 @@ pub fn App.new(opened: Opened) -> App {
     mods: Frozen.of(opened.mods),
     folder: opened.folder,
     override_bytes: opened.override_bytes,
-    saved: draft.settings,
+    saved: Set.of(draft.settings),
   }
 
   app.select_chest(0)
@@ -152,7 +152,7 @@ fn App.change(edit self, setting: Setting) {
   @draft = @draft.setting(setting)
 }
 
-pub fn App.is_unsaved(self) -> Bool { @draft.settings != @saved }
+pub fn App.is_unsaved(self) -> Bool { Set.of(@draft.settings) != @saved }
 
 // Returns true if both files were saved.
 pub fn App.save(edit self) -> Bool {
@@ -173,7 +173,7 @@ pub fn App.save(edit self) -> Bool {
     return false
   }
 
-  @saved = @draft.settings
+  @saved = Set.of(@draft.settings)
   @notice = :news("Saved override.json and comparison.txt.")
   true
 }
