@@ -53,3 +53,12 @@ test "r resets a field, and u undoes one change at a time" {
   expect Driver("5\r6\rruu").screen.contains("rolls [5]")
   expect Driver("5\ruu").screen.contains("nothing to undo")
 }
+
+test "the heaviest weight, which an out-of-reach chance gets, leaves the names readable" {
+  screen = Driver("{down.repeat(12)}4294967295\r").screen
+  expect screen.contains("diamond [4294967295] 1") and screen.contains("emerald 60 1-2")
+}
+
+test "a long value that's canceled leaves the form as it was" {
+  expect Driver("{"1".repeat(70)}{escape}").screen == Driver().screen
+}

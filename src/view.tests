@@ -1,9 +1,12 @@
 import file_details
 import io
+import json
+import ./amount { Amount }
 import ./driver { Driver, back_tab, down, escape }
 import ./field { Field }
 import ./folder
 import ./samples { example_disk }
+import ./tower { Level, stacked }
 
 with Fs, Disk, FileInfo, FileControl = example_disk()
 
@@ -27,6 +30,12 @@ test "on the screen, only an impossible find reads 0%, and only a certain one re
   ])
   screen = Driver("s").screen
   expect screen.contains(shown) and screen.contains("Not saved") == shown.contains(" 0%")
+}
+
+test "a huge average leaves the names and the waits readable" {
+  many = Level { rolls: Amount { least: 4_000_000_000, most: 4_000_000_000 } }
+  Fs.files["pack/pack.json"] = json.encode(stacked(List.filled(6, many))).into_bytes()
+  expect Driver().screen.contains("gem 100% 4.10e57 1 1")
 }
 
 test "what's saved is there the next time" {
