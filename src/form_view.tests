@@ -1,4 +1,8 @@
+import json
+import ./amount { Amount }
+import ./definition { Definition, Entry, Name }
 import ./driver { Driver, down, escape, right }
+import ./figures { quantity, unlucky_wait, usual_wait }
 import ./samples { example_disk }
 
 with Fs, Disk, FileInfo, FileControl = example_disk()
@@ -61,4 +65,31 @@ test "the heaviest weight, which an out-of-reach chance gets, leaves the names r
 
 test "a long value that's canceled leaves the form as it was" {
   expect Driver("{"1".repeat(70)}{escape}").screen == Driver().screen
+}
+
+test "80 columns show a row's name and all of its figures, whatever the values" {
+  sizes: List<u32> = [1, 54_321, u32.max_value()]
+  (weight, nothing, most) = (each(sizes), each(sizes), each(sizes))
+  amount = Amount { least: most - 1, most }
+  entries: List<Entry> = [Entry { item: "portal_key", weight, count: amount }]
+  tables = Map.of_pairs([(Name("chest"), definition.Table { rolls: amount, nothing, entries })])
+  pack = Definition { name: "Wide", chests: ["chest"], tables }
+  Fs.files["pack/pack.json"] = json.encode(pack).into_bytes()
+
+  var driver = Driver(down)
+  share = percent(Fraction(weight, Int(weight) + nothing))
+  expect driver.screen.lines().any(line => {
+    line.contains("portal_key [{weight}] {amount} ") and line.contains(" {share} ")
+  })
+
+  odds = driver.app.draft.after.odds(0, "portal_key")
+  waits = "{usual_wait(odds.chance)} {unlucky_wait(odds.chance)}"
+  expect driver.screen.contains(
+    "portal_key {percent(odds.chance)} {quantity(odds.average)} {waits}"
+  )
+
+  // The exact share is there too, if there's room.
+  driver.session.resize((120, 30))
+  driver.press(right)
+  expect driver.screen.contains("{weight} [{amount}] {weight}/{Int(weight) + nothing} {share}")
 }
