@@ -24,7 +24,15 @@ pub fn percent(chance: Chance) -> Text {
   "{percent_figure(chance).text()}%"
 }
 
-pub fn quantity(value: Fraction) -> Text { figure(value).text() }
+// From a billion up, it has three digits and a power of ten, as in 4.29e9.
+pub fn quantity(value: Fraction) -> Text {
+  if value.compare(Fraction(1_000_000_000)) < 0 { return figure(value).text() }
+
+  whole =
+    (value.numerator.div_rem(value.denominator) else panic("a denominator isn't zero")).quotient
+  digits = whole.add(Nat.from_u64(5).mul(power_of_ten(whole.decimal().size - 4))).decimal()
+  "{with_point(digits[..3], 2)}e{digits.size - 1}"
+}
 
 fn percent_figure(chance: Chance) -> Figure {
   // Only an impossible find reads 0%, and only a certain one reads 100%. Nor does any other read

@@ -7,6 +7,11 @@ expect percent(Fraction(2, 3)) == "66.67%"
 expect percent(Fraction(99_995, 100_000)) == ">99.99%"
 expect percent(Fraction(7, 7)) == "100%"
 expect quantity(Fraction(2501, 2)) == "1250.50"
+expect quantity(Fraction(999_999_999)) == "999999999.00"
+expect quantity(Fraction(1_000_000_000)) == "1.00e9"
+expect quantity(Fraction(2_469_999_999, 2)) == "1.23e9"
+expect quantity(Fraction(1_235_000_000)) == "1.24e9"
+expect quantity(Fraction(9_995_000_000)) == "1.00e10"
 expect usual_wait(Fraction(1, 10_000)) == "6,932"
 expect unlucky_wait(Fraction(1, 10)) == "22"
 expect usual_wait(Fraction(1, 10_000_000_000)) == ">1 billion"

@@ -10,13 +10,18 @@ import ./pack { Table }
 import ./roll { Roll }
 import ./styles
 
-table Column | title: Str       | width: ui.Length | align: ui.Align {
-  name       | "Table or entry" | :fill            | :left
-  weight     | "Weight "        | :fit             | :right
-  amount     | " Amount "       | :fit             | :right
-  share      | "One roll"       | :fit             | :right
-  percent    | "       "        | :fit             | :right
+table Column | title: Str       | align: ui.Align {
+  name       | "Table or entry" | :left
+  weight     | "Weight "        | :right
+  amount     | " Amount "       | :right
+  share      | "One roll"       | :right
+  percent    | "       "        | :right
 }
+
+// The exact shares are left out unless the names get this many cells.
+const name_room = 16
+const widest_percent = "<0.000001%".size
+const widest_field = "[4294967294-4294967295_]".size
 
 pub fn show(edit app: App) {
   // A click can take the focus away in the middle of typing.
@@ -24,22 +29,61 @@ pub fn show(edit app: App) {
   if app.typed is not none { ui.intercept_keys(event => continue_typing(edit app, event)) }
 
   ui.panel("Tables", width: :fill, () => {
-    headings = Column.all.map(column => ui.TableColumn {
-      title: column.title,
-      width: column.width,
-      align: column.align,
+    ui.with_size((room, _) => {
+      columns = layout(app, room)
+      headings = columns.map(((column, width)) => ui.TableColumn {
+        title: column.title,
+        width,
+        align: column.align,
+      })
+
+      selected = ui.table_list(
+        "form",
+        headings,
+        app.rows.size,
+        app.row,
+        (row, at) => cell(app, row, columns[at].0),
+      )
+      if selected != app.row { app.select_row(selected) }
     })
 
-    selected = ui.table_list(
-      "form",
-      headings,
-      app.rows.size,
-      app.row,
-      (row, column) => cell(app, row, Column.all[column]),
-    )
-    if selected != app.row { app.select_row(selected) }
     handle_keys(edit app)
   })
+}
+
+// The columns that fit in `room`. They're measured here, since one that's `:fit` never shrinks.
+fn layout(app: App, room: Size) -> List<(Column, ui.Length)> {
+  var weight = Column.weight.title.size, amount = Column.amount.title.size
+  var share = Column.share.title.size
+  for id in app.draft.after.pack.tables_under(app.chest()) {
+    table = app.draft.after.pack.tables[id]
+    roll = Roll(table)
+    heaviest = max(roll.shares.max() else 0, roll.nothing)
+    weight = max(weight, "[{heaviest}]".size)
+    share = max(share, "{heaviest}/{roll.out_of}".size)
+    amount = max(amount, "[{table.rolls}]".size)
+    for entry in table.entries {
+      if entry.prize is :item(_, count) { amount = max(amount, "[{count}]".size) }
+    }
+  }
+
+  if app.typed is some(typed) {
+    edit width = if app.field() is :rolls(_) | :count(_, _) { amount } else { weight }
+    width = max(width, min("[{typed}_]".size, widest_field))
+  }
+
+  var columns: List<(Column, ui.Length)> = [
+    (:name, :fill),
+    (:weight, :fixed(weight)),
+    (:amount, :fixed(amount)),
+  ]
+
+  // Each column is followed by a space or the scroll bar.
+  if name_room + weight + amount + share + widest_percent + Column.all.size <= room {
+    columns.push((:share, :fixed(share)))
+  }
+
+  columns + [(:percent, :fit)]
 }
 
 fn handle_keys(edit app: App) {
