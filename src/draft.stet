@@ -44,6 +44,7 @@ pub fn Draft.with_settings(self, take settings: List<Setting>) -> Draft {
 // leaves the override.
 pub fn Draft.setting(self, setting: Setting) -> Draft {
   claim result.after.lists_all_of(@after.value)
+  claim result.value(Field.set_by(setting)) == setting
 
   field = Field.set_by(setting)
   var settings = @settings.filter(other => Field.set_by(other) != field)

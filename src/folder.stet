@@ -79,6 +79,7 @@ pub fn save(folder: Path, draft: Draft, edit seen: List<u8>?) fails NotSaved {
   claim (fails :essentials_lost(_)) == not keeps_essentials(draft.after.pack)
   claim (fails :essentials_lost(_))
     == any item in draft.after.pack.essential { draft.after.has_no_chance(item) }
+  claim if succeeds { write_files(folder, draft, _) returned _ }
 
   if not draft.lost.is_empty() { fail NotSaved.essentials_lost(draft.lost) }
 
@@ -100,6 +101,12 @@ fn write_files(folder: Path, draft: Draft, edit seen: List<u8>?) {
   claim before io.save(path, written, _) {
     (path == override_path(folder) and written == override.encode(draft.settings).bytes)
       or (path == comparison_path(folder) and written == comparison.report(draft).bytes)
+  }
+
+  // It succeeds only once both are saved.
+  claim if succeeds {
+    io.save(override_path(folder), _, _) returned _
+      and io.save(comparison_path(folder), _, _) returned _
   }
 
   contents = override.encode(draft.settings)

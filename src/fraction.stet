@@ -25,8 +25,18 @@ pub fn Fraction.new(numerator: Int, denominator: Int = 1) -> Fraction {
   Fraction { numerator: nat(numerator), denominator: nat(denominator) }
 }
 
-pub fn Fraction.is_zero(self) -> Bool { @numerator.is_zero() }
-pub fn Fraction.is_one(self) -> Bool { @numerator.compare(@denominator) == 0 }
+pub fn Fraction.is_zero(self) -> Bool {
+  claim result == (@numerator.value() == 0)
+
+  @numerator.is_zero()
+}
+
+pub fn Fraction.is_one(self) -> Bool {
+  claim result == (@numerator.value() == @denominator.value())
+
+  @numerator.compare(@denominator) == 0
+}
+
 pub fn Fraction.is_at_most_one(self) -> Bool { @numerator.compare(@denominator) <= 0 }
 
 // This fraction minus `other`, times both of their denominators.
@@ -148,6 +158,8 @@ pub fn Fraction.complement(self) -> Fraction {
 
 // The whole number that's nearest to this fraction times `scale`. A half rounds up.
 pub fn Fraction.round_scaled(self, scale: Nat) -> Nat {
+  claim (result.value() * @denominator.value() - @numerator.value() * scale.value()).abs() * 2
+    <= @denominator.value()
   claim if @numerator.value() * scale.value() >= @denominator.value() { result.value() > 0 }
 
   doubled = @numerator.mul(scale).shl(1).add(@denominator)

@@ -54,7 +54,7 @@ pub fn Forecast.new(take pack: Pack) -> Forecast uses nothing {
 // from this forecast's only in its fields' values.
 pub fn Forecast.revised(self, take pack: Pack) -> Forecast uses nothing {
   require pack.tables.size == @pack.tables.size
-  claim result.lists_all_of(self)
+  claim result.pack == pack and result.lists_all_of(self)
 
   var by_table = List<ByItem>(), moved = List<Set<Name>>()  // the items to redo, for each table
   for id in 0..pack.tables.size {

@@ -77,6 +77,11 @@ pub fn Refusal.message(self) -> Text {
 }
 
 pub fn link(source: Definition) -> Pack {
+  // No essential mark is lost or added.
+  claim if succeeds {
+    every item: Name { result.essential.has(item) == source.essential.has(item) }
+  }
+
   var tables = List<Table>(), ids = Map<Name, TableId>()
   for name in call_order(source) {
     invariant calls_go_backward(tables) and every _, id in ids { id < tables.size }

@@ -33,6 +33,9 @@ pub fn Wish.start(draft: Draft, chest: TableId, item: Name, typed: Str) -> Wish?
 pub fn Wish.propose(self, draft: Draft) -> Proposal? {
   claim (result is none) == (solver.parse_chance(@typed) is none)
 
+  // The weight that's set is the one that's shown.
+  claim if result is some(proposal) { proposal.setting.to == proposal.solution.weight }
+
   // Apart from the wish itself, just what becomes rarer is listed as rarer, in every chest.
   claim if result is some(proposal) {
     granted = draft.setting(:weight(proposal.setting)).after
