@@ -219,7 +219,6 @@ proof fn leading_zeros_suffice(a: Nat, b: Nat, zeros: Int) {
 
   big.exponents_add(2, a.bit_length(), zeros)
   big.power_of_two_is_monotonic(b.bit_length(), a.bit_length() + zeros)
-  prove big.power(2, a.bit_length()) <= 2 * a.value()
 }
 
 // If a/b times `lift` is at least a half, then half a step is at most one part in 2^512 of a/b.

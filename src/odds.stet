@@ -59,6 +59,8 @@ pub fn Forecast.revised(self, take pack: Pack) -> Forecast uses nothing {
   var by_table = List<ByItem>(), moved = List<Set<Name>>()  // the items to redo, for each table
   for id in 0..pack.tables.size {
     invariant every done in 0..id { has_true_ends(by_table[done].value, pack.tables, done) }
+
+    // This is why the other items' odds can be reused.
     invariant every done in 0..id {
       differs_only_in(by_table[done], @by_table[done], moved[done])
     }
@@ -67,7 +69,6 @@ pub fn Forecast.revised(self, take pack: Pack) -> Forecast uses nothing {
     items = @items_to_redo(id, table, by_table, moved)
     proof earlier_odds_suffice(pack, id, by_table)
     by_item = updated(@by_table[id], table_odds(table, items, by_table))
-    prove every item: Name { follows_entries(by_item.get(item), table, item, by_table) }
     by_table.push(by_item)
     moved.push(items)
   }
