@@ -1,13 +1,7 @@
 # Notes
 
 ## Open questions
-- **Which game's files?** The spec names no game, so packs, mods and the override are in a small JSON format of this program's own.
-- **What is "the original pack"?** It's taken to be the pack with all of its mods, before the curator's override.
-- **What is a "likely wait"?** It's taken to be the number of chests within which half of all players find the item. The number for nine players in ten is shown beside it.
-- **What if the mods have already made an essential item unobtainable?** That blocks saving too, until the curator brings the item back or takes its mark off.
-- **May a curator take off a mark that the pack or a mod set?** They may, and can then save with that item unobtainable. The comparison lists the mark. The alternative is to let them remove only their own marks.
-- **What if the pack or a mod changes while the form is open?** A save checks the essential items against the pack as it was opened, so it can save an override that loses one in the newer pack. The next opening shows that. The alternative is to read the pack again at each save.
-- **What if a mod's update removes something that the override sets?** The pack doesn't open until override.json is mended by hand. The alternative is to open it and offer to drop that setting.
+None.
 
 ## Rules that must always hold
 1. The chances of a single roll's outcomes add up to exactly one, including getting nothing.
@@ -15,12 +9,21 @@
 3. A table that calls itself is refused, even through other tables or other mods.
 4. I can't save while an essential item can't be found in any chest.
 5. When I type a chance, no other whole-number weight comes nearer to it, and I'm told of each item that becomes rarer, in any chest.
-6. What I save is what I get when I open the pack again, and the pack's own files are never changed.
+6. A save is checked against the pack's files as they are when I save, so what I save is what I get when I open the pack again. The pack's own files are never changed.
+7. None of my settings is dropped unless I've been shown it, and every one that fits is kept.
 
 ## Other rules
+- Packs, mods and the override are in a JSON format of this program's own, and not any game's.
+- "The original pack" is the pack with all of its mods, before the curator's override.
+- The "likely wait" is the number of chests within which half of all players find the item.
+- An essential item that the mods have made unobtainable blocks saving too, until the curator brings it back or takes its mark off.
+- A curator may take off any essential mark, even one that the pack or a mod set. The comparison lists it.
+- In the Tables panel, an entry whose id isn't its item or table shows both, as in "big (coal)" or "→ bonus (gems)". Everywhere else it goes by its id.
 - A table whose weights are all 0 gives nothing, and a count that comes up 0 isn't a find.
 - Loops are looked for after all the mods are applied. One is refused even if its weight is 0, or no chest reaches it.
-- A change that doesn't fit, such as one to an entry that an earlier mod removed, stops the pack from opening. That goes for the override too.
+- A mod's change that doesn't fit, such as one to an entry that an earlier mod removed, stops the pack from opening. So does a malformed override.
+- A curator's setting doesn't fit if its table or entry is gone, or if it's the count of an entry that calls a table. An essential mark always fits. The pack opens without such settings, and first lists each with its field, value and reason, all readable on 80 by 24. Enter or Esc closes the list, and nothing is saved until then, even by "save and quit".
+- While a setting is left out, the form counts as unsaved. Only a save drops it. Until then it's tried again on each changed pack that's taken up, and either comes back or is listed again.
 - A pack doesn't open, and isn't saved, if a link makes pack.json or a listed mod the same file as override.json or comparison.txt, or if override.json links to comparison.txt or to a missing file. A save follows any other link at override.json that stays in the folder.
 - A weight, a count or a number of rolls is at most 4,294,967,295. A typed percentage has at most 16 decimal places.
 - Odds are exact fractions until a denominator passes about 300 digits, and are then rounded to about 150 significant digits. A change of less than 1 in 10^100 isn't listed, unless it's to or from 0% or 100%. Nor is a change beyond an average's 140th digit.
@@ -31,7 +34,10 @@
 - A chance that's out of a weight's reach still gets the nearest weight, with a warning.
 - An item is "rarer" or "likelier" when its chance moves, and "fewer" or "more" when only its average does.
 - A field that's put back to its original value leaves the override.
-- A save asks first if override.json has changed since it was read. It doesn't read the pack or its mods again.
+- Before any other check, a save compares the text of pack.json and each listed mod with what the form read. If one differs, it writes nothing, doesn't quit, and says that the pack has changed. The form takes up the new pack with the curator's settings, saved or not, and lists any that don't fit. "Was" and `r` then refer to the new pack, and undo starts afresh. The selected chest, row and item stay selected if they're still there.
+- If the changed pack can't be opened, the save gives the reason, and the form stays as it was.
+- A setting is kept even if a mod's update gives its field the same value.
+- A save asks first if override.json has changed since it was read. If a change to the pack then stops that save, the next one asks again.
 - A save that's cut short leaves the old override or the new one. The comparison may then be missing, but is never of the other override.
 - After a save of changes fails, the form counts as unsaved until a save succeeds, even if those changes are undone.
 - Quitting by q or Ctrl-C asks about unsaved changes. A second Ctrl-C, or a signal, drops them.
