@@ -6,7 +6,7 @@ import ./field { value_text }
 import ./figures { percent }
 import ./form { Row, Side }
 import ./fraction { Fraction }
-import ./pack { Table }
+import ./pack { Pack, Table, TableId }
 import ./roll { Roll }
 import ./styles
 
@@ -116,7 +116,7 @@ fn cell(app: App, at: Size, column: Column) {
   row = app.rows[at]
   table = app.draft.after.pack.tables[row.table]
   match column {
-    :name => name_label(table, row)
+    :name => name_label(app.draft.after.pack, row)
     :weight => if row.part is :heading {
       ui.label("rolls ", styles.muted, :right)
     } else {
@@ -135,13 +135,23 @@ fn cell(app: App, at: Size, column: Column) {
   }
 }
 
-fn name_label(table: Table, row: Row) {
+fn name_label(pack: Pack, row: Row) {
   match row.part {
-    :heading => ui.label(table.name, styles.heading)
-    :entry(at) if table.entries[at].prize is :call(_) => ui.label("→ {table.entries[at].name}")
-    :entry(at) => ui.label("  {table.entries[at].name}")
+    :heading => ui.label(pack.tables[row.table].name, styles.heading)
+    :entry(at) => ui.label(entry_text(pack, row.table, at))
     :nothing => ui.label("  nothing", styles.muted)
   }
+}
+
+// The entry's name, and what it gives or calls if its id doesn't say.
+fn entry_text(pack: Pack, table: TableId, at: Size) -> Text {
+  entry = pack.tables[table].entries[at]
+  (mark, target) = match entry.prize {
+    :item(item, _) => (" ", item)
+    :call(called) => ("→", pack.tables[called].name)
+  }
+
+  if entry.name == target { "{mark} {target}" } else { "{mark} {entry.name} ({target})" }
 }
 
 fn field_label(app: App, at: Size, side: Side) {

@@ -3,6 +3,8 @@ import ./amount { Amount }
 import ./definition { Definition, Entry, Name }
 import ./driver { Driver, down, escape, right }
 import ./figures { quantity, unlucky_wait, usual_wait }
+import ./mods { SetWeight, Setting }
+import ./override
 import ./samples { example_disk }
 
 with Fs, Disk, FileInfo, FileControl = example_disk()
@@ -13,6 +15,24 @@ test "the form shows each outcome of a roll" {
   screen = Driver().screen
   expect screen.contains("dungeon rolls [2-4]") and screen.contains("→ gems 15 15/100 15.00%")
   expect screen.contains("nothing 20 20/100 20.00%")
+}
+
+test "an entry with an id shows what it gives, and is saved by its id" {
+  Fs.files["pack/pack.json"] = concat([
+    `{"name": "Ids", "chests": ["chest"], "tables": {"gems": {}, "ores": {}, "chest": {"entries": [`,
+    `{"item": "coal", "id": "big"}, {"item": "coal", "id": "small"},`,
+    `{"item": "torch", "id": "torch"}, {"table": "gems", "id": "bonus"},`,
+    `{"table": "ores", "id": "ores"}]}}}`,
+  ])
+  var driver = Driver()
+  for row in ["│ big (coal) 1", "│ small (coal) 1", "│ torch 1", "│→ bonus (gems) 1", "│→ ores 1"] {
+    expect driver.screen.contains(row)
+  }
+
+  driver.press("{down}5\rs")
+  expect override.parse(Fs.files["pack/override.json"])
+    == [Setting.weight(SetWeight { table: "chest", entry: "big", to: 5 })]
+  expect Fs.files["pack/comparison.txt"].contains("Weight of big in chest")
 }
 
 test "a weight that's typed changes the odds" {
