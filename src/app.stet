@@ -1,6 +1,6 @@
 // The state of the dialog. This module knows nothing about the screen.
 import ./definition { Name }
-import ./draft { Draft }
+import ./draft { Draft, LeftOut }
 import ./field { Field }
 import ./folder { Opened }
 import ./form { Row, Side }
@@ -28,6 +28,11 @@ pub type App {
   pub readonly wish: Wish? = none,
   pub readonly proposal: Frozen<Proposal>? = none,  // for that wish
 
+  // The curator's settings that aren't in the draft. The next save drops them.
+  pub readonly left_out: List<LeftOut>,
+  // It isn't a `dialog`, since the one for quitting would replace it.
+  pub is_listing_left_out: Bool,
+
   // Essential items that no chest lists. They're shown in every chest, so that they can be
   // unmarked.
   strays: List<Name>,
@@ -45,6 +50,8 @@ pub fn App.new(opened: Opened) -> App {
     .filter(item => not draft.after.pack.chests.any(chest => draft.after.lists(chest, item)))
   var app = App {
     draft,
+    left_out: opened.left_out,
+    is_listing_left_out: not opened.left_out.is_empty(),
     strays,
     mods: Frozen.of(opened.mods),
     folder: opened.folder,
@@ -152,12 +159,19 @@ fn App.change(edit self, setting: Setting) {
   @draft = @draft.setting(setting)
 }
 
-pub fn App.is_unsaved(self) -> Bool { Set.of(@draft.settings) != @saved }
+pub fn App.is_unsaved(self) -> Bool {
+  not @left_out.is_empty() or Set.of(@draft.settings) != @saved
+}
 
 // Returns true if both files were saved.
 pub fn App.save(edit self) -> Bool {
   @dialog = none
   @set_wish(none)  // It would cover the notice.
+  if @is_listing_left_out {
+    @notice = :problem("Not saved: check the settings that are left out, and save again.")
+    return false
+  }
+
   folder.save(@folder, @draft, edit @override_bytes) catch e {
     match e {
       :essentials_lost(items) =>
@@ -174,6 +188,7 @@ pub fn App.save(edit self) -> Bool {
   }
 
   @saved = Set.of(@draft.settings)
+  @left_out = []
   @notice = :news("Saved override.json and comparison.txt.")
   true
 }

@@ -2,7 +2,7 @@
 import ./definition { Definition, Name }
 import ./essentials { find_lost, keeps_essentials }
 import ./field { Field }
-import ./mods { Setting }
+import ./mods { Misfit, Setting }
 import ./odds { Forecast }
 import ./pack { Pack, link }
 
@@ -38,6 +38,24 @@ pub fn overridden(original: Definition, settings: [Setting]) -> Pack {
 pub fn Draft.with_settings(self, take settings: List<Setting>) -> Draft {
   after = Frozen.of(@after.revised(overridden(@original.value, settings)))
   Draft { original: @original, settings, before: @before, after, lost: find_lost(after.pack) }
+}
+
+// A setting that doesn't fit the original pack.
+pub data LeftOut { setting: Setting, reason: Misfit }
+
+// The same original, with those of these settings that fit it. The others are returned beside it.
+pub fn Draft.with_fitting(self, settings: [Setting]) -> (Draft, List<LeftOut>) {
+  var trial = copy @original.value, kept = List<Setting>(), left_out = List<LeftOut>()
+  for setting in settings {
+    mods.apply_setting(edit trial, setting) catch reason {
+      left_out.push(LeftOut { setting, reason })
+      continue
+    }
+
+    kept.push(setting)
+  }
+
+  (@with_settings(kept) catch _ { panic("each of these settings fitted") }, left_out)
 }
 
 // Changes one field, which has to be in the pack. If that puts it back to its original value, it

@@ -7,6 +7,7 @@ import ./view
 pub const down = "\x1b[B"
 pub const right = "\x1b[C"
 pub const back_tab = "\x1b[Z"
+pub const page_down = "\x1b[6~"
 pub const escape = "\x1b"
 
 pub type Driver { pub app: App, pub session: ui.Session, pub screen: Text = "" }

@@ -4,11 +4,10 @@ import io
 import json
 import ./comparison
 import ./definition { Name }
-import ./draft { Draft }
+import ./draft { Draft, LeftOut }
 import ./essentials { keeps_essentials }
-import ./mods { Misfit, Mod }
+import ./mods { Mod }
 import ./override
-import ./pack { Refusal }
 
 // How long a save waits for another to finish.
 const lock_wait = 5s
@@ -16,6 +15,7 @@ const lock_wait = 5s
 pub data Opened {
   folder: Path,
   draft: Draft,
+  left_out: List<LeftOut>,
   mods: List<(Name, Mod)>,
   override_bytes: List<u8>?,  // none if there's no override yet
 }
@@ -26,7 +26,7 @@ fn override_path(folder: Path) -> Path { "{folder}/override.json" }
 fn comparison_path(folder: Path) -> Path { "{folder}/comparison.txt" }
 fn mod_file(name: Name) -> Text { "mods/{name}.json" }
 
-// Reads the pack, applies its mods in order, and then any override.
+// Reads the pack, applies its mods in order, and then what fits of any override.
 pub fn open(folder: Path) -> Opened fails Unusable uses files.read {
   var source = definition.parse(read(folder, "pack.json")) catch json.Error(e) {
     fail Unusable { message: "pack.json: {describe(e)}" }
@@ -52,19 +52,20 @@ pub fn open(folder: Path) -> Opened fails Unusable uses files.read {
 
   original = Draft(source) catch e { fail Unusable { message: e.message() } }
   override_bytes = read_override(folder) catch e { fail Unusable { message: e.unquoted() } }
-  bytes = override_bytes
-    else return Opened { folder, draft: original, mods: applied, override_bytes: none }
-  draft = original.with_settings(override.parse(bytes)) catch e {
-    reason = match e {
-      json.Error(problem) => describe(problem)
-      Misfit(misfit) => misfit.message()
-      Refusal(refusal) => refusal.message()
-    }
-
-    fail Unusable { message: "override.json: {reason}" }
+  bytes = override_bytes else return Opened {
+    folder,
+    draft: original,
+    left_out: [],
+    mods: applied,
+    override_bytes: none,
   }
 
-  Opened { folder, draft, mods: applied, override_bytes }
+  settings = override.parse(bytes) catch json.Error(e) {
+    fail Unusable { message: "override.json: {describe(e)}" }
+  }
+
+  (draft, left_out) = original.with_fitting(settings)
+  Opened { folder, draft, left_out, mods: applied, override_bytes }
 }
 
 pub type NotSaved =

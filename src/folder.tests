@@ -77,8 +77,8 @@ test "a loop that only two mods together make is refused" {
 }
 
 test "a refusal names the file at fault" {
-  put_change("override.json", `{"op": "set", "field": "rolls", "table": "vault", "to": 2}`)
-  expect refusal() == "override.json: there's no table vault"
+  put_change("override.json", `{"op": "set", "field": "rolls", "table": "gems", "to": -1}`)
+  expect refusal().starts_with("override.json: changes[0].to: must be a whole number")
 
   put_change("mods/hard_times.json", `{"op": "remove_entry", "table": "gems", "entry": "jade"}`)
   expect refusal() == "mods/hard_times.json: change 1: table gems has no entry jade"

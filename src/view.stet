@@ -4,14 +4,15 @@ import extra/tui { Run }
 import ./app { App }
 import ./field { value_text }
 import ./form_view
+import ./left_out_view
 import ./odds_view
 import ./styles
 import ./wish_view
 
 pub fn show(edit app: App) {
-  // A notice lasts until the next key.
+  // A notice lasts until the next key, apart from those that scroll or close the list.
   ui.intercept_keys(_ => {
-    app.notice = none
+    if not app.is_listing_left_out { app.notice = none }
     false
   })
 
@@ -41,6 +42,7 @@ pub fn show(edit app: App) {
   })
 
   wish_view.show(edit app)
+  if app.is_listing_left_out { left_out_view.show(edit app) }
   match app.dialog {
     some(:quit_unsaved) => quit_dialog(edit app)
     some(:replace_override(theirs)) => replace_dialog(edit app, theirs)

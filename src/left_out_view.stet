@@ -1,0 +1,25 @@
+// The dialog that lists the curator's settings that don't fit the pack.
+import extra/term_ui as ui
+import ./app { App }
+import ./draft { LeftOut }
+import ./field { Field, value_text }
+import ./styles
+
+pub fn show(edit app: App) {
+  title = "{app.left_out.size.with_noun("setting", "settings")} left out"
+  ui.dialog("left_out", title, width: :fill, height: :fill, () => {
+    if app.notice is some(:problem(text)) { ui.text(text, styles.alarm) }
+    ui.text("The next save drops these, since they don't fit the pack as it is now.")
+    ui.separator()
+    ui.scroll_list("settings", app.left_out.size, at => setting_rows(app.left_out[at]))
+    ui.label("Enter or Esc closes this. ↑↓, PgUp and PgDn scroll. q quits.", styles.muted)
+    if ui.is_pressed(:enter) or ui.is_pressed(:escape) { app.is_listing_left_out = false }
+    if ui.is_pressed(:char('q')) { app.dialog = :quit_unsaved }
+  })
+}
+
+// These wrap, since a name can be of any length.
+fn setting_rows(left_out: LeftOut) {
+  ui.text("{Field.set_by(left_out.setting).label()}: {value_text(left_out.setting)}", styles.strong)
+  ui.text("  {left_out.reason.message()}")
+}
