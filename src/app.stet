@@ -2,9 +2,9 @@
 import ./definition { Name }
 import ./draft { Draft, LeftOut }
 import ./field { Field }
-import ./folder { Opened }
+import ./folder { Opened, Source }
 import ./form { Row, Side }
-import ./mods { Mod, SetEssential, Setting }
+import ./mods { SetEssential, Setting }
 import ./pack { TableId }
 import ./wish { Proposal, Wish }
 
@@ -36,7 +36,7 @@ pub type App {
   // Essential items that no chest lists. They're shown in every chest, so that they can be
   // unmarked.
   strays: List<Name>,
-  mods: Frozen<List<(Name, Mod)>>,
+  source: Frozen<Source>,
   undo_steps: List<Frozen<List<Setting>>> = [],  // the override before each change
   folder: Path,
   override_bytes: List<u8>?,
@@ -44,23 +44,29 @@ pub type App {
 }
 
 pub fn App.new(opened: Opened) -> App {
-  draft = opened.draft
-  marked = Set.of(draft.before.pack.essential + draft.after.pack.essential)
-  strays = marked.keys()
-    .filter(item => not draft.after.pack.chests.any(chest => draft.after.lists(chest, item)))
   var app = App {
-    draft,
+    draft: opened.draft,
     left_out: opened.left_out,
     is_listing_left_out: not opened.left_out.is_empty(),
-    strays,
-    mods: Frozen.of(opened.mods),
+    strays: find_strays(opened.draft),
+    source: Frozen.of(opened.source),
     folder: opened.folder,
     override_bytes: opened.override_bytes,
-    saved: Set.of(draft.settings),
+    saved: Set.of(all_settings(opened.draft, opened.left_out)),
   }
 
   app.select_chest(0)
   app
+}
+
+fn find_strays(draft: Draft) -> List<Name> {
+  Set.of(draft.before.pack.essential + draft.after.pack.essential)
+    .keys()
+    .filter(item => not draft.after.pack.chests.any(chest => draft.after.lists(chest, item)))
+}
+
+fn all_settings(draft: Draft, left_out: [LeftOut]) -> List<Setting> {
+  draft.settings + left_out.map(other => other.setting)
 }
 
 pub fn App.chest(self) -> TableId { @draft.after.pack.chests[@chest_row] }
@@ -86,7 +92,7 @@ pub fn App.field(self) -> Field { @rows[@row].nearest_field(@draft.after.pack, @
 pub fn App.field_history(self) -> List<Text> {
   field = @field()
   var history = List<Text>()
-  for (name, mod) in @mods.value {
+  for (name, mod) in @source.mods {
     for change in mod.changes {
       history.push("{name} {field.effect_of(change) else continue}")
     }
@@ -164,7 +170,10 @@ pub fn App.is_unsaved(self) -> Bool {
 }
 
 // Returns true if both files were saved.
-pub fn App.save(edit self) -> Bool {
+pub fn App.save(edit self) -> Bool { @save_over(@override_bytes) }
+
+// Saves, unless the override file holds something other than `seen`.
+pub fn App.save_over(edit self, take seen: List<u8>?) -> Bool {
   @dialog = none
   @set_wish(none)  // It would cover the notice.
   if @is_listing_left_out {
@@ -172,14 +181,16 @@ pub fn App.save(edit self) -> Bool {
     return false
   }
 
-  folder.save(@folder, @draft, edit @override_bytes) catch e {
+  folder.save(@folder, @source.value, @draft, edit seen) catch e {
     match e {
+      :pack_changed => @take_up_pack()
+      :unusable(message) => @notice = :problem("Not saved: {message}.")
       :essentials_lost(items) =>
         @notice = :problem("Not saved: no chest gives essential {items.join(", ")}.")
       :changed_elsewhere(bytes) => @dialog = :replace_override(bytes)
-      :bad_link(message) => @notice = :problem("Not saved: {message}.")
       :failed(error) => {
         @notice = :problem("The save didn't finish: {error.unquoted()}")
+        @override_bytes = seen
         if @is_unsaved() { @saved = none }
       }
     }
@@ -187,14 +198,49 @@ pub fn App.save(edit self) -> Bool {
     return false
   }
 
+  @override_bytes = seen
   @saved = Set.of(@draft.settings)
   @left_out = []
   @notice = :news("Saved override.json and comparison.txt.")
   true
 }
 
-// Saves over an override that someone else has changed to `theirs`.
-pub fn App.save_over(edit self, take theirs: List<u8>?) {
-  @override_bytes = theirs
-  _ = @save()
+// Lays the curator's settings over the pack as it is now. The override isn't read again, so the
+// next save still notices if someone else has changed it.
+fn App.take_up_pack(edit self) {
+  (source, original) = folder.read_pack(@folder) catch e {
+    @notice = :problem("Not saved: {e.message}.")
+    return
+  }
+
+  selected = @selection()
+  (draft, left_out) = original.with_fitting(all_settings(@draft, @left_out))
+  @source = Frozen.of(source)
+  @strays = find_strays(draft)
+  @draft = draft
+  @is_listing_left_out = not left_out.is_empty()
+  @left_out = left_out
+  @undo_steps = []
+  @select(selected)
+  @notice = :problem("Not saved: the pack has changed. Check the odds, and save again.")
+}
+
+// What's selected in each panel, by names that outlast a change to the pack.
+data Selection { chest: Name, row: Field, item: Name? }
+
+fn App.selection(self) -> Selection {
+  Selection {
+    chest: @table_name(@chest()),
+    row: @rows[@row].nearest_field(@draft.after.pack, :weight),
+    item: @items.get(@item_row),
+  }
+}
+
+// A panel goes back to its top if what it had selected is gone.
+fn App.select(edit self, wanted: Selection) {
+  forecast = copy @draft.after
+  pack = forecast.pack
+  @select_chest(pack.chests.find_where(chest => pack.tables[chest].name == wanted.chest) else 0)
+  @select_row(@rows.find_where(row => row.nearest_field(pack, :weight) == wanted.row) else 0)
+  @item_row = @items.find_where(item => item == wanted.item) else 0
 }

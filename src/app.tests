@@ -1,14 +1,25 @@
 // The pack's files change while the form is open.
 import io
 import json
+import tasks
 import ./comparison
-import ./driver { Driver, down }
+import ./driver { Driver, back_tab, down }
+import ./field { value_text }
+import ./override
 import ./samples { Sketch, Tiny, example_disk, with_change }
 
 with Fs, Disk, FileInfo, FileControl = example_disk()
 
 const hard_times = "pack/mods/hard_times.json"
 const has_changed = "Not saved: the pack has changed. Check the odds, and save again."
+const to_diamond = down.repeat(12)
+const ruby_60 = `{"op": "set", "field": "weight", "table": "gems", "entry": "ruby", "to": 60}`
+const no_diamond = `{"op": "remove_entry", "table": "gems", "entry": "diamond"}`
+
+fn saved_values() -> List<Text> {
+  override.parse(io.read("pack/override.json"))
+    .map(setting => "{Field.set_by(setting).label()}: {value_text(setting)}")
+}
 
 fn update_mod(change: Str) {
   io.save(hard_times, with_change(io.read(hard_times), change))
@@ -37,6 +48,146 @@ test "a save can't lose an essential item that a mod's update took from the othe
   expect Fs.files == files
   driver.press("rs")
   expect driver.screen.contains("Saved override.json") and Driver().app.draft.lost.is_empty()
+}
+
+test "an update that brings an essential item back is taken up, though saving was blocked" {
+  put_two_chests()
+  update_mod(`{"op": "remove_entry", "table": "b", "entry": "key"}`)
+  var driver = Driver("{down}0\r")
+  io.save(hard_times, `{"changes": []}`)
+  driver.press("s")
+  expect driver.screen.contains(has_changed) and not driver.screen.contains("blocked")
+  driver.press("s")
+  expect saved_values() == ["Weight of key in a: 0"]
+}
+
+test "save and quit takes up a changed pack, and stays open with the new odds" {
+  var driver = Driver("{to_diamond}35\r")
+  expect driver.screen.contains("diamond 10.10%")
+  update_mod(ruby_60)
+  files = copy Fs.files
+
+  driver.press("qs")
+  expect Fs.files == files and not driver.session.has_quit()
+  expect driver.screen.contains(has_changed) and driver.screen.contains("diamond 8.47% 2.87%")
+  driver.press("u")
+  expect driver.screen.contains("nothing to undo") and driver.screen.contains("diamond 8.47%")
+  driver.press("s")
+  expect io.read_text("pack/comparison.txt").contains("diamond  likelier       2.87%   8.47%")
+}
+
+test "a pack that can't be opened leaves the form as it was" {
+  var driver = Driver("{to_diamond}35\r")
+  old_text = io.read(hard_times)
+  is_missing = each(false, true)
+  update_mod(`{"op": "add_entry", "table": "gems", "entry": {"table": "dungeon"}}`)
+  if is_missing { io.remove(hard_times) }
+  files = copy Fs.files
+
+  driver.press("s")
+  expect driver.screen.contains(
+    if is_missing {
+      "Not saved: pack/mods/hard_times.json: no such file or folder."
+    } else {
+      "Not saved: table dungeon calls itself: dungeon -> gems -> dungeon."
+    }
+  )
+  expect Fs.files == files and driver.screen.contains("diamond 10.10%")
+
+  io.save(hard_times, old_text)
+  driver.press("s")
+  expect saved_values() == ["Weight of diamond in gems: 35"]
+  driver.press("u")
+  expect driver.screen.contains("diamond 3.55%")
+}
+
+test "a save lists the settings that a changed pack doesn't fit, and the next one drops them" {
+  var driver = Driver("{down.repeat(3)}24{down.repeat(9)}35\r")
+  update_mod(no_diamond)
+  files = copy Fs.files
+
+  driver.press(each("s", "ss", "qs"))
+  expect Fs.files == files and not driver.session.has_quit()
+  expect driver.screen.contains("1 setting left out") and driver.screen.contains(has_changed)
+  expect driver.screen.contains("Weight of diamond in gems: 35")
+  expect driver.screen.contains("table gems has no entry diamond")
+  driver.press("\r")
+  expect driver.screen.contains(has_changed) and driver.screen.contains("saddle 50.55% 31.48%")
+  driver.press("s")
+  expect saved_values() == ["Weight of saddle in dungeon: 24"]
+}
+
+test "a setting that was left out comes back if it fits again before it's dropped" {
+  _ = Driver("{to_diamond}35\rs")
+  old_text = io.read(hard_times)
+  update_mod(no_diamond)
+  var driver = Driver("\r")
+  io.save(hard_times, old_text)
+  driver.press("s")
+  expect driver.screen.contains("diamond 10.10%") and not driver.screen.contains("unsaved")
+  driver.press("s")
+  expect saved_values() == ["Weight of diamond in gems: 35"]
+}
+
+test "r, and the story of a field, refer to the new pack" {
+  var driver = Driver("{to_diamond}{down}7\r")
+  update_mod(ruby_60)
+  driver.press("s\x1b[D")  // The notice is in the story's place until the next key.
+  expect driver.screen.contains("ruby in gems was 60: more_gems added it, then hard_times set 60")
+  driver.press("r")
+  expect driver.screen.contains("ruby [60]") and driver.app.draft.settings.is_empty()
+}
+
+test "what's selected stays so when a changed pack moves it" {
+  var driver = Driver("{back_tab}{down}\t{down.repeat(2)}\t{down.repeat(3)}")
+  selected = driver.app.selection()
+  expect selected
+    == Selection { chest: "mineshaft", row: :weight("mineshaft", "supplies"), item: "opal" }
+  update_mod(`{"op": "remove_entry", "table": "mineshaft", "entry": "rail"}`)
+  update_mod(no_diamond)
+  source = io.read_text("pack/pack.json")
+  io.save("pack/pack.json", source.replace(`["dungeon", "mineshaft"]`, `["mineshaft"]`))
+  driver.press("s")
+  expect driver.screen.contains(has_changed) and driver.app.selection() == selected
+  expect (driver.app.chest_row, driver.app.row, driver.app.item_row) == (0, 1, 2)
+}
+
+test "an essential item that an update removes everywhere can still be unmarked" {
+  var driver = Driver()
+  update_mod(`{"op": "remove_entry", "table": "relics", "entry": "portal_key"}`)
+  driver.press("s\t{down.repeat(20)}es")
+  expect saved_values() == ["Essential mark on portal_key: no"]
+}
+
+test "taking up a pack doesn't hide another window's save, even after agreeing to replace it" {
+  var driver = Driver("8\r")
+  _ = Driver("9\rs")
+  has_agreed = each(false, true)
+  if has_agreed { driver.press("s") }
+  update_mod(ruby_60)
+  driver.press(if has_agreed { "y" } else { "s" })
+  expect driver.screen.contains(has_changed) and driver.screen.contains("rolls [8]")
+  driver.press("s")
+  expect driver.screen.contains("changed outside") and saved_values() == ["Rolls of dungeon: 9"]
+  driver.press("y")
+  expect saved_values() == ["Rolls of dungeon: 8"]
+}
+
+test "an update that comes while a save waits for another's is noticed" {
+  run_as_written()
+  var app = Driver("9\r").app
+  _ = tasks.all(
+    () => {
+      _ = tasks.sleep(1s)
+      expect not app.save()
+    },
+    () => {
+      _lock = io.lock("pack/")
+      _ = tasks.sleep(2s)
+      update_mod(ruby_60)
+    },
+  )
+  expect app.notice == :problem(has_changed) and not Fs.files.has("pack/override.json")
 }
 
 type Step =

@@ -12,11 +12,17 @@ import ./override
 // How long a save waits for another to finish.
 const lock_wait = 5s
 
+// What an original pack was made from.
+pub type Source {
+  pub readonly mods: List<(Name, Mod)>,
+  files: List<(Text, List<u8>)>,  // pack.json and then each mod's file, as they were read
+}
+
 pub data Opened {
   folder: Path,
+  source: Source,
   draft: Draft,
   left_out: List<LeftOut>,
-  mods: List<(Name, Mod)>,
   override_bytes: List<u8>?,  // none if there's no override yet
 }
 
@@ -26,72 +32,89 @@ fn override_path(folder: Path) -> Path { "{folder}/override.json" }
 fn comparison_path(folder: Path) -> Path { "{folder}/comparison.txt" }
 fn mod_file(name: Name) -> Text { "mods/{name}.json" }
 
-// Reads the pack, applies its mods in order, and then what fits of any override.
-pub fn open(folder: Path) -> Opened fails Unusable uses files.read {
-  var source = definition.parse(read(folder, "pack.json")) catch json.Error(e) {
+// Reads the pack and applies its mods in order. The draft has no settings yet.
+pub fn read_pack(folder: Path) -> (Source, Draft) fails Unusable uses files.read {
+  pack_bytes = read(folder, "pack.json")
+  var original = definition.parse(pack_bytes) catch json.Error(e) {
     fail Unusable { message: "pack.json: {describe(e)}" }
   }
 
-  check_links(folder, source.mods)
+  check_links(folder, original.mods)
 
-  var applied = List<(Name, Mod)>()
-  for name in copy source.mods {
+  var source = Source { mods: [], files: [("pack.json", pack_bytes)] }
+  for name in copy original.mods {
     file = mod_file(name)
-    mod = mods.parse(read(folder, file)) catch json.Error(e) {
+    bytes = read(folder, file)
+    mod = mods.parse(bytes) catch json.Error(e) {
       fail Unusable { message: "{file}: {describe(e)}" }
     }
 
     for at, change in mod.changes {
-      mods.apply(edit source, change) catch e {
+      mods.apply(edit original, change) catch e {
         fail Unusable { message: "{file}: change {at + 1}: {e.message()}" }
       }
     }
 
-    applied.push((name, mod))
+    source.mods.push((name, mod))
+    source.files.push((file, bytes))
   }
 
-  original = Draft(source) catch e { fail Unusable { message: e.message() } }
+  draft = Draft(original) catch e { fail Unusable { message: e.message() } }
+  (source, draft)
+}
+
+// Reads the pack, and applies what fits of any override.
+pub fn open(folder: Path) -> Opened fails Unusable uses files.read {
+  (source, original) = read_pack(folder)
   override_bytes = read_override(folder) catch e { fail Unusable { message: e.unquoted() } }
-  bytes = override_bytes else return Opened {
-    folder,
-    draft: original,
-    left_out: [],
-    mods: applied,
-    override_bytes: none,
-  }
-
+  bytes = override_bytes
+    else return Opened { folder, source, draft: original, left_out: [], override_bytes: none }
   settings = override.parse(bytes) catch json.Error(e) {
     fail Unusable { message: "override.json: {describe(e)}" }
   }
 
   (draft, left_out) = original.with_fitting(settings)
-  Opened { folder, draft, left_out, mods: applied, override_bytes }
+  Opened { folder, source, draft, left_out, override_bytes }
 }
 
 pub type NotSaved =
+  | pack_changed
+  | unusable(message: Text)
   | essentials_lost(List<Name>)
   | changed_elsewhere(List<u8>?)  // This is what the override file holds now.
-  | bad_link(message: Text)
   | failed(io.Error)
 
-// Saves the override and the comparison. `seen` is what the override file should hold, so that
-// another curator's work isn't replaced unawares.
-pub fn save(folder: Path, draft: Draft, edit seen: List<u8>?) fails NotSaved {
-  claim (fails :essentials_lost(_)) == not keeps_essentials(draft.after.pack)
+// Saves the override and the comparison of a draft whose original was made from `source`. `seen` is
+// what the override file should hold, so that another curator's work isn't replaced unawares.
+pub fn save(folder: Path, source: Source, draft: Draft, edit seen: List<u8>?) fails NotSaved {
+  // The essential items are judged only by a pack that's still current.
   claim (fails :essentials_lost(_))
-    == any item in draft.after.pack.essential { draft.after.has_no_chance(item) }
+    == (check_unchanged returned _ and not keeps_essentials(draft.after.pack))
+  claim (fails :essentials_lost(_))
+    == (check_unchanged returned _
+      and any item in draft.after.pack.essential { draft.after.has_no_chance(item) })
   claim if succeeds { write_files(folder, draft, _) returned _ }
 
+  check_unchanged(folder, source)
   if not draft.lost.is_empty() { fail NotSaved.essentials_lost(draft.lost) }
 
   {
     _lock = io.lock("{folder}/", wait: lock_wait)
-    check_links(folder, draft.original.mods) catch e { fail NotSaved.bad_link(e.message) }
+    check_unchanged(folder, source)  // A mod may have been updated during that wait.
+    check_links(folder, draft.original.mods) catch e { fail NotSaved.unusable(e.message) }
     current = read_override(folder)
     if current != seen { fail NotSaved.changed_elsewhere(current) }
     write_files(folder, draft, edit seen)
   } catch io.Error(e) {
     fail NotSaved.failed(e)
+  }
+}
+
+// pack.json comes first, so a mod that it no longer lists isn't looked for.
+fn check_unchanged(folder: Path, source: Source) fails NotSaved {
+  for (file, bytes) in source.files {
+    current = read(folder, file) catch e { fail NotSaved.unusable(e.message) }
+    if current != bytes { fail NotSaved.pack_changed }
   }
 }
 

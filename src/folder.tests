@@ -101,7 +101,7 @@ test "an override that can't be read isn't taken to be missing" {
 // Opens the pack, changes one field and saves it.
 fn tune(field: Field, value: Str) {
   var opened = open("pack")
-  save("pack", typed(opened.draft, field, value), edit opened.override_bytes)
+  save("pack", opened.source, typed(opened.draft, field, value), edit opened.override_bytes)
 }
 
 test "a save adds two files to the pack's own, and reads back" {
@@ -138,12 +138,17 @@ test "any edits to a modded pack read back, unless they lose an essential item" 
     expect opened.draft.lost.sorted() == lost.sorted()
     if not lost.is_empty() {
       files = copy Fs.files
-      expect save("pack", opened.draft, edit opened.override_bytes) fails :essentials_lost(_)
+      expect save(
+        "pack",
+        opened.source,
+        opened.draft,
+        edit opened.override_bytes,
+      ) fails :essentials_lost(_)
       expect Fs.files == files
       return
     }
 
-    save("pack", opened.draft, edit opened.override_bytes)
+    save("pack", opened.source, opened.draft, edit opened.override_bytes)
     reopened = open("pack").draft
     expect reopened == opened.draft
     expect reopened.after.pack.essential.sorted() == edited.essential.sorted()
@@ -182,7 +187,7 @@ test "a link that's made while the pack is open doesn't let a save change a mod"
 
   // This is what's seen once the curator agrees to replace an override that has changed.
   opened.override_bytes = mod
-  save("pack", opened.draft, edit opened.override_bytes) catch _ {}
+  save("pack", opened.source, opened.draft, edit opened.override_bytes) catch _ {}
   expect Fs.files["pack/mods/hard_times.json"] == mod
 }
 
@@ -206,7 +211,8 @@ test "whatever links where, and whenever, a save reads back and leaves the pack'
   override_to = each("missing", "plain", "comparison.txt", "spare.json", mod, "pack.json")
   comparison_to = each("missing", "plain", "override.json", "spare.json", mod)
   spare_to = each("missing", "plain", "comparison.txt", mod)
-  draft = typed(open("pack").draft, diamond, "7")
+  opened = open("pack")
+  draft = typed(opened.draft, diamond, "7")
 
   plant("override.json", override_to)
   plant("comparison.txt", comparison_to)
@@ -215,7 +221,7 @@ test "whatever links where, and whenever, a save reads back and leaves the pack'
 
   // The curator agrees to replace whatever is there.
   var seen = read_override("pack") catch _ { none }, is_saved = true
-  save("pack", draft, edit seen) catch _ { is_saved = false }
+  save("pack", opened.source, draft, edit seen) catch _ { is_saved = false }
 
   for name, bytes in example_disk().files { expect Fs.files[name] == bytes }
   if is_opened { expect is_saved }
@@ -236,12 +242,11 @@ test "nothing is written while an essential item is lost" {
 }
 
 test "of two curators who save at once, one is told of the other" {
-  draft = open("pack").draft
+  opened = open("pack")
   saved = tasks.map([7, 8], weight => {
     var seen: List<u8>? = none
-    save("pack", typed(draft, diamond, "{weight}"), edit seen) catch :changed_elsewhere(_) {
-      return ""
-    }
+    draft = typed(opened.draft, diamond, "{weight}")
+    save("pack", opened.source, draft, edit seen) catch :changed_elsewhere(_) { return "" }
 
     "{weight}"
   })

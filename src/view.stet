@@ -121,7 +121,7 @@ fn quit_dialog(edit app: App) {
 fn replace_dialog(edit app: App, theirs: List<u8>?) {
   ui.dialog("replace", "Not saved", gap: 1, () => {
     ui.text("override.json has been changed outside this window.")
-    if ui.is_pressed(:char('y'), help: "replace it with mine") { app.save_over(theirs) }
+    if ui.is_pressed(:char('y'), help: "replace it with mine") { _ = app.save_over(theirs) }
     if ui.is_pressed(:escape, help: "leave it") { app.dialog = none }
     ui.key_help()
   })
