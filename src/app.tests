@@ -3,6 +3,7 @@ import io
 import json
 import tasks
 import ./comparison
+import ./definition { Definition }
 import ./driver { Driver, back_tab, down }
 import ./field { value_text }
 import ./override
@@ -277,5 +278,63 @@ test "however the pack's files change, what's saved is what opens" (
   for step in steps {
     take_step(edit app, step, sketches)
     if step is :save { expect_true_save(edit app) }
+  }
+}
+
+// The ticket's rule, worked out without applying the setting.
+fn model_fits(original: Definition, setting: Setting) -> Bool {
+  match Field.set_by(setting) {
+    :rolls(table) | :nothing(table) => original.tables.has(table)
+    :weight(table, name) =>
+      original.tables.get(table) is some(found) and found.entries.any(entry => entry.name() == name)
+    :count(table, name) => original.tables.get(table) is some(found)
+      and found.entries.any(entry => entry.name() == name and entry.table is none)
+    :essential(_) => true
+  }
+}
+
+// pack.json, and its mod if it lists one.
+fn pack_texts() -> (List<u8>, List<u8>?) {
+  text = Fs.files["pack/pack.json"]
+  (text, if definition.parse(text).mods.is_empty() { none } else { Fs.files.get(hard_times) })
+}
+
+test "a save stops just when the pack's text has changed, and keeps or lists every setting" (
+  sketches: [Sketch; 2],
+  steps: [Step; 24],
+) {
+  run_as_written()
+  write_pack(sketches, 0)
+  write_mod(:empty)
+  var app = App(folder.open("pack")), texts = pack_texts()
+  for step in steps {
+    if step is :reopen { continue }
+    take_step(edit app, step, sketches)
+    if step is not :save { continue }
+
+    app.is_listing_left_out = false
+    before = copy app
+    is_saved = app.save()
+    if pack_texts() == texts {
+      expect is_saved == before.draft.lost.is_empty() and app.draft == before.draft
+      continue
+    }
+
+    expect not is_saved
+    (_, fresh) = folder.read_pack("pack") catch e {
+      expect app.notice == :problem("Not saved: {e.message}.")
+      expect app.draft == before.draft and app.undo_steps == before.undo_steps
+      expect app.left_out == before.left_out and app.is_unsaved() == before.is_unsaved()
+      continue
+    }
+
+    texts = pack_texts()
+    mine = before.draft.settings + before.left_out.map(other => other.setting)
+    misfits = mine.filter(setting => not model_fits(fresh.original.value, setting))
+    expect app.draft == fresh.with_settings(mine.filter(setting => not misfits.has(setting)))
+    expect app.left_out.map(other => other.setting) == misfits
+    expect app.is_listing_left_out == not misfits.is_empty()
+    expect app.notice == :problem(has_changed) and app.undo_steps.is_empty()
+    if not misfits.is_empty() { expect app.is_unsaved() }
   }
 }
