@@ -4,7 +4,7 @@ import ./draft { Draft, LeftOut }
 import ./field { Field }
 import ./folder { Opened, Source }
 import ./form { Row, Side }
-import ./mods { SetEssential, Setting }
+import ./mods { SetEssential, Setting, fits }
 import ./pack { TableId }
 import ./wish { Proposal, Wish }
 
@@ -169,11 +169,28 @@ pub fn App.is_unsaved(self) -> Bool {
   not @left_out.is_empty() or Set.of(@draft.settings) != @saved
 }
 
+spec fn App.leaves_out(self, setting: Setting) -> Bool {
+  any other in @left_out { other.setting == setting }
+}
+
+spec fn App.holds(self, setting: Setting) -> Bool {
+  @draft.settings.has(setting) or @leaves_out(setting)
+}
+
 // Returns true if both files were saved.
 pub fn App.save(edit self) -> Bool { @save_over(@override_bytes) }
 
 // Saves, unless the override file holds something other than `seen`.
 pub fn App.save_over(edit self, take seen: List<u8>?) -> Bool {
+  // A setting is dropped only by a save that succeeds, after the list that had it was closed.
+  claim if old @is_listing_left_out { folder.save never called }
+  claim every setting: Setting {
+    @holds(setting) == (old self).holds(setting) or (result and (old self).leaves_out(setting))
+  }
+
+  // Saving doesn't change the settings that are in the form.
+  claim if result { @draft.settings == old @draft.settings }
+
   @dialog = none
   @set_wish(none)  // It would cover the notice.
   if @is_listing_left_out {
@@ -208,6 +225,17 @@ pub fn App.save_over(edit self, take seen: List<u8>?) -> Bool {
 // Lays the curator's settings over the pack as it is now. The override isn't read again, so the
 // next save still notices if someone else has changed it.
 fn App.take_up_pack(edit self) {
+  claim every setting: Setting { @holds(setting) == (old self).holds(setting) }
+
+  // Just the settings that don't fit the new pack are left out, and their list is opened.
+  claim if folder.read_pack returned _ {
+    every setting: Setting {
+      @leaves_out(setting) == (@holds(setting) and not fits(@draft.original.value, setting))
+    }
+  }
+
+  claim if folder.read_pack returned _ { @is_listing_left_out == not @left_out.is_empty() }
+
   (source, original) = folder.read_pack(@folder) catch e {
     @notice = :problem("Not saved: {e.message}.")
     return

@@ -2,7 +2,7 @@
 import ./definition { Definition, Name }
 import ./essentials { find_lost, keeps_essentials }
 import ./field { Field }
-import ./mods { Misfit, Setting }
+import ./mods { Misfit, Setting, fits }
 import ./odds { Forecast }
 import ./pack { Pack, link }
 
@@ -45,8 +45,18 @@ pub data LeftOut { setting: Setting, reason: Misfit }
 
 // The same original, with those of these settings that fit it. The others are returned beside it.
 pub fn Draft.with_fitting(self, settings: [Setting]) -> (Draft, List<LeftOut>) {
+  claim result.0.settings == settings.filter(setting => fits(@original.value, setting))
+  claim result.1.map(other => other.setting)
+    == settings.filter(setting => not fits(@original.value, setting))
+  claim result.0.original == @original
+
   var trial = copy @original.value, kept = List<Setting>(), left_out = List<LeftOut>()
-  for setting in settings {
+  for at, setting in settings {
+    invariant every other: Setting { fits(trial, other) == fits(@original.value, other) }
+    invariant kept == settings[..at].filter(done => fits(@original.value, done))
+    invariant left_out.map(other => other.setting)
+      == settings[..at].filter(done => not fits(@original.value, done))
+
     mods.apply_setting(edit trial, setting) catch reason {
       left_out.push(LeftOut { setting, reason })
       continue

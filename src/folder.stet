@@ -95,6 +95,12 @@ pub fn save(folder: Path, source: Source, draft: Draft, edit seen: List<u8>?) fa
       and any item in draft.after.pack.essential { draft.after.has_no_chance(item) })
   claim if succeeds { write_files(folder, draft, _) returned _ }
 
+  // Nothing is written unless the pack was found unchanged while this save held the lock.
+  claim before write_files(_, _, _) {
+    io.lock returned _
+      and after io.lock(_, _, _) returned _ { check_unchanged(folder, source) returned _ }
+  }
+
   check_unchanged(folder, source)
   if not draft.lost.is_empty() { fail NotSaved.essentials_lost(draft.lost) }
 
@@ -112,6 +118,10 @@ pub fn save(folder: Path, source: Source, draft: Draft, edit seen: List<u8>?) fa
 
 // pack.json comes first, so a mod that it no longer lists isn't looked for.
 fn check_unchanged(folder: Path, source: Source) fails NotSaved {
+  claim if succeeds {
+    every (file, bytes) in source.files { read(folder, file) returned bytes }
+  }
+
   for (file, bytes) in source.files {
     current = read(folder, file) catch e { fail NotSaved.unusable(e.message) }
     if current != bytes { fail NotSaved.pack_changed }

@@ -71,7 +71,29 @@ pub fn apply(edit pack: Definition, change: Change) {
   }
 }
 
+// A setting fits unless its table or entry is gone, or it's the count of an entry that calls a
+// table.
+pub spec fn fits(pack: Definition, setting: Setting) -> Bool {
+  match setting {
+    :rolls(set) => pack.tables.has(set.table)
+    :nothing(set) => pack.tables.has(set.table)
+    :weight(set) => entry_in(pack, set.table, set.entry) is not none
+    :count(set) => entry_in(pack, set.table, set.entry) is some(entry) and entry.table is none
+    :essential(_) => true
+  }
+}
+
+spec fn entry_in(pack: Definition, table: Name, name: Name) -> Entry? {
+  found = try pack.tables.get(table)
+  found.entries[try found.find_entry(name)]
+}
+
 pub fn apply_setting(edit pack: Definition, setting: Setting) {
+  claim succeeds == fits(old pack, setting)
+
+  // No setting decides whether another fits.
+  claim every other: Setting { fits(pack, other) == fits(old pack, other) }
+
   match setting {
     :rolls(set) => {
       edit table = pack.tables.get(set.table) else fail Misfit.no_table(set.table)
