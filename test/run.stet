@@ -66,6 +66,13 @@ fn main() {
   press(terminal, edit screen, "\t0.01", "which gives 0.010%")
   press(terminal, edit screen, "\r", "is now")
   press(terminal, edit screen, "s", "Saved")
+
+  // An update renames an item that has a setting, and the next save takes up the whole pack again.
+  press(terminal, edit screen, "\x1b[Z" + "\x1b[B".repeat(9) + "77\r", "[77]")
+  io.save("pack.json", large_pack().replace("chest0_item1\"", "renamed\""))
+  press(terminal, edit screen, "s", "Weight of chest0_item1 in chest0: 77")
+  press(terminal, edit screen, "\r", "Odds in one chest0 chest")
+  press(terminal, edit screen, "s", "Saved")
   terminal.add("q".bytes)
 
   // Read to the end, since it can't end while the terminal's buffer is full.
