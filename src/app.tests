@@ -139,6 +139,17 @@ test "r, and the story of a field, refer to the new pack" {
   expect driver.screen.contains("ruby [60]") and driver.app.draft.settings.is_empty()
 }
 
+test "r takes a setting out of the override, even if an update has given the pack its value" {
+  var driver = Driver("{to_diamond}{down}60\r")
+  update_mod(ruby_60)
+  driver.press("ss")
+  expect saved_values() == ["Weight of ruby in gems: 60"]
+  driver.press("rs")
+  expect saved_values() == []
+  driver.press("us")
+  expect saved_values() == ["Weight of ruby in gems: 60"]
+}
+
 test "what's selected stays so when a changed pack moves it" {
   var driver = Driver("{back_tab}{down}\t{down.repeat(2)}\t{down.repeat(3)}")
   selected = driver.app.selection()
