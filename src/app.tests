@@ -310,6 +310,31 @@ fn pack_texts() -> (List<u8>, List<u8>?) {
   (text, if definition.parse(text).mods.is_empty() { none } else { Fs.files.get(hard_times) })
 }
 
+test "a field that's reset has no setting, whatever the override held" (
+  sketches: [Sketch; 2],
+  side: Side,
+) {
+  run_as_written()
+
+  // The override sets each field of one pack to what the other pack has, which may be the same.
+  write_pack(sketches, 1)
+  write_mod(:empty)
+  other = App(folder.open("pack"))
+  settings =
+    other.rows.map(row => other.draft.value(row.nearest_field(other.draft.after.pack, side)))
+  io.save("pack/override.json", override.encode(settings))
+  write_pack(sketches, 0)
+
+  var app = App(folder.open("pack"))
+  app.side = side
+  for row in 0..app.rows.size {
+    app.select_row(row)
+    others = app.draft.settings.filter(setting => Field.set_by(setting) != app.field())
+    app.reset_field()
+    expect app.draft.settings == others
+  }
+}
+
 test "a save stops just when the pack's text has changed, and keeps or lists every setting" (
   sketches: [Sketch; 2],
   steps: [Step; 24],
