@@ -36,7 +36,7 @@ None.
 - A field that's put back to its original value leaves the override.
 - Before any other check, a save compares the text of pack.json and each listed mod with what the form read. If one differs, it writes nothing, doesn't quit, and says that the pack has changed. The form takes up the new pack with the curator's settings, saved or not, and lists any that don't fit. "Was" and `r` then refer to the new pack, and undo starts afresh. The selected chest, row and item stay selected if they're still there.
 - If the changed pack can't be opened, the save gives the reason, and the form stays as it was.
-- A setting is kept even if a mod's update gives its field the same value.
+- A setting is kept even if a mod's update gives its field the same value. `r` then removes it.
 - A save asks first if override.json has changed since it was read. If a change to the pack then stops that save, the next one asks again.
 - A save that's cut short leaves the old override or the new one. The comparison may then be missing, but is never of the other override.
 - After a save of changes fails, the form counts as unsaved until a save succeeds, even if those changes are undone.

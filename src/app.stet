@@ -148,7 +148,13 @@ pub fn App.grant_wish(edit self) {
   @notice = :news("The weight of {setting.entry} in {setting.table} is now {setting.to}.")
 }
 
-pub fn App.reset_field(edit self) { @change(@field().value_in(@draft.original.value)) }
+// A setting is removed even if the pack has the same value, as it may after a mod's update.
+pub fn App.reset_field(edit self) {
+  field = @field()
+  if @draft.settings.any(setting => Field.set_by(setting) == field) {
+    @apply(field.value_in(@draft.original.value))
+  }
+}
 
 pub fn App.undo(edit self) {
   earlier = @undo_steps.pop() else {
@@ -160,7 +166,10 @@ pub fn App.undo(edit self) {
 }
 
 fn App.change(edit self, setting: Setting) {
-  if setting == @draft.value(Field.set_by(setting)) { return }
+  if setting != @draft.value(Field.set_by(setting)) { @apply(setting) }
+}
+
+fn App.apply(edit self, setting: Setting) {
   @undo_steps.push(Frozen.of(@draft.settings))
   @draft = @draft.setting(setting)
 }
