@@ -30,7 +30,8 @@ pub type App {
 
   // The curator's settings that aren't in the draft. The next save drops them.
   pub readonly left_out: List<LeftOut>,
-  // It isn't a `dialog`, since the one for quitting would replace it.
+
+  // Their list isn't a `dialog`, since the one for quitting would replace it.
   pub is_listing_left_out: Bool,
 
   // Essential items that no chest lists. They're shown in every chest, so that they can be
@@ -197,7 +198,7 @@ pub fn App.save_over(edit self, take seen: List<u8>?) -> Bool {
     @holds(setting) == (old self).holds(setting) or (result and (old self).leaves_out(setting))
   }
 
-  // Saving doesn't change the settings that are in the form.
+  // The settings that were saved are still those in the form.
   claim if result { @draft.settings == old @draft.settings }
 
   @dialog = none

@@ -95,7 +95,7 @@ pub fn save(folder: Path, source: Source, draft: Draft, edit seen: List<u8>?) fa
       and any item in draft.after.pack.essential { draft.after.has_no_chance(item) })
   claim if succeeds { write_files(folder, draft, _) returned _ }
 
-  // Nothing is written unless the pack was found unchanged while this save held the lock.
+  // Nothing is written unless the pack was found unchanged after the lock was taken.
   claim before write_files(_, _, _) {
     io.lock returned _
       and after io.lock(_, _, _) returned _ { check_unchanged(folder, source) returned _ }
