@@ -11,18 +11,26 @@ None.
 5. When I type a chance, no other whole-number weight comes nearer to it, and I'm told of each item that becomes rarer, in any chest.
 6. A save is checked against the pack's files as they are when I save, so what I save is what I get when I open the pack again. The pack's own files are never changed.
 7. None of my settings is dropped unless I've been shown it, and every one that fits is kept.
+8. Setting, changing or removing a chest's own value never changes any other chest's odds.
+9. Every rule about real odds, nearest weights, rarer items, essential items and saving holds with own values too.
 
 ## Other rules
 - Packs, mods and the override are in a JSON format of this program's own, and not any game's.
 - "The original pack" is the pack with all of its mods, before the curator's override.
 - The "likely wait" is the number of chests within which half of all players find the item.
 - An essential item that the mods have made unobtainable blocks saving too, until the curator brings it back or takes its mark off.
+- A chest can have its own value for a weight, a count, rolls or nothing, in any table that it reaches. It holds wherever that table is rolled when that chest is opened, but not when another chest calls this one's table. Essential marks are pack-wide, whichever chests are being edited.
+- An own value is kept even if it equals the shared one or the pack's, and the comparison lists it even then. It wins over a shared value wherever it is in the override. Of two for the same field and chest, the later counts.
+- An edit for all chests sets the shared value and removes the selected chest's own value for that field, as one step of undo. That's so even if the number stays the same, and the chance dialog warns of it.
+- `r` removes the selected chest's own value. If there's none, it resets the shared value when editing all chests, and otherwise does nothing.
+- Switching with `c` isn't saved or undone, and lasts when a changed pack is taken up. While a field's value is being typed, `c` is a character like any other.
+- A `chest` on an essential mark or in a mod stops the pack from opening, and so does one that's null or blank.
 - A curator may take off any essential mark, even one that the pack or a mod set. The comparison lists it.
 - In the Tables panel, an entry whose id isn't its item or table shows both, as in "big (coal)" or "→ bonus (gems)". Everywhere else it goes by its id.
 - A table whose weights are all 0 gives nothing, and a count that comes up 0 isn't a find.
 - Loops are looked for after all the mods are applied. One is refused even if its weight is 0, or no chest reaches it.
 - A mod's change that doesn't fit, such as one to an entry that an earlier mod removed, stops the pack from opening. So does a malformed override.
-- A curator's setting doesn't fit if its table or entry is gone, or if it's the count of an entry that calls a table. An essential mark always fits. The pack opens without such settings, and first lists each with its field, value and reason, all readable on 80 by 24. Enter or Esc closes the list, and nothing is saved until then, even by "save and quit".
+- A curator's setting doesn't fit if its table or entry is gone, or if it's the count of an entry that calls a table. Nor does an own value whose chest isn't a chest, or doesn't reach its table. A call of weight 0 still reaches. An essential mark always fits. The pack opens without such settings, and first lists each with its field, any chest, its value and the reason, all readable on 80 by 24. Enter or Esc closes the list, and nothing is saved until then, even by "save and quit".
 - While a setting is left out, the form counts as unsaved. Only a save drops it. Until then it's tried again on each changed pack that's taken up, and either comes back or is listed again.
 - A pack doesn't open, and isn't saved, if a link makes pack.json or a listed mod the same file as override.json or comparison.txt, or if override.json links to comparison.txt or to a missing file. A save follows any other link at override.json that stays in the folder.
 - A weight, a count or a number of rolls is at most 4,294,967,295. A typed percentage has at most 16 decimal places.
@@ -30,10 +38,10 @@ None.
 - A chance that matches a weight's limit to 140 places is in reach, and one that matches a wait's half or nine in ten is enough for it.
 - A wait of more than a billion chests reads ">1 billion". An average of a billion or more is written as 4.29e9.
 - The form leaves out a roll's exact share, such as 12/100, when the names need its room.
-- If two weights are equally near a desired chance, one on each side, the larger wins, unless their chances were rounded. Weights whose chances agree to 140 places count as equally near. An entry keeps its weight if that already gives the chance that was found, to 140 places, unless just one of the two is 0% or 100%.
+- If two weights are equally near a desired chance, one on each side, the larger wins, unless their chances were rounded. Weights whose chances agree to 140 places count as equally near. An entry keeps the weight that the selected chest uses if that already gives the chance that was found, to 140 places, unless just one of the two is 0% or 100%.
 - A chance that's out of a weight's reach still gets the nearest weight, with a warning.
 - An item is "rarer" or "likelier" when its chance moves, and "fewer" or "more" when only its average does.
-- A field that's put back to its original value leaves the override.
+- A shared value that's put back to the pack's leaves the override.
 - Before any other check, a save compares the text of pack.json and each listed mod with what the form read. If one differs, it writes nothing, doesn't quit, and says that the pack has changed. The form takes up the new pack with the curator's settings, saved or not, and lists any that don't fit. "Was" and `r` then refer to the new pack, and undo starts afresh. The selected chest, row and item stay selected if they're still there.
 - If the changed pack can't be opened, the save gives the reason, and the form stays as it was.
 - A setting is kept even if a mod's update gives its field the same value. `r` then removes it.
