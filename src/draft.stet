@@ -24,7 +24,7 @@ pub type Draft {
 
 pub fn Draft.new(take original: Definition) -> Draft {
   forecast = Frozen.of(Forecast(link(original)))
-  lost = find_lost(forecast.pack)
+  lost = find_lost(forecast.value)
   Draft { original: Frozen.of(original), settings: [], before: forecast, after: forecast, lost }
 }
 
@@ -37,7 +37,7 @@ pub fn overridden(original: Definition, settings: [Setting]) -> Pack {
 // The same original, with these settings in place of the draft's.
 pub fn Draft.with_settings(self, take settings: List<Setting>) -> Draft {
   after = Frozen.of(@after.revised(overridden(@original.value, settings)))
-  Draft { original: @original, settings, before: @before, after, lost: find_lost(after.pack) }
+  Draft { original: @original, settings, before: @before, after, lost: find_lost(after.value) }
 }
 
 // A setting that doesn't fit the original pack.

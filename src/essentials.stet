@@ -1,6 +1,7 @@
 // Whether the items that are marked essential can still be found.
 import ./definition { Name }
-import ./pack { Entry, Pack, Table }
+import ./odds { Forecast }
+import ./pack { Pack, Table }
 
 pub spec fn keeps_essentials(pack: Pack) -> Bool {
   every item in pack.essential { is_obtainable(pack, item) }
@@ -23,33 +24,19 @@ pub spec fn can_give(tables: [Table], id: Int, item: Name) -> Bool {
 }
 
 // The essential items that no chest can give.
-pub fn find_lost(pack: Pack) -> List<Name> {
+pub fn find_lost(forecast: Forecast) -> List<Name> {
   claim every item: Name {
-    result.has(item) == (pack.essential.has(item) and not is_obtainable(pack, item))
+    result.has(item)
+      == (forecast.pack.essential.has(item) and not is_obtainable(forecast.pack, item))
   }
 
-  claim result.is_empty() == keeps_essentials(pack)
+  claim result.is_empty() == keeps_essentials(forecast.pack)
 
-  pack.essential.filter(item => not is_in_some_chest(pack, item))
+  forecast.pack.essential.filter(item => not is_in_some_chest(forecast, item))
 }
 
-fn is_in_some_chest(pack: Pack, item: Name) -> Bool {
-  claim result == is_obtainable(pack, item)
+fn is_in_some_chest(forecast: Forecast, item: Name) -> Bool {
+  claim result == is_obtainable(forecast.pack, item)
 
-  var gives = List<Bool>()
-  for id, table in pack.tables {
-    invariant gives.size == id
-    invariant every earlier in 0..id { gives[earlier] == can_give(pack.tables, earlier, item) }
-
-    gives.push(table.rolls.most > 0 and table.entries.any(entry => leads_to(entry, item, gives)))
-  }
-
-  pack.chests.any(chest => gives[chest])
-}
-
-fn leads_to(entry: Entry, item: Name, gives: [Bool]) -> Bool {
-  entry.weight > 0 and match entry.prize {
-    :item(name, count) => name == item and count.most > 0
-    :call(called) => gives[called]
-  }
+  forecast.pack.chests.any(chest => not forecast.odds(chest, item).chance.is_zero())
 }

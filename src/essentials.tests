@@ -1,9 +1,9 @@
-import ./odds { Forecast }
+import ./model
 import ./pack { link }
 import ./samples { Sketch, linked, sketch_items }
 
 fn lost(tables: Str, chests: Str = `"chest"`) -> List<Name> {
-  find_lost(linked(tables, chests, essential: `"key"`))
+  find_lost(Forecast(linked(tables, chests, essential: `"key"`)))
 }
 
 test "each way of losing an item is seen" {
@@ -25,8 +25,7 @@ test "a slim chance in any one chest is enough" {
 test "an item is lost just when its chance is zero in every chest" (sketch: Sketch) {
   var source = sketch.definition()
   source.essential = sketch_items
-  forecast = Forecast(link(source))
-  expect find_lost(forecast.pack) == sketch_items.filter(item => {
-    forecast.pack.chests.all(chest => forecast.odds(chest, item).chance.is_zero())
+  expect find_lost(Forecast(link(source))) == sketch_items.filter(item => {
+    source.chests.all(chest => model.odds(source, chest, item).chance.is_zero())
   })
 }
