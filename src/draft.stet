@@ -29,6 +29,11 @@ pub fn Draft.new(take original: Definition) -> Draft {
 }
 
 pub fn overridden(original: Definition, settings: [Setting]) -> Pack {
+  with_shared(original, settings.filter(setting => setting.chest() is none))
+    .with_own(settings.filter(setting => setting.chest() is not none))
+}
+
+fn with_shared(original: Definition, settings: [Setting]) -> Pack {
   var changed = copy original
   for setting in settings { mods.apply_setting(edit changed, setting) }
   link(changed)

@@ -1,4 +1,5 @@
 import ./field { value_text }
+import ./figures { percent }
 import ./samples { Sketch, Tiny, define, typed }
 
 type Kind = rolls | nothing | weight | count
@@ -36,4 +37,41 @@ test "an item is lost only while it's both essential and unobtainable" {
   expect draft.lost.is_empty() and emptied.lost == ["key"]
   expect typed(emptied, :rolls("chest"), "0-1").lost.is_empty()
   expect typed(emptied, :essential("key"), "no").lost.is_empty()
+}
+
+fn own(chest: Name, field: Field, text: Str) -> Setting {
+  (field.parse(text) else panic("{text} isn't a value")).for_chest(chest)
+}
+
+fn chances(draft: Draft, item: Name) -> List<Text> {
+  draft.after.pack.chests.map(chest => percent(draft.after.odds(chest, item).chance))
+}
+
+const nested_chests = `"pool": {"entries": [{"item": "gold"}, {"item": "coal"}]},`
+  + `"b": {"entries": [{"table": "pool"}]}, "a": {"entries": [{"table": "pool"}, {"table": "b"}]}`
+
+test "a chest that calls another's table doesn't get that chest's own values" {
+  draft = Draft(define(nested_chests, chests: `"a", "b"`))
+  for_b = own("b", :weight("pool", "gold"), "3")
+  for_a = own("a", :weight("pool", "gold"), "9")
+  expect chances(draft, "gold") == ["50.00%", "50.00%"]
+  expect chances(draft.with_settings([for_b]), "gold") == ["50.00%", "75.00%"]
+  expect chances(draft.with_settings([for_b, for_a]), "gold") == ["90.00%", "75.00%"]
+  expect chances(draft.with_settings([own("b", :rolls("b"), "0")]), "gold") == ["50.00%", "0%"]
+}
+
+test "an own value wins over a shared one, whichever comes first" {
+  draft = Draft(define(nested_chests, chests: `"a", "b"`))
+  for_b = own("b", :weight("pool", "gold"), "3")
+  shared = own("b", :weight("pool", "gold"), "9").for_chest(none)
+  tuned = draft.with_settings(each([for_b, shared], [shared, for_b]))
+  expect chances(tuned, "gold") == ["90.00%", "75.00%"]
+}
+
+test "an essential item is judged by each chest's odds with its own values" {
+  draft = Draft(define(nested_chests, chests: `"a", "b"`, essential: `"gold"`))
+  gold = Field.weight("pool", "gold")
+  expect draft.with_settings([own("a", gold, "0")]).lost.is_empty()
+  expect draft.with_settings([own("a", gold, "0"), own("b", gold, "0")]).lost == ["gold"]
+  expect draft.with_settings([own("a", gold, "0").for_chest(none), own("b", gold, "1")]).lost == []
 }

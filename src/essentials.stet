@@ -8,7 +8,7 @@ pub spec fn keeps_essentials(pack: Pack) -> Bool {
 }
 
 pub spec fn is_obtainable(pack: Pack, item: Name) -> Bool {
-  any chest in pack.chests { can_give(pack.tables, chest, item) }
+  any chest in pack.chests { can_give(pack.tables_for(chest), chest, item) }
 }
 
 // The table can make a roll, and that roll can pick an entry that gives at least one of the item.

@@ -93,6 +93,21 @@ test "a refusal names the file at fault" {
   expect refusal().starts_with("pack.json: ")
 }
 
+test "a chest on an essential mark, or in a mod, is refused with the file's name" {
+  put_change(
+    "override.json",
+    `{"op": "set", "field": "essential", "item": "ruby", "to": true, "chest": "dungeon"}`,
+  )
+  expect refusal().starts_with("override.json: ") and refusal().contains("chest")
+
+  put_change(
+    "mods/hard_times.json",
+    `{"op": "set", "field": "nothing", "table": "dungeon", "to": 20, "chest": "dungeon"}`,
+  )
+  expect refusal()
+    == "mods/hard_times.json: change 1: only the override can give a chest its own value"
+}
+
 test "an override that can't be read isn't taken to be missing" {
   io.make_folders("pack/override.json")
   expect refusal().starts_with("pack/override.json: ")

@@ -17,7 +17,7 @@ pub data AddChest { table: Name }
 pub data AddEntry { table: Name, entry: Entry }
 pub data RemoveEntry { table: Name, entry: Name }
 
-// A new value for one of the form's fields.
+// A new value for one of the form's fields. If it has a `chest`, it's that chest's own value.
 pub type Setting =
   | rolls(SetRolls)
   | nothing(SetNothing)
@@ -25,15 +25,50 @@ pub type Setting =
   | count(SetCount)
   | essential(SetEssential)
 
-pub data SetRolls { table: Name, to: Amount }
-pub data SetNothing { table: Name, to: Weight }
-pub data SetWeight { table: Name, entry: Name, to: Weight }
-pub data SetCount { table: Name, entry: Name, to: Amount }
+pub data SetRolls { table: Name, to: Amount, chest: Name? = none }
+pub data SetNothing { table: Name, to: Weight, chest: Name? = none }
+pub data SetWeight { table: Name, entry: Name, to: Weight, chest: Name? = none }
+pub data SetCount { table: Name, entry: Name, to: Amount, chest: Name? = none }
 pub data SetEssential { item: Name, to: Bool }
 
 pub Mod is Json
 pub Change is Json { tag = :member("op") }
 pub Setting is Json { tag = :member("field") }
+pub SetRolls is Json { null_is_none = false }
+pub SetNothing is Json { null_is_none = false }
+pub SetWeight is Json { null_is_none = false }
+pub SetCount is Json { null_is_none = false }
+
+pub fn Setting.chest(self) -> Name? {
+  match self {
+    :rolls(set) => set.chest
+    :nothing(set) => set.chest
+    :weight(set) => set.chest
+    :count(set) => set.chest
+    :essential(_) => none
+  }
+}
+
+pub fn Setting.table(self) -> Name? {
+  match self {
+    :rolls(set) => set.table
+    :nothing(set) => set.table
+    :weight(set) => set.table
+    :count(set) => set.table
+    :essential(_) => none
+  }
+}
+
+// The same value as that chest's own, or with none as the shared one. A mark is always pack-wide.
+pub fn Setting.for_chest(self, chest: Name?) -> Setting {
+  match self {
+    :rolls(set) => :rolls(SetRolls { ..set, chest })
+    :nothing(set) => :nothing(SetNothing { ..set, chest })
+    :weight(set) => :weight(SetWeight { ..set, chest })
+    :count(set) => :count(SetCount { ..set, chest })
+    :essential(_) => self
+  }
+}
 
 // Why a change doesn't fit the pack as earlier changes have left it.
 pub type Misfit =
@@ -41,6 +76,7 @@ pub type Misfit =
   | no_entry(table: Name, entry: Name)
   | entry_exists(table: Name, entry: Name)
   | count_of_call(table: Name, entry: Name)
+  | chest_in_mod
 
 pub fn Misfit.message(self) -> Text {
   match self {
@@ -48,6 +84,7 @@ pub fn Misfit.message(self) -> Text {
     :no_entry(table, entry) => "table {table} has no entry {entry}"
     :entry_exists(table, entry) => "table {table} already has an entry {entry}"
     :count_of_call(table, entry) => "{entry} in {table} calls a table, so it can't have a count"
+    :chest_in_mod => "only the override can give a chest its own value"
   }
 }
 
@@ -67,6 +104,7 @@ pub fn apply(edit pack: Definition, change: Change) {
       at = position(pack, removed.table, removed.entry)
       _ = pack.tables[removed.table].entries.remove(at)
     }
+    :set(setting) if setting.chest() is not none => fail Misfit.chest_in_mod
     :set(setting) => apply_setting(edit pack, setting)
   }
 }
@@ -88,6 +126,7 @@ spec fn entry_in(pack: Definition, table: Name, name: Name) -> Entry? {
   found.entries[try found.find_entry(name)]
 }
 
+// Sets the field in the pack's table, whatever the setting's `chest` is.
 pub fn apply_setting(edit pack: Definition, setting: Setting) {
   claim succeeds == fits(old pack, setting)
 

@@ -17,9 +17,14 @@ const no_odds = Odds { chance: Fraction(0), average: Fraction(0) }
 type ByItem = Frozen<Map<Name, Odds>>
 
 // A pack, and for each of its tables the odds of every item that's listed in it or below it.
-pub type Forecast { pub readonly pack: Pack, by_table: List<ByItem> }
-  claim @by_table.size == @pack.tables.size
+pub type Forecast {
+  pub readonly pack: Pack,
+  by_table: List<ByItem>,  // with the shared values, which is how other chests call a table
+  own: List<ByItem>,  // what replaces those when the table is opened as a chest with own values
+}
+  claim @by_table.size == @pack.tables.size and @own.size == @pack.tables.size
   claim every id in 0..@by_table.size { has_true_ends(@by_table[id].value, @pack.tables, id) }
+  claim every id in 0..@own.size { completes(@own[id].value, @by_table[id].value, @pack, id) }
 
 // The table always makes a roll, and whatever that picks gives at least one of the item.
 pub spec fn always_gives(tables: [Table], id: Int, item: Name) -> Bool {
@@ -47,7 +52,8 @@ pub fn Forecast.new(take pack: Pack) -> Forecast uses nothing {
     by_table.push(Frozen.of(table_odds(table, listed_items(table, by_table), by_table)))
   }
 
-  Forecast { pack, by_table }
+  own = List.filled_by(by_table.size, id => own_odds(pack, id, by_table))
+  Forecast { pack, by_table, own }
 }
 
 // The same as `Forecast(pack)`, but it reuses the odds that no change reaches. The pack may differ
@@ -66,49 +72,90 @@ pub fn Forecast.revised(self, take pack: Pack) -> Forecast uses nothing {
     }
 
     table = pack.tables[id]
-    items = @items_to_redo(id, table, by_table, moved)
+    items = items_to_redo(@pack, @by_table, id, table, by_table, moved)
     proof earlier_odds_suffice(pack, id, by_table)
     by_item = updated(@by_table[id], table_odds(table, items, by_table))
     by_table.push(by_item)
     moved.push(items)
   }
 
-  Forecast { pack, by_table }
+  own = List.filled_by(by_table.size, id => {
+    can_reuse = pack.own.has(id) and moved[id].is_empty() and rolls_alike(pack, @pack, id)
+    if can_reuse { @own[id] } else { own_odds(pack, id, by_table) }
+  })
+
+  Forecast { pack, by_table, own }
 }
 
-// The items whose odds may move when the table at `id` becomes `table`.
-fn Forecast.items_to_redo(
-  self,
+// Whether opening the chest rolls just the same tables in both packs.
+fn rolls_alike(pack: Pack, other: Pack, chest: TableId) -> Bool {
+  for id, is_reached in pack.reach(chest) {
+    if is_reached and pack.table(chest, id) != other.table(chest, id) { return false }
+  }
+
+  true
+}
+
+// The odds in the chest of the items that its own values may move. Those of the tables below it
+// aren't kept, since they'd take many times the memory of the whole pack's.
+fn own_odds(pack: Pack, chest: TableId, shared: [ByItem]) -> ByItem {
+  if not pack.own.has(chest) { return Frozen.of(Map()) }
+
+  is_reached = pack.reach(chest)
+  var by_table = List<ByItem>(), moved = List<Set<Name>>()
+  for id in 0..chest {
+    if not is_reached[id] {
+      by_table.push(shared[id])
+      moved.push(Set())
+      continue
+    }
+
+    table = pack.table(chest, id)
+    items = items_to_redo(pack, shared, id, table, by_table, moved)
+    by_table.push(updated(shared[id], table_odds(table, items, by_table)))
+    moved.push(items)
+  }
+
+  table = pack.table(chest, chest)
+  items = items_to_redo(pack, shared, chest, table, by_table, moved)
+  if items.any(item => not shared[chest].has(item)) { panic("own values add no items") }
+  Frozen.of(table_odds(table, items, by_table))
+}
+
+// The items whose odds may move when the pack's table at `id` becomes `table`. `known` has the
+// pack's odds.
+fn items_to_redo(
+  pack: Pack,
+  known: [ByItem],
   id: TableId,
   table: Table,
   earlier: [ByItem],
   moved: [Set<Name>],
 ) -> Set<Name> {
-  proved require id < @by_table.size and earlier.size == id and moved.size == id
-  proved require every done in 0..id {
-    differs_only_in(earlier[done], @by_table[done], moved[done])
-  }
+  proved require are_true_odds(known, pack.tables)
+  proved require id < known.size and earlier.size == id and moved.size == id
+  proved require every done in 0..id { differs_only_in(earlier[done], known[done], moved[done]) }
 
   claim every item: Name {
-    result.has(item) or follows_entries(@by_table[id].get(item), table, item, earlier)
+    result.has(item) or follows_entries(known[id].get(item), table, item, earlier)
   }
 
-  if table != @pack.tables[id] {
-    return listed_items(table, earlier).union(Set.of(@by_table[id].keys()))
+  if table != pack.tables[id] {
+    return listed_items(table, earlier).union(Set.of(known[id].keys()))
   }
 
   var items = Set<Name>()
   for at, entry in table.entries {
     invariant every item: Name {
       items.has(item)
-        or every done in 0..at { calls_alike(table.entries[done], item, earlier, @by_table) }
+        or every done in 0..at { calls_alike(table.entries[done], item, earlier, known) }
     }
 
     if entry.prize is :call(called) { items.add_all(moved[called]) }
   }
 
   // The other items' old odds followed from those of the called tables, which haven't moved.
-  proof earlier_odds_suffice(@pack, id, @by_table)
+  proof earlier_odds_suffice(pack, id, known)
 
   items
 }
@@ -132,18 +179,19 @@ pub fn Forecast.items(self, table: TableId) -> List<Name> {
   @by_table[table].keys().sorted()
 }
 
+// The item's odds when the table is opened as a chest, with any own values that it has.
 pub fn Forecast.odds(self, table: TableId, item: Name) -> read Odds {
   claim result.chance == @chance(table, item)
 
   // Only an impossible find has a chance of 0, and only a certain one has a chance of 1.
-  claim result.chance.is_zero() == not can_give(@pack.tables, table, item)
-  claim result.chance.is_one() == always_gives(@pack.tables, table, item)
+  claim result.chance.is_zero() == not can_give(@pack.tables_for(table), table, item)
+  claim result.chance.is_one() == always_gives(@pack.tables_for(table), table, item)
 
-  @by_table[table].get(item) else no_odds
+  @own[table].get(item) else @by_table[table].get(item) else no_odds
 }
 
 pub spec fn Forecast.listed_odds(self, table: TableId, item: Name) -> Odds? {
-  odds_in(@by_table, table, item)
+  odds_in(@own, table, item) else odds_in(@by_table, table, item)
 }
 
 pub spec fn Forecast.chance(self, table: TableId, item: Name) -> Fraction {

@@ -2,6 +2,7 @@
 import graph
 import ./amount { Amount }
 import ./definition { Definition, Name, Weight }
+import ./mods { Setting }
 
 // A table's position in its pack.
 pub type TableId = Size
@@ -14,13 +15,32 @@ pub data Table { name: Name, rolls: Amount, nothing: Weight, entries: List<Entry
 pub data Place { table: TableId, entry: Size }
 
 pub type Pack {
-  pub readonly tables: List<Table>,
+  pub readonly tables: List<Table>,  // with the shared values
   pub readonly chests: List<TableId>,
   pub readonly essential: List<Name>,
+
+  // For each chest that has own values, its versions of the tables that they're in.
+  pub readonly own: Map<TableId, Map<TableId, Table>> = Map(),
 }
   // A table only calls tables that come before it.
   claim calls_go_backward(@tables)
   claim @chests.size > 0 and every chest in @chests { chest < @tables.size }
+
+  // Own values change no calls.
+  claim every _, versions in @own { are_versions_of(versions, @tables) }
+
+spec fn are_versions_of(versions: Map<TableId, Table>, tables: [Table]) -> Bool {
+  every id, version in versions { id < tables.size and has_same_calls(version, tables[id]) }
+}
+
+spec fn has_same_calls(a: Table, b: Table) -> Bool {
+  a.entries.size == b.entries.size
+    and every at in 0..a.entries.size { a.entries[at].called() == b.entries[at].called() }
+}
+
+spec fn Entry.called(self) -> TableId? {
+  if @prize is :call(called) { called } else { none }
+}
 
 spec fn calls_go_backward(tables: [Table]) -> Bool {
   every id in 0..tables.size { calls_are_below(tables[id].entries, id) }
@@ -44,19 +64,86 @@ pub proof fn no_table_calls_itself(pack: Pack, chain: [TableId]) {
   if chain.size > 2 { no_table_calls_itself(pack, chain[..chain.size - 1]) }
 }
 
-// The chest's own table and all that it can call, each before the tables that it calls.
-pub fn Pack.tables_under(self, chest: TableId) -> List<TableId> {
-  var is_reached = List.filled(chest + 1, false), found = List<TableId>()
+// The table as it's rolled when that chest is opened.
+pub fn Pack.table(self, chest: TableId, id: TableId) -> read Table {
+  if @own.get(chest) is some(versions) and versions.get(id) is some(version) { return version }
+  @tables[id]
+}
+
+pub spec fn Pack.tables_for(self, chest: TableId) -> [Table] {
+  claim result.size == @tables.size
+    and every id in 0..result.size { result[id] == @table(chest, id) }
+
+  if not @own.has(chest) { return @tables }
+  range_list(0, @tables.size).map(id => @table(chest, id))
+}
+
+// For each table up to the chest's, whether it's that one or can be called from it.
+pub fn Pack.reach(self, chest: TableId) -> List<Bool> {
+  var is_reached = List.filled(chest + 1, false)
   is_reached[chest] = true
   for id in reverse 0..=chest {
     if not is_reached[id] { continue }
-    found.push(id)
     for entry in @tables[id].entries {
       if entry.prize is :call(called) { is_reached[called] = true }
     }
   }
 
+  is_reached
+}
+
+// The chest's own table and all that it can call, each before the tables that it calls.
+pub fn Pack.tables_under(self, chest: TableId) -> List<TableId> {
+  var found = List<TableId>()
+  for id, is_reached in reverse @reach(chest) {
+    if is_reached { found.push(id) }
+  }
+
   found
+}
+
+// The same pack, in which these settings are the chests' own values. Each has to fit.
+pub fn Pack.with_own(take self, settings: [Setting]) -> Pack {
+  var own = Map<TableId, Map<TableId, Table>>()
+  for chest in @chests {
+    values = settings.filter(setting => setting.chest() == @tables[chest].name)
+    if not values.is_empty() { own[chest] = own_versions(@tables, values) }
+  }
+
+  Pack { ..self, own }
+}
+
+fn own_versions(tables: [Table], values: [Setting]) -> Map<TableId, Table> {
+  claim are_versions_of(result, tables)
+
+  var versions = Map<TableId, Table>()
+  for value in values {
+    name = value.table() else panic("an own value is in a table")
+    id = tables.find_where(table => table.name == name) else panic("an own value's table is there")
+    versions.get_or_insert_by(id, () => tables[id]).set(value)
+  }
+
+  versions
+}
+
+fn Table.set(edit self, value: Setting) {
+  claim has_same_calls(self, old self)
+
+  match value {
+    :rolls(set) => @rolls = set.to
+    :nothing(set) => @nothing = set.to
+    :weight(set) => @entries[@position(set.entry)].weight = set.to
+    :count(set) => {
+      edit entry = @entries[@position(set.entry)]
+      :item(item, _) = entry.prize else panic("only an item has a count")
+      entry.prize = :item(item, set.to)
+    }
+    :essential(_) => panic("an essential mark isn't in a table")
+  }
+}
+
+fn Table.position(self, name: Name) -> Size {
+  @entries.find_where(entry => entry.name == name) else panic("an own value's entry is there")
 }
 
 pub type Refusal =

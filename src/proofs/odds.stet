@@ -74,3 +74,21 @@ spec fn calls_alike(entry: Entry, item: Name, now: [ByItem], was: [ByItem]) -> B
 spec fn has_items_of(now: ByItem, was: ByItem) -> Bool {
   every item: Name { now.has(item) or not was.has(item) }
 }
+
+spec fn are_true_odds(by_table: [ByItem], tables: [Table]) -> Bool {
+  by_table.size == tables.size
+    and every id in 0..by_table.size { has_true_ends(by_table[id].value, tables, id) }
+}
+
+// Laid over the shared odds, these add no item, and are true of the tables as the chest rolls them.
+spec fn completes(
+  own: Map<Name, Odds>,
+  shared: Map<Name, Odds>,
+  pack: Pack,
+  chest: TableId,
+) -> Bool {
+  every item: Name {
+    (shared.has(item) or not own.has(item))
+      and is_true_at_ends(own.get(item) else shared.get(item), pack.tables_for(chest), chest, item)
+  }
+}
