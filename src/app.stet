@@ -4,7 +4,7 @@ import ./draft { Draft, LeftOut }
 import ./field { Field }
 import ./folder { Opened, Source }
 import ./form { Row, Side }
-import ./mods { SetEssential, Setting, fits }
+import ./mods { SetEssential, Setting }
 import ./pack { TableId }
 import ./wish { Proposal, Wish }
 
@@ -240,7 +240,7 @@ fn App.take_up_pack(edit self) {
   // Just the settings that don't fit the new pack are left out, and their list is opened.
   claim if folder.read_pack returned _ {
     every setting: Setting {
-      @leaves_out(setting) == (@holds(setting) and not fits(@draft.original.value, setting))
+      @leaves_out(setting) == (@holds(setting) and not @draft.can_take(setting))
     }
   }
 

@@ -5,7 +5,8 @@ import tasks
 import ./comparison
 import ./definition { Definition }
 import ./driver { Driver, back_tab, down }
-import ./field { value_text }
+import ./field { setting_label, value_text }
+import ./mods { SetWeight }
 import ./override
 import ./samples { Sketch, Tiny, example_disk, with_change }
 
@@ -19,7 +20,7 @@ const no_diamond = `{"op": "remove_entry", "table": "gems", "entry": "diamond"}`
 
 fn saved_values() -> List<Text> {
   override.parse(io.read("pack/override.json"))
-    .map(setting => "{Field.set_by(setting).label()}: {value_text(setting)}")
+    .map(setting => "{setting_label(setting)}: {value_text(setting)}")
 }
 
 fn update_mod(change: Str) {
@@ -128,6 +129,27 @@ test "a setting that was left out comes back if it fits again before it's droppe
   expect driver.screen.contains("diamond 10.10%") and not driver.screen.contains("unsaved")
   driver.press("s")
   expect saved_values() == ["Weight of diamond in gems: 35"]
+}
+
+test "an own value follows the mods' updates, until its chest no longer reaches its table" {
+  own = SetWeight { table: "gems", entry: "diamond", to: 35, chest: "dungeon" }
+  io.save("pack/override.json", override.encode([:weight(own)]))
+  var driver = Driver()
+  update_mod(ruby_60)
+  driver.press("s")
+  expect driver.screen.contains(has_changed)
+  expect driver.chances("diamond") == ["8.47%", "1.60%", "5.35%"]
+
+  update_mod(`{"op": "set", "field": "weight", "table": "dungeon", "entry": "gems", "to": 0}`)
+  driver.press("s")
+  expect driver.screen.contains(has_changed) and not driver.screen.contains("left out")
+
+  update_mod(`{"op": "remove_entry", "table": "dungeon", "entry": "gems"}`)
+  driver.press("s")
+  expect driver.screen.contains("Weight of diamond in gems for dungeon: 35")
+  expect driver.screen.contains("dungeon doesn't reach gems")
+  driver.press("\rs")
+  expect saved_values() == []
 }
 
 test "r, and the story of a field, refer to the new pack" {

@@ -48,21 +48,27 @@ pub fn Draft.with_settings(self, take settings: List<Setting>) -> Draft {
 // A setting that doesn't fit the original pack.
 pub data LeftOut { setting: Setting, reason: Misfit }
 
+pub spec fn Draft.can_take(self, setting: Setting) -> Bool {
+  fits(@original.value, setting) and @before.pack.suits_chest(setting)
+}
+
 // The same original, with those of these settings that fit it. The others are returned beside it.
 pub fn Draft.with_fitting(self, settings: [Setting]) -> (Draft, List<LeftOut>) {
-  claim result.0.settings == settings.filter(setting => fits(@original.value, setting))
-  claim result.1.map(other => other.setting)
-    == settings.filter(setting => not fits(@original.value, setting))
-  claim result.0.original == @original
+  claim result.0.settings == settings.filter(setting => @can_take(setting))
+  claim result.1.map(other => other.setting) == settings.filter(setting => not @can_take(setting))
+  claim result.0.original == @original and result.0.before == @before
 
   var trial = copy @original.value, kept = List<Setting>(), left_out = List<LeftOut>()
   for at, setting in settings {
     invariant every other: Setting { fits(trial, other) == fits(@original.value, other) }
-    invariant kept == settings[..at].filter(done => fits(@original.value, done))
+    invariant kept == settings[..at].filter(done => @can_take(done))
     invariant left_out.map(other => other.setting)
-      == settings[..at].filter(done => not fits(@original.value, done))
+      == settings[..at].filter(done => not @can_take(done))
 
-    mods.apply_setting(edit trial, setting) catch reason {
+    {
+      mods.apply_setting(edit trial, setting)
+      @before.pack.check_chest(setting)
+    } catch reason {
       left_out.push(LeftOut { setting, reason })
       continue
     }

@@ -1,6 +1,8 @@
 // Runs the view with no terminal, on the pack in the fake disk's folder "pack".
 import extra/term_ui as ui
 import ./app { App }
+import ./definition { Name }
+import ./figures { percent }
 import ./folder
 import ./view
 
@@ -22,4 +24,10 @@ pub fn Driver.press(edit self, keys: Str) {
   @session.send_keys(keys, uses_alt: false)
   frame = @session.render((edit provider) => with ui.View = edit provider { view.show(edit @app) })
   @screen = frame.text().lines().map(line => line.words().list().join(" ")).join("\n")
+}
+
+// The item's chance in each chest.
+pub fn Driver.chances(self, item: Name) -> List<Text> {
+  forecast = @app.draft.after
+  forecast.pack.chests.map(chest => percent(forecast.odds(chest, item).chance))
 }

@@ -30,6 +30,12 @@ pub fn value_text(setting: Setting) -> Text {
   }
 }
 
+// The setting's field, and its chest if it's an own value.
+pub fn setting_label(setting: Setting) -> Text {
+  label = Field.set_by(setting).label()
+  if setting.chest() is some(chest) { "{label} for {chest}" } else { label }
+}
+
 pub fn Field.label(self) -> Text {
   match self {
     :rolls(table) => "Rolls of {table}"

@@ -2,7 +2,7 @@
 import extra/term_ui as ui
 import ./app { App }
 import ./draft { LeftOut }
-import ./field { Field, value_text }
+import ./field { setting_label, value_text }
 import ./styles
 
 pub fn show(edit app: App) {
@@ -20,6 +20,6 @@ pub fn show(edit app: App) {
 
 // These wrap, since a name can be of any length.
 fn setting_rows(left_out: LeftOut) {
-  ui.text("{Field.set_by(left_out.setting).label()}: {value_text(left_out.setting)}", styles.strong)
+  ui.text("{setting_label(left_out.setting)}: {value_text(left_out.setting)}", styles.strong)
   ui.text("  {left_out.reason.message()}")
 }

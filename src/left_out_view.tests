@@ -87,6 +87,25 @@ test "each setting has its own reason" {
   expect driver.screen.contains("saddle 50.55%")
 }
 
+test "an own value is left out if its chest isn't one, or doesn't reach its table" {
+  diamond = `{"op": "set", "field": "weight", "table": "gems", "entry": "diamond", `
+  io.save("pack/override.json", concat([
+    `{"changes": [` + diamond + `"to": 35, "chest": "tower"},`,
+    diamond + `"to": 20, "chest": "gems"},`,
+    `{"op": "set", "field": "rolls", "table": "relics", "to": 2, "chest": "mineshaft"},`,
+    `{"op": "set", "field": "count", "table": "dungeon", "entry": "gems", "to": 2,`,
+    `"chest": "dungeon"}]}`,
+  ]))
+  var driver = Driver()
+  expect listed(edit driver).contains(
+    "Weight of diamond in gems for tower: 35 tower isn't a chest "
+      + "Weight of diamond in gems for gems: 20 gems isn't a chest "
+      + "Rolls of relics for mineshaft: 2 mineshaft doesn't reach relics "
+      + "Count of gems in dungeon for dungeon: 2 gems in dungeon calls a table"
+  )
+  expect driver.app.draft.after == driver.app.draft.before
+}
+
 test "each of 100 settings can be read on 80 by 24" {
   settings = List.filled_by(100, at => Setting.nothing(SetNothing { table: "t{at}", to: u32(at) }))
   io.save("pack/override.json", override.encode(settings))

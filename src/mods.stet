@@ -77,6 +77,8 @@ pub type Misfit =
   | entry_exists(table: Name, entry: Name)
   | count_of_call(table: Name, entry: Name)
   | chest_in_mod
+  | not_a_chest(Name)
+  | unreached(chest: Name, table: Name)
 
 pub fn Misfit.message(self) -> Text {
   match self {
@@ -85,6 +87,8 @@ pub fn Misfit.message(self) -> Text {
     :entry_exists(table, entry) => "table {table} already has an entry {entry}"
     :count_of_call(table, entry) => "{entry} in {table} calls a table, so it can't have a count"
     :chest_in_mod => "only the override can give a chest its own value"
+    :not_a_chest(name) => "{name} isn't a chest"
+    :unreached(chest, table) => "{chest} doesn't reach {table}"
   }
 }
 

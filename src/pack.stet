@@ -2,7 +2,7 @@
 import graph
 import ./amount { Amount }
 import ./definition { Definition, Name, Weight }
-import ./mods { Setting }
+import ./mods { Misfit, Setting }
 
 // A table's position in its pack.
 pub type TableId = Size
@@ -78,8 +78,25 @@ pub spec fn Pack.tables_for(self, chest: TableId) -> [Table] {
   range_list(0, @tables.size).map(id => @table(chest, id))
 }
 
-// For each table up to the chest's, whether it's that one or can be called from it.
+// The table is the chest's, or is called by one that the chest reaches, even with a weight of 0.
+pub spec fn reaches(tables: [Table], chest: Int, id: Int) -> Bool {
+  decreases chest - id
+
+  0 <= id <= chest < tables.size
+    and (id == chest or any caller in id + 1..chest + 1 {
+      reaches(tables, chest, caller) and calls(tables[caller], id)
+    })
+}
+
+spec fn calls(table: Table, id: Int) -> Bool {
+  any entry in table.entries { entry.prize is :call(called) and called == id }
+}
+
+// For each table up to the chest's, whether the chest reaches it.
 pub fn Pack.reach(self, chest: TableId) -> List<Bool> {
+  claim result.size == chest + 1
+  claim every id in 0..result.size { result[id] == reaches(@tables, chest, id) }
+
   var is_reached = List.filled(chest + 1, false)
   is_reached[chest] = true
   for id in reverse 0..=chest {
@@ -100,6 +117,32 @@ pub fn Pack.tables_under(self, chest: TableId) -> List<TableId> {
   }
 
   found
+}
+
+// An own value needs a chest of that name, which reaches its table.
+pub spec fn Pack.suits_chest(self, setting: Setting) -> Bool {
+  if setting.chest() is some(name) {
+    @find_chest(name) is some(chest) and any id in 0..chest + 1 {
+      reaches(@tables, chest, id) and @tables[id].name == setting.table()
+    }
+  }
+}
+
+pub fn Pack.check_chest(self, setting: Setting) {
+  claim succeeds == @suits_chest(setting)
+
+  name = setting.chest() else return
+  table = setting.table() else panic("an own value is in a table")
+  chest = @find_chest(name) else fail Misfit.not_a_chest(name)
+  for id, is_reached in @reach(chest) {
+    if is_reached and @tables[id].name == table { return }
+  }
+
+  fail Misfit.unreached(name, table)
+}
+
+fn Pack.find_chest(self, name: Name) -> TableId? {
+  @chests.first_where(chest => @tables[chest].name == name)
 }
 
 // The same pack, in which these settings are the chests' own values. Each has to fit.
