@@ -4,9 +4,10 @@ import unicode
 import ./chance { are_alike }
 import ./definition { Name }
 import ./draft { Draft }
-import ./field { Field, value_text }
+import ./field { Field, setting_label, value_text }
 import ./figures { percent, quantity, usual_wait }
 import ./fraction { Fraction, trusted_scale }
+import ./mods { Setting }
 import ./odds { Forecast, Odds }
 import ./pack { TableId }
 
@@ -124,18 +125,19 @@ pub fn report(draft: Draft) -> Text {
     + "A wait is the number of chests within which half of all players find the item.\n"
 }
 
+// An own value is listed even if it's the pack's, since it holds its chest steady.
 fn settings_section(draft: Draft) -> Text {
-  fields = Set.of(draft.settings.map(setting => Field.set_by(setting)))
-    .keys()
-    .filter(field => draft.is_changed(field))
-  if fields.is_empty() { return "No setting has changed.\n" }
+  var latest = Map<(Field, Name?), Setting>()
+  for setting in draft.settings { latest[(Field.set_by(setting), setting.chest())] = setting }
 
   var rows: List<List<Text>> = [["Setting", "Was", "Now"]]
-  for field in fields {
+  for (field, chest), setting in latest {
     was = field.value_in(draft.original.value)
-    rows.push([field.label(), value_text(was), value_text(draft.value(field))])
+    if chest is none and setting == was { continue }
+    rows.push([setting_label(setting), value_text(was), value_text(setting)])
   }
 
+  if rows.size == 1 { return "No setting has changed.\n" }
   unicode.format_table(rows, [:left, :right, :right])
 }
 

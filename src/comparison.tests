@@ -1,7 +1,7 @@
 import ./amount { Amount }
 import ./modded { Modded, item_names }
 import ./model
-import ./samples { define, typed }
+import ./samples { define, own, typed }
 import ./tower { Level, any_levels, stacked }
 
 const tables = `"gems": {"entries": [{"item": "opal"}, {"item": "ruby"}]},`
@@ -30,6 +30,25 @@ test "the report has each changed setting, and each item whose odds moved" {
     A wait is the number of chests within which half of all players find the item.
 
     """
+}
+
+test "the report has each own value with its chest, even one that's the same as the pack's" {
+  ruby = Field.weight("gems", "ruby")
+  draft = Draft(define(tables, chests: `"chest", "gems"`))
+    .with_settings([own("gems", ruby, "1"), own("chest", ruby, "9"), own("chest", ruby, "3")])
+  expect report(typed(draft, ruby, "7")).contains("""
+    Setting                           Was  Now
+    Weight of ruby in gems for gems     1    1
+    Weight of ruby in gems for chest    1    3
+    Weight of ruby in gems              1    7
+
+    Chest chest
+    Item  Change    Chance was     now  Average was   now  Wait was  now
+    opal  rarer         25.00%  12.50%         0.25  0.13         3    6
+    ruby  likelier      25.00%  37.50%         0.25  0.38         3    2
+
+    Chest gems: no change
+    """)
 }
 
 test "the report of a modded pack has just the items that move in the model" (seed: u64) {

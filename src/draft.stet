@@ -86,14 +86,19 @@ pub fn Draft.setting(self, setting: Setting) -> Draft {
   claim result.value(Field.set_by(setting)) == setting
 
   field = Field.set_by(setting)
-  var settings = @settings.filter(other => Field.set_by(other) != field)
+  var settings = @settings.filter(other => not sets(other, field, none))
   if setting != field.value_in(@original.value) { settings.push(setting) }
   @with_settings(settings) catch _ { panic("a field of the pack can have any value") }
 }
 
+// Whether it's that chest's own value for the field, or with none the shared one.
+fn sets(setting: Setting, field: Field, chest: Name?) -> Bool {
+  setting.chest() == chest and Field.set_by(setting) == field
+}
+
+// The shared value.
 pub fn Draft.value(self, field: Field) -> Setting {
-  @settings.last_where(setting => Field.set_by(setting) == field)
-    else field.value_in(@original.value)
+  @settings.last_where(setting => sets(setting, field, none)) else field.value_in(@original.value)
 }
 
 pub fn Draft.is_changed(self, field: Field) -> Bool {

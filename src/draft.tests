@@ -1,6 +1,6 @@
 import ./field { value_text }
 import ./figures { percent }
-import ./samples { Sketch, Tiny, define, typed }
+import ./samples { Sketch, Tiny, define, own, typed }
 
 type Kind = rolls | nothing | weight | count
 data Edit { kind: Kind, table: Tiny, entry: Tiny, to: Tiny }
@@ -37,10 +37,6 @@ test "an item is lost only while it's both essential and unobtainable" {
   expect draft.lost.is_empty() and emptied.lost == ["key"]
   expect typed(emptied, :rolls("chest"), "0-1").lost.is_empty()
   expect typed(emptied, :essential("key"), "no").lost.is_empty()
-}
-
-fn own(chest: Name, field: Field, text: Str) -> Setting {
-  (field.parse(text) else panic("{text} isn't a value")).for_chest(chest)
 }
 
 fn chances(draft: Draft, item: Name) -> List<Text> {

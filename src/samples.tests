@@ -5,7 +5,7 @@ import ./amount { Amount }
 import ./definition { Definition, Entry, Name, Table }
 import ./draft { Draft }
 import ./field { Field }
-import ./mods { Change }
+import ./mods { Change, Setting }
 import ./pack { Pack }
 
 // The arguments are the insides of the JSON fields that they're named after.
@@ -26,6 +26,10 @@ pub fn linked(tables: Str, chests: Str = `"chest"`, essential: Str = "") -> Pack
 
 pub fn typed(draft: Draft, field: Field, text: Str) -> Draft {
   draft.setting(field.parse(text) else panic("{text} isn't a value"))
+}
+
+pub fn own(chest: Name, field: Field, text: Str) -> Setting {
+  (field.parse(text) else panic("{text} isn't a value")).for_chest(chest)
 }
 
 pub type Tiny = u32 where it <= 2
