@@ -3,7 +3,7 @@ import ./definition { Name }
 import ./draft { Draft, LeftOut }
 import ./field { Field }
 import ./folder { Opened, Source }
-import ./form { Row, Side }
+import ./form { Row, Scope, Side }
 import ./mods { SetEssential, Setting }
 import ./pack { TableId }
 import ./wish { Proposal, Wish }
@@ -22,6 +22,7 @@ pub type App {
   pub readonly rows: List<Row> = [],  // the rows of the chest's form
   pub readonly row: Size = 0,
   pub side: Side = :weight,
+  pub readonly scope: Scope = :all_chests,
   pub typed: Text? = none,  // what's being typed into the selected field
   pub notice: Notice? = none,
   pub dialog: Dialog? = none,
@@ -73,6 +74,21 @@ fn all_settings(draft: Draft, left_out: [LeftOut]) -> List<Setting> {
 pub fn App.chest(self) -> TableId { @draft.after.pack.chests[@chest_row] }
 pub fn App.table_name(self, table: TableId) -> Name { @draft.after.pack.tables[table].name }
 
+pub fn App.chest_name(self) -> Name { @table_name(@chest()) }
+
+// The chest whose own values are being edited, if it isn't all of them.
+fn App.edited_chest(self) -> Name? {
+  if @scope is :one_chest { @chest_name() } else { none }
+}
+
+pub fn App.switch_scope(edit self) {
+  @scope = if @scope is :one_chest { :all_chests } else { :one_chest }
+}
+
+pub fn App.scope_label(self) -> Text {
+  if @edited_chest() is some(chest) { "Editing: {chest} only" } else { "Editing: all chests" }
+}
+
 pub fn App.select_chest(edit self, row: Size) {
   @chest_row = row
   @items = @draft.after.items(@chest()) + @strays
@@ -111,7 +127,7 @@ pub fn App.accept_typed(edit self) -> Bool {
   }
 
   @typed = none
-  @change(setting)
+  @change(setting.for_chest(@edited_chest()))
   true
 }
 
@@ -149,12 +165,12 @@ pub fn App.grant_wish(edit self) {
   @notice = :news("The weight of {setting.entry} in {setting.table} is now {setting.to}.")
 }
 
-// A setting is removed even if the pack has the same value, as it may after a mod's update.
+// The selected chest's own value goes first. A shared setting is removed even if the pack has the
+// same value, as it may after a mod's update.
 pub fn App.reset_field(edit self) {
   field = @field()
-  if @draft.settings.any(setting => Field.set_by(setting) == field) {
-    @apply(field.value_in(@draft.original.value))
-  }
+  chest = if @draft.find(field, @chest_name()) is none { @edited_chest() } else { @chest_name() }
+  if @draft.find(field, chest) is not none { @apply(@draft.without(field, chest)) }
 }
 
 pub fn App.undo(edit self) {
@@ -167,12 +183,15 @@ pub fn App.undo(edit self) {
 }
 
 fn App.change(edit self, setting: Setting) {
-  if setting != @draft.value(Field.set_by(setting)) { @apply(setting) }
+  chest = @chest_name()
+  if setting != @draft.value(Field.set_by(setting), chest) {
+    @apply(@draft.setting(setting, chest))
+  }
 }
 
-fn App.apply(edit self, setting: Setting) {
+fn App.apply(edit self, take changed: Draft) {
   @undo_steps.push(Frozen.of(@draft.settings))
-  @draft = @draft.setting(setting)
+  @draft = changed
 }
 
 pub fn App.is_unsaved(self) -> Bool {
@@ -268,7 +287,7 @@ data Selection { chest: Name, row: Field, item: Name? }
 
 fn App.selection(self) -> Selection {
   Selection {
-    chest: @table_name(@chest()),
+    chest: @chest_name(),
     row: @rows[@row].nearest_field(@draft.after.pack, :weight),
     item: @items.get(@item_row),
   }

@@ -79,28 +79,41 @@ pub fn Draft.with_fitting(self, settings: [Setting]) -> (Draft, List<LeftOut>) {
   (@with_settings(kept) catch _ { panic("each of these settings fitted") }, left_out)
 }
 
-// Changes one field, which has to be in the pack. If that puts it back to its original value, it
-// leaves the override.
-pub fn Draft.setting(self, setting: Setting) -> Draft {
+// Changes one field, which has to be in the pack. A shared value also takes the place of the
+// `selected` chest's own, and leaves the override if it's the pack's. An own value always stays.
+pub fn Draft.setting(self, setting: Setting, selected: Name? = none) -> Draft {
   claim result.after.lists_all_of(@after.value)
-  claim result.value(Field.set_by(setting)) == setting
+  claim result.value(Field.set_by(setting), setting.chest() else selected) == setting
 
-  field = Field.set_by(setting)
-  var settings = @settings.filter(other => not sets(other, field, none))
-  if setting != field.value_in(@original.value) { settings.push(setting) }
+  (field, chest) = (Field.set_by(setting), setting.chest())
+  var settings = @settings.filter(other => {
+    not sets(other, field, chest) and not sets(other, field, chest else selected)
+  })
+
+  if chest is not none or setting != field.value_in(@original.value) { settings.push(setting) }
   @with_settings(settings) catch _ { panic("a field of the pack can have any value") }
 }
 
-// Whether it's that chest's own value for the field, or with none the shared one.
+// Removes that chest's own value for the field, or with none the shared setting.
+pub fn Draft.without(self, field: Field, chest: Name?) -> Draft {
+  settings = @settings.filter(setting => not sets(setting, field, chest))
+  @with_settings(settings) catch _ { panic("these settings fitted before") }
+}
+
+// That chest's own value for the field, or with none the shared setting.
+pub fn Draft.find(self, field: Field, chest: Name?) -> Setting? {
+  @settings.last_where(setting => sets(setting, field, chest))
+}
+
 fn sets(setting: Setting, field: Field, chest: Name?) -> Bool {
   setting.chest() == chest and Field.set_by(setting) == field
 }
 
-// The shared value.
-pub fn Draft.value(self, field: Field) -> Setting {
-  @settings.last_where(setting => sets(setting, field, none)) else field.value_in(@original.value)
+// The value that the chest uses, or with none the shared one.
+pub fn Draft.value(self, field: Field, chest: Name? = none) -> Setting {
+  @find(field, chest) else @find(field, none) else field.value_in(@original.value)
 }
 
-pub fn Draft.is_changed(self, field: Field) -> Bool {
-  @value(field) != field.value_in(@original.value)
+pub fn Draft.is_changed(self, field: Field, chest: Name? = none) -> Bool {
+  @value(field, chest).for_chest(none) != field.value_in(@original.value)
 }

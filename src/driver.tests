@@ -2,6 +2,7 @@
 import extra/term_ui as ui
 import ./app { App }
 import ./definition { Name }
+import ./field { Field }
 import ./figures { percent }
 import ./folder
 import ./view
@@ -24,6 +25,18 @@ pub fn Driver.press(edit self, keys: Str) {
   @session.send_keys(keys, uses_alt: false)
   frame = @session.render((edit provider) => with ui.View = edit provider { view.show(edit @app) })
   @screen = frame.text().lines().map(line => line.words().list().join(" ")).join("\n")
+}
+
+// Selects a chest, and in it the field, as the arrows would.
+pub fn Driver.select(edit self, chest: Name, field: Field) {
+  pack = copy @app.draft.after.pack
+  @app.select_chest(
+    pack.chests.find_where(id => pack.tables[id].name == chest) else panic("{chest} isn't a chest")
+  )
+  @app.side = if field is :rolls(_) | :count(_, _) { :amount } else { :weight }
+  row = @app.rows.find_where(row => row.field(pack, @app.side) == field)
+  @app.select_row(row else panic("{chest} has no such field"))
+  @press("")
 }
 
 // The item's chance in each chest.

@@ -8,6 +8,9 @@ pub data Row { table: TableId, part: Part }
 // The two columns that have fields. An amount is a table's rolls or an item's count.
 pub type Side = weight | amount
 
+// Whether an edit sets the shared value, or the selected chest's own.
+pub type Scope = all_chests | one_chest
+
 pub fn rows(pack: Pack, chest: TableId) -> List<Row> {
   var found = List<Row>()
   for table in pack.tables_under(chest) {

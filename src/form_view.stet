@@ -28,7 +28,7 @@ pub fn show(edit app: App) {
   if not ui.has_focus("form") { app.typed = none }
   if app.typed is not none { ui.intercept_keys(event => continue_typing(edit app, event)) }
 
-  ui.panel("Tables", width: :fill, () => {
+  ui.panel("Tables ─ {app.scope_label()}", width: :fill, () => {
     ui.with_size((room, _) => {
       columns = layout(app, room)
       headings = columns.map(((column, width)) => ui.TableColumn {
@@ -56,7 +56,7 @@ fn layout(app: App, room: Size) -> List<(Column, ui.Length)> {
   var weight = Column.weight.title.size, amount = Column.amount.title.size
   var share = Column.share.title.size
   for id in app.draft.after.pack.tables_under(app.chest()) {
-    table = app.draft.after.pack.tables[id]
+    table = app.draft.after.pack.table(app.chest(), id)
     roll = Roll(table)
     heaviest = max(roll.shares.max() else 0, roll.nothing)
     weight = max(weight, "[{heaviest}]".size)
@@ -89,7 +89,10 @@ fn layout(app: App, room: Size) -> List<(Column, ui.Length)> {
 fn handle_keys(edit app: App) {
   if ui.is_pressed(:left) { app.side = :weight }
   if ui.is_pressed(:right) { app.side = :amount }
-  if ui.is_pressed(:enter, help: "edit") { app.typed = value_text(app.draft.value(app.field())) }
+  if ui.is_pressed(:enter, help: "edit") {
+    app.typed = value_text(app.draft.value(app.field(), app.chest_name()))
+  }
+
   if ui.is_pressed(:char('r'), help: "reset") { app.reset_field() }
   for digit in "0123456789".chars {
     if ui.is_pressed(:char(digit)) { app.typed = "{digit}" }
@@ -114,7 +117,7 @@ fn continue_typing(edit app: App, event: Event) -> Bool {
 
 fn cell(app: App, at: Size, column: Column) {
   row = app.rows[at]
-  table = app.draft.after.pack.tables[row.table]
+  table = app.draft.after.pack.table(app.chest(), row.table)
   match column {
     :name => name_label(app.draft.after.pack, row)
     :weight => if row.part is :heading {
@@ -156,7 +159,7 @@ fn entry_text(pack: Pack, table: TableId, at: Size) -> Text {
 
 fn field_label(app: App, at: Size, side: Side) {
   field = app.rows[at].field(app.draft.after.pack, side) else return ui.label("")
-  value = value_text(app.draft.value(field))
+  value = value_text(app.draft.value(field, app.chest_name()))
   text = if at != app.row or field != app.field() {
     " {value} "
   } else if app.typed is some(typed) {
@@ -165,7 +168,8 @@ fn field_label(app: App, at: Size, side: Side) {
     "[{value}]"
   }
 
-  ui.label(text, if app.draft.is_changed(field) { styles.changed } else { styles.plain }, :right)
+  is_changed = app.draft.is_changed(field, app.chest_name())
+  ui.label(text, if is_changed { styles.changed } else { styles.plain }, :right)
 }
 
 // The chance that one roll picks this row, as a numerator and a denominator.

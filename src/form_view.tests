@@ -1,7 +1,8 @@
 import json
 import ./amount { Amount }
 import ./definition { Definition, Entry, Name }
-import ./driver { Driver, down, escape, right }
+import ./driver { Driver, back_tab, down, escape, right }
+import ./field { Field }
 import ./figures { quantity, unlucky_wait, usual_wait }
 import ./mods { SetWeight, Setting }
 import ./override
@@ -10,6 +11,8 @@ import ./samples { example_disk }
 with Fs, Disk, FileInfo, FileControl = example_disk()
 
 const to_saddle = down.repeat(3)
+const diamond = Field.weight("gems", "diamond")
+const original_diamond: List<Text> = ["3.55%", "1.99%", "6.60%"]
 
 test "the form shows each outcome of a roll" {
   screen = Driver().screen
@@ -112,4 +115,84 @@ test "80 columns show a row's name and all of its figures, whatever the values" 
   driver.session.resize((120, 30))
   driver.press(right)
   expect driver.screen.contains("{weight} [{amount}] {weight}/{Int(weight) + nothing} {share}")
+}
+
+test "c switches to the selected chest and back, which isn't saved or undone" {
+  var driver = Driver()
+  driver.session.resize((80, 24))
+  driver.press("\t")
+  expect driver.screen.contains("Editing: all chests")
+  expect driver.screen.contains("c one chest u undo s save q quit")
+  driver.press("cu")
+  expect driver.screen.contains("Editing: dungeon only") and not driver.app.is_unsaved()
+  expect driver.screen.contains("c all chests u undo s save q quit")
+  driver.press("{back_tab}{back_tab}{down}")
+  expect driver.screen.contains("Editing: mineshaft only")
+  driver.press("c")
+  expect driver.screen.contains("Editing: all chests")
+}
+
+test "an edit for all chests takes just the selected chest's own value, in one step of undo" {
+  var driver = Driver()
+  driver.select("dungeon", diamond)
+  driver.press("c35\rc")
+  driver.select("mineshaft", diamond)
+  driver.press("20\r")
+  expect driver.chances("diamond") == ["10.10%", "3.66%", "11.93%"]
+
+  driver.select("dungeon", diamond)
+  driver.press("50\r")
+  expect driver.chances("diamond") == ["12.96%", "7.39%", "23.11%"]
+  expect driver.app.draft.settings.all(setting => setting.chest() is none)
+  driver.press("u")
+  expect driver.chances("diamond") == ["10.10%", "3.66%", "11.93%"]
+
+  driver.press("cr")
+  expect driver.screen.contains("diamond [20]")
+  before = copy driver.app
+  driver.press("r")
+  expect driver.app.draft == before.draft
+  driver.press("cr")
+  expect driver.chances("diamond") == original_diamond
+
+  // The r that did nothing left nothing to undo.
+  driver.press("uu")
+  expect driver.chances("diamond") == ["10.10%", "3.66%", "11.93%"]
+}
+
+test "when editing all chests, r removes an own value before the shared one" {
+  var driver = Driver("5\rc6\rcr")
+  expect driver.screen.contains("rolls [5]")
+  driver.press("r")
+  expect driver.app.draft.settings.is_empty()
+}
+
+test "an edit for all chests takes the own value, even if either has that number already" {
+  value = each("5", "6")
+  driver = Driver("5\rc6\rc{value}\r")
+  expect driver.app.draft.settings == Driver("{value}\r").app.draft.settings
+}
+
+test "rolls, nothing and a count can be a chest's own, and give the shares that it uses" {
+  var driver = Driver("c")
+  for (field, value) in [
+    (Field.rolls("gems"), "2"),
+    (Field.nothing("gems"), "25"),
+    (Field.count("gems", "diamond"), "2-4"),
+  ] {
+    driver.select("mineshaft", field)
+    driver.press("{value}\r")
+  }
+
+  expect driver.chances("diamond") == ["3.55%", "3.19%", "6.60%"]
+  expect driver.screen.contains("diamond 3.19% 1.99% 0.10 ") and driver.screen.contains(" 10/150 ")
+  driver.press("\r")
+  expect driver.screen.contains("[2-4_]")
+  driver.press(escape)
+  driver.select("dungeon", diamond)
+  expect driver.screen.contains("diamond [10] 1 10/125 ")
+}
+
+test "an essential mark is pack-wide, even when editing one chest" {
+  expect Driver("c\te").app.draft.settings == Driver("\te").app.draft.settings
 }

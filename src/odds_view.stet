@@ -16,7 +16,7 @@ table Column | title: Str | width: ui.Length | align: ui.Align {
 }
 
 pub fn show(edit app: App) {
-  ui.panel("Odds in one {app.table_name(app.chest())} chest", height: :fill, () => {
+  ui.panel("Odds in one {app.chest_name()} chest", height: :fill, () => {
     headings = Column.all.map(column => ui.TableColumn {
       title: column.title,
       width: column.width,

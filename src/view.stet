@@ -27,6 +27,8 @@ pub fn show(edit app: App) {
   key_line(app)
   ui.autofocus("form")
 
+  other_scope = if app.scope is :one_chest { "all chests" } else { "one chest" }
+  if ui.is_pressed(:char('c'), help: other_scope) { app.switch_scope() }
   if ui.is_pressed(:char('u'), help: "undo") { app.undo() }
   if ui.is_pressed(:char('s'), help: "save") { _ = app.save() }
   if ui.is_pressed(:char('q'), help: "quit") {
@@ -88,7 +90,7 @@ fn hint(app: App) -> Text {
 fn field_story(app: App) -> Text {
   field = app.field()
   var story = field.label()
-  if app.draft.is_changed(field) {
+  if app.draft.is_changed(field, app.chest_name()) {
     story.add(" was {value_text(field.value_in(app.draft.original.value))}")
   }
 

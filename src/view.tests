@@ -57,6 +57,23 @@ test "losing an essential item blocks saving, until it's brought back" {
   expect Fs.files.has("pack/override.json") and not driver.screen.contains("blocked")
 }
 
+test "saving is blocked only when no chest gives an essential item with its own values" {
+  key = Field.weight("relics", "portal_key")
+  var driver = Driver("c")
+  driver.select("dungeon", key)
+  driver.press("0\rs")
+  expect driver.chances("portal_key") == ["0%", "0%", "0.85%"] and driver.screen.contains("Saved")
+
+  driver.select("shipwreck", key)
+  driver.press("0\rs")
+  expect driver.screen.contains("Not saved: no chest gives essential portal_key.")
+
+  driver.press("2\rc")
+  driver.select("dungeon", key)
+  driver.press("0\rs")
+  expect driver.chances("portal_key") == ["0%", "0%", "1.53%"] and driver.screen.contains("Saved")
+}
+
 test "an essential item that a mod removed can be unmarked" {
   removal = `{"changes": [{"op": "remove_entry", "table": "relics", "entry": "portal_key"}]}`
   Fs.files["pack/mods/hard_times.json"] = copy removal.bytes
