@@ -105,6 +105,9 @@ pub fn App.select_row(edit self, row: Size) {
 
 pub fn App.field(self) -> Field { @rows[@row].nearest_field(@draft.after.pack, @side) }
 
+pub fn App.has_own_values(self) -> Bool { @draft.after.pack.own.has(@chest()) }
+pub fn App.is_own(self, field: Field) -> Bool { @draft.find(field, @chest_name()) is not none }
+
 // What the mods did to the selected field, in order.
 pub fn App.field_history(self) -> List<Text> {
   field = @field()
@@ -169,7 +172,7 @@ pub fn App.grant_wish(edit self) {
 // same value, as it may after a mod's update.
 pub fn App.reset_field(edit self) {
   field = @field()
-  chest = if @draft.find(field, @chest_name()) is none { @edited_chest() } else { @chest_name() }
+  chest = if @is_own(field) { @chest_name() } else { @edited_chest() }
   if @draft.find(field, chest) is not none { @apply(@draft.without(field, chest)) }
 }
 

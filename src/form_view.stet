@@ -47,8 +47,20 @@ pub fn show(edit app: App) {
       if selected != app.row { app.select_row(selected) }
     })
 
+    if app.has_own_values() { own_value_line(app) }
     handle_keys(edit app)
   })
+}
+
+// It isn't in the status line, where a notice or a long name would hide it.
+fn own_value_line(app: App) {
+  field = app.field()
+  if not app.is_own(field) {
+    return ui.label("{styles.own_mark} marks this chest's own values.", styles.muted)
+  }
+
+  shared = value_text(app.draft.value(field))
+  ui.label("{styles.own_mark} Own value. The shared one is {shared}.", styles.changed)
 }
 
 // The columns that fit in `room`. They're measured here, since one that's `:fit` never shrinks.
@@ -65,6 +77,11 @@ fn layout(app: App, room: Size) -> List<(Column, ui.Length)> {
     for entry in table.entries {
       if entry.prize is :item(_, count) { amount = max(amount, "[{count}]".size) }
     }
+  }
+
+  if app.has_own_values() {
+    weight += styles.own_mark.size
+    amount += styles.own_mark.size
   }
 
   if app.typed is some(typed) {
@@ -159,7 +176,9 @@ fn entry_text(pack: Pack, table: TableId, at: Size) -> Text {
 
 fn field_label(app: App, at: Size, side: Side) {
   field = app.rows[at].field(app.draft.after.pack, side) else return ui.label("")
-  value = value_text(app.draft.value(field, app.chest_name()))
+  is_own = app.is_own(field)
+  mark = if is_own { styles.own_mark } else { "" }
+  value = mark + value_text(app.draft.value(field, app.chest_name()))
   text = if at != app.row or field != app.field() {
     " {value} "
   } else if app.typed is some(typed) {
@@ -168,7 +187,7 @@ fn field_label(app: App, at: Size, side: Side) {
     "[{value}]"
   }
 
-  is_changed = app.draft.is_changed(field, app.chest_name())
+  is_changed = is_own or app.draft.is_changed(field, app.chest_name())
   ui.label(text, if is_changed { styles.changed } else { styles.plain }, :right)
 }
 

@@ -196,3 +196,35 @@ test "rolls, nothing and a count can be a chest's own, and give the shares that 
 test "an essential mark is pack-wide, even when editing one chest" {
   expect Driver("c\te").app.draft.settings == Driver("\te").app.draft.settings
 }
+
+test "an own value and its chest are marked, and the shared value shows when it's selected" {
+  var driver = Driver()
+  driver.session.resize((80, 24))
+  driver.select("dungeon", diamond)
+  expect not driver.screen.contains("*")
+  driver.press("c35\r")
+  expect driver.screen.contains("diamond [*35] 1 35/150 ") and driver.screen.contains("│*dungeon")
+  expect driver.screen.contains("* Own value. The shared one is 10.")
+  expect driver.screen.contains("gems was 10: more_gems set 35, then hard_times set 10")
+
+  driver.press(right)
+  expect driver.screen.contains("diamond *35 [1]") and not driver.screen.contains("shared one")
+  driver.select("mineshaft", diamond)
+  expect driver.screen.contains("diamond [10] 1 10/125 ") and driver.screen.count("*") == 1
+
+  driver.press("c20\r")
+  driver.select("dungeon", diamond)
+  expect driver.screen.contains("The shared one is 20.")
+  driver.press("r")
+  expect not driver.screen.contains("*")
+}
+
+test "the widest own value fits 80 by 24, beside the widest shared one" {
+  var driver = Driver()
+  driver.session.resize((80, 24))
+  driver.select("dungeon", :count("gems", "diamond"))
+  driver.press("4294967293-4294967294\rc4294967294-4294967295\r\x1b[D4294967295{right}")
+  expect driver.screen.contains("diamond *4294967295 [*4294967294-4294967295] ")
+  expect driver.screen.contains("The shared one is 4294967293-4294967294.")
+  expect driver.screen.contains("Editing: dungeon only")
+}

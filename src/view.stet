@@ -69,7 +69,11 @@ fn title_line(app: App) {
 fn chest_list(edit app: App) {
   ui.panel("Chests", width: :percent(22), () => {
     chests = app.draft.after.pack.chests
-    row = ui.list("chests", chests.size, app.chest_row, at => ui.label(app.table_name(chests[at])))
+    row = ui.list("chests", chests.size, app.chest_row, at => {
+      mark = if app.draft.after.pack.own.has(chests[at]) { styles.own_mark } else { "" }
+      ui.label("{mark}{app.table_name(chests[at])}")
+    })
+
     if row != app.chest_row { app.select_chest(row) }
   })
 }
