@@ -83,6 +83,7 @@ fn App.edited_chest(self) -> Name? {
 
 pub fn App.switch_scope(edit self) {
   @scope = if @scope is :one_chest { :all_chests } else { :one_chest }
+  @propose()
 }
 
 pub fn App.scope_label(self) -> Text {
@@ -152,20 +153,24 @@ pub fn App.start_wish(edit self, typed: Str) {
 
 pub fn App.set_wish(edit self, take wish: Wish?) {
   if wish == @wish { return }
-  @proposal = if wish is some(open) and open.propose(@draft) is some(found) {
+  @wish = wish
+  @propose()
+}
+
+fn App.propose(edit self) {
+  @proposal = if @wish is some(open) and open.propose(@draft, @scope) is some(found) {
     Frozen.of(found)
   } else {
     none
   }
-
-  @wish = wish
 }
 
 pub fn App.grant_wish(edit self) {
   setting = @proposal?.setting else return
   @set_wish(none)
   @change(:weight(setting))
-  @notice = :news("The weight of {setting.entry} in {setting.table} is now {setting.to}.")
+  whose = setting.chest.map(chest => " for {chest} only") else ""
+  @notice = :news("The weight of {setting.entry} in {setting.table} is now {setting.to}{whose}.")
 }
 
 // The selected chest's own value goes first. A shared setting is removed even if the pack has the

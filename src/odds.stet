@@ -211,16 +211,18 @@ pub spec fn Forecast.has_no_chance(self, item: Name) -> Bool {
 
 pub fn Forecast.lists(self, table: TableId, item: Name) -> Bool { @by_table[table].has(item) }
 
-// What the item's chance in the chest would be, if the entry at `place` had this weight.
+// What the item's chance in the chest would be, if the entry at `place` had this weight for that
+// chest.
 pub fn Forecast.chance_if(self, chest: TableId, item: Name, place: Place, weight: Weight) -> Chance
     uses nothing {
   var by_table = copy @by_table, changed = Set<TableId>()
   for id in reverse @pack.tables_under(chest) {
     calls_changed =
       @pack.tables[id].entries.any(entry => entry.prize is :call(called) and changed.has(called))
-    if id != place.table and not calls_changed { continue }
+    is_own = @pack.own.get(chest) is some(versions) and versions.has(id) and @lists(id, item)
+    if id != place.table and not calls_changed and not is_own { continue }
 
-    var table = copy @pack.tables[id]
+    var table = copy @pack.table(chest, id)
     if id == place.table { table.entries[place.entry].weight = weight }
     by_table[id] = Frozen.of(table_odds(table, Set.of([item]), by_table))
     changed.add(id)

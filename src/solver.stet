@@ -60,7 +60,8 @@ pub fn sources(forecast: Forecast, chest: TableId, item: Name) -> List<Place> {
   own + calls
 }
 
-// The entry keeps its weight if that gives the same chance as the one that's found.
+// The entry keeps the weight that the chest uses if that gives the same chance as the one that's
+// found.
 pub fn solve(
   forecast: Forecast,
   chest: TableId,
@@ -78,7 +79,7 @@ pub fn solve(
   current = forecast.odds(chest, item).chance
   if are_same(solution.chance, current) {
     solution.chance = current
-    solution.weight = forecast.pack.tables[place.table].entries[place.entry].weight
+    solution.weight = forecast.pack.table(chest, place.table).entries[place.entry].weight
   }
 
   solution

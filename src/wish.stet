@@ -3,6 +3,7 @@ import ./chance { Chance }
 import ./comparison { Shift, becomes_rarer, lists_as_rarer, shifts }
 import ./definition { Name }
 import ./draft { Draft }
+import ./form { Scope }
 import ./mods { SetWeight }
 import ./pack { Place, TableId }
 import ./solver { Solution }
@@ -30,7 +31,7 @@ pub fn Wish.start(draft: Draft, chest: TableId, item: Name, typed: Str) -> Wish?
 }
 
 // It's none unless a chance has been typed.
-pub fn Wish.propose(self, draft: Draft) -> Proposal? {
+pub fn Wish.propose(self, draft: Draft, scope: Scope = :all_chests) -> Proposal? {
   claim (result is none) == (solver.parse_chance(@typed) is none)
 
   // The weight that's set is the one that's shown.
@@ -38,7 +39,7 @@ pub fn Wish.propose(self, draft: Draft) -> Proposal? {
 
   // Apart from the wish itself, just what becomes rarer is listed as rarer, in every chest.
   claim if result is some(proposal) {
-    granted = draft.setting(:weight(proposal.setting)).after
+    granted = draft.setting(:weight(proposal.setting), draft.after.pack.tables[@chest].name).after
     every chest in granted.pack.chests {
       every item: Name {
         (chest == @chest and item == @item)
@@ -52,14 +53,16 @@ pub fn Wish.propose(self, draft: Draft) -> Proposal? {
   place = @sources[@source]
   solution = solver.solve(draft.after.value, @chest, @item, place, desired)
 
+  chest_name = draft.after.pack.tables[@chest].name
   table = draft.after.pack.tables[place.table]
   setting = SetWeight {
     table: table.name,
     entry: table.entries[place.entry].name,
     to: solution.weight,
+    chest: if scope is :one_chest { chest_name } else { none },
   }
 
-  granted = draft.setting(:weight(setting))
+  granted = draft.setting(:weight(setting), chest_name)
   side_effects = shifts(draft.after.value, granted.after.value)
     .filter(shift => shift.chest != @chest or shift.item != @item)
     .sorted_by(shift => (shift.trend is not :rarer, shift.chest != @chest))

@@ -2,8 +2,8 @@
 import extra/term_ui as ui
 import ./app { App }
 import ./comparison { Shift }
+import ./field { value_text }
 import ./figures { percent, quantity }
-import ./pack { Pack }
 import ./styles
 import ./wish { Proposal, Wish }
 
@@ -17,7 +17,8 @@ pub fn show(edit app: App) {
       is_accepted = ui.text_input("chance", edit wish.typed, placeholder: "such as 2.5% or 1 in 40")
     })
 
-    source_list(app.draft.after.pack, edit wish)
+    scope_line(edit app)
+    source_list(app, edit wish)
     app.set_wish(wish)
 
     ui.separator()
@@ -34,7 +35,21 @@ pub fn show(edit app: App) {
   })
 }
 
-fn source_list(pack: Pack, edit wish: Wish) {
+fn scope_line(edit app: App) {
+  ui.row(gap: 2, () => {
+    ui.label(app.scope_label(), width: :fill)
+    ui.label("c switches", styles.muted)
+  })
+
+  // The input would otherwise take it as text.
+  ui.intercept_keys(event => {
+    should_switch = event is :key(:char('c'), :plain) and app.dialog is none
+    if should_switch { app.switch_scope() }
+    should_switch
+  })
+}
+
+fn source_list(app: App, edit wish: Wish) {
   ui.label("By changing the weight of:")
   wish.source = ui.list(
     "sources",
@@ -43,9 +58,10 @@ fn source_list(pack: Pack, edit wish: Wish) {
     takes_focus: false,
     height: :fixed(min(wish.sources.size, 3)),
     at => {
-      table = pack.tables[wish.sources[at].table]
+      table = app.draft.after.pack.table(wish.chest, wish.sources[at].table)
       entry = table.entries[wish.sources[at].entry]
-      ui.label("  {entry.name} in {table.name}, now {entry.weight}")
+      mark = if app.is_own(:weight(table.name, entry.name)) { styles.own_mark } else { "" }
+      ui.label("  {entry.name} in {table.name}, now {mark}{entry.weight}")
     },
   )
 }
@@ -61,6 +77,12 @@ fn preview(app: App, proposal: Proposal) {
       "Out of reach: this weight can only give {percent(found.lowest)} to {percent(found.highest)}.",
       styles.changed,
     )
+  }
+
+  set = proposal.setting
+  if set.chest is none
+      and app.draft.find(:weight(set.table, set.entry), app.chest_name()) is some(own) {
+    ui.text("That would remove this chest's own weight of {value_text(own)}.", styles.changed)
   }
 
   if not proposal.newly_lost.is_empty() {

@@ -1,8 +1,12 @@
-import ./driver { Driver, down, escape }
+import io
+import ./driver { Driver, back_tab, down, escape }
+import ./field { Field }
+import ./override
 import ./samples { example_disk }
 
 with Fs, Disk, FileInfo, FileControl = example_disk()
 
+const diamond = Field.weight("gems", "diamond")
 const to_diamond = "\t" + down
 const to_portal_key = "\t" + down.repeat(5)
 
@@ -76,4 +80,95 @@ test "an item whose chance stays the same is shown by its average" {
     `"chest": {"entries": [{"table": "purse"}, {"table": "hoard"}]}}}`,
   ])
   expect Driver("\t37.5{down}").screen.contains("fewer 2.50 → 1.50 coin in chest")
+}
+
+fn effect_lines(driver: Driver) -> List<Text> {
+  driver.screen.lines().filter(line => line.contains("→")).map(line => line.replace("│", "").trim())
+}
+
+test "c in the dialog makes the chance one chest's own, and a save keeps it so" {
+  var driver = Driver()
+  driver.session.resize((80, 24))
+  driver.press("{to_diamond}10")
+  expect driver.screen.contains("Editing: all chests")
+  driver.press("c")
+  expect driver.screen.contains("Editing: dungeon only")
+  expect driver.screen.contains("The nearest weight is 35, which gives 10.10%.")
+  expect effect_lines(driver) == [
+    "rarer 19.93% → 16.84% emerald in dungeon",
+    "rarer 5.87% → 4.91% opal in dungeon",
+    "rarer 10.38% → 8.70% ruby in dungeon",
+  ]
+
+  driver.press("\r")
+  expect driver.chances("diamond") == ["10.10%", "1.99%", "6.60%"]
+  expect driver.screen.contains("The weight of diamond in gems is now 35 for dungeon only.")
+  driver.select("dungeon", diamond)
+  expect driver.screen.contains("diamond [*35]") and driver.screen.contains("shared one is 10.")
+  driver.select(each("mineshaft", "shipwreck"), diamond)
+  expect driver.screen.contains("diamond [10]")
+
+  driver.press("s")
+  saved = io.read_text("pack/override.json")
+  expect override.parse(saved).size == 1 and saved.contains(`"chest": "dungeon"`)
+  expect io.read_text("pack/comparison.txt").lines().filter(line => line.starts_with("Chest "))
+    == ["Chest dungeon", "Chest mineshaft: no change", "Chest shipwreck: no change"]
+
+  reopened = Driver()
+  expect reopened.chances("diamond") == ["10.10%", "1.99%", "6.60%"]
+  expect reopened.screen.contains("Editing: all chests")
+}
+
+test "c keeps the typed chance and the chosen entry, and the switch outlasts the dialog" {
+  var driver = Driver("{to_diamond}1{down}c0")
+  expect driver.screen == Driver("c{to_diamond}10{down}").screen
+  driver.press("c")
+  expect driver.screen == Driver("{to_diamond}10{down}").screen
+  driver.press("c{escape}")
+  expect driver.screen.contains("Editing: dungeon only")
+}
+
+test "c does nothing while the question about quitting covers the dialog" {
+  expect Driver("9\r{to_diamond}10\x03c{escape}").screen.contains("Editing: all chests")
+}
+
+test "an own value that equals the shared one holds its chest steady" {
+  var driver = Driver("c")
+  driver.select("shipwreck", diamond)
+  driver.press("10\r")
+  expect driver.chances("diamond") == ["3.55%", "1.99%", "6.60%"] and driver.app.is_unsaved()
+
+  driver.select("dungeon", diamond)
+  driver.press("c{to_diamond}10")
+  expect effect_lines(driver).size == 7 and not driver.screen.contains("in shipwreck")
+  driver.press("\rs")
+  expect driver.chances("diamond") == ["10.10%", "5.72%", "6.60%"]
+
+  saved = override.parse(io.read("pack/override.json"))
+  expect saved.map(setting => setting.chest()) == ["shipwreck", none]
+  io.save("pack/override.json", override.encode(each(saved, saved.reversed())))
+  expect Driver().chances("diamond") == ["10.10%", "5.72%", "6.60%"]
+}
+
+test "for all chests, the dialog says that the chest's own weight goes, and what the others get" {
+  var driver = Driver("c{to_diamond}10\r10")
+  expect driver.screen.contains("diamond in gems, now *35") and effect_lines(driver).is_empty()
+  expect not driver.screen.contains("would remove")
+
+  driver.press("c")
+  expect driver.screen.contains("That would remove this chest's own weight of 35.")
+  expect effect_lines(driver).size == 8 and not driver.screen.contains("emerald in dungeon")
+  driver.press("\r")
+  expect driver.app.draft.settings == Driver("{to_diamond}10\r").app.draft.settings
+}
+
+test "it warns of a lost essential item only if the other chests lose it too" {
+  var driver = Driver("c{to_portal_key}0")
+  expect driver.screen.contains("weight is 0") and not driver.screen.contains("block saving")
+  driver.press("{escape}{back_tab}")
+  driver.select("shipwreck", :weight("relics", "portal_key"))
+  driver.press("0\r")
+  driver.select("dungeon", diamond)
+  driver.press("{to_portal_key}0")
+  expect driver.screen.contains("no chest would give portal_key")
 }
