@@ -140,7 +140,7 @@ fn Modded.add_entry(edit self, table: Name) -> Entry {
   entry
 }
 
-fn Modded.any_amount(edit self) -> Amount {
+pub fn Modded.any_amount(edit self) -> Amount {
   least = @pick([0, 1, 1, 1, 1, 2, 3, 6])
   Amount { least: u32(least), most: u32(least + @pick([0, 0, 1, 2, 5])) }
 }

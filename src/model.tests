@@ -5,7 +5,7 @@ import ./comparison { Trend }
 import ./definition { Definition, Name, Weight }
 import ./fraction { Fraction }
 
-const bits = 1024
+pub const bits = 1024
 pub const certain = Integer.from_int(1).shl(bits)
 const zero = Integer.from_int(0)
 
