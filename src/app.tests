@@ -8,7 +8,7 @@ import ./driver { Driver, back_tab, down }
 import ./field { setting_label, value_text }
 import ./mods { SetWeight }
 import ./override
-import ./samples { Sketch, Tiny, example_disk, with_change }
+import ./samples { Sketch, Tiny, example_disk, own, with_change }
 
 with Fs, Disk, FileInfo, FileControl = example_disk()
 
@@ -226,6 +226,7 @@ test "an update that comes while a save waits for another's is noticed" {
 
 type Step =
   | tune(chest: u8, row: u8, side: Side, to: Tiny)
+  | tune_own(chest: u8, row: u8, side: Side, to: Tiny)
   | mark(row: u8)
   | undo
   | save
@@ -237,6 +238,7 @@ type ModText =
   | empty
   | removal(table: Tiny, entry: Tiny)
   | extra_chest
+  | table_as_chest
   | looping
   | cut_short
   | missing
@@ -249,6 +251,7 @@ fn write_mod(text: ModText) {
     :extra_chest =>
       `{"op": "put_table", "table": "extra", "contents": {"entries": [{"item": "i0"}]}},`
         + `{"op": "add_chest", "table": "extra"}`
+    :table_as_chest => `{"op": "add_chest", "table": "t0"}`
     :looping => `{"op": "add_entry", "table": "t0", "entry": {"table": "t0"}}`
     :cut_short => `{"op":`
     :missing => return io.remove(hard_times)
@@ -272,6 +275,11 @@ fn take_step(edit app: App, step: Step, sketches: [Sketch; 2]) {
       app.select_row(row % app.rows.size)
       (app.side, app.typed) = (side, "{to}")
       expect app.accept_typed()
+    }
+    :tune_own(chest, row, side, to) => {
+      app.switch_scope()
+      take_step(edit app, :tune(chest, row, side, to), sketches)
+      app.switch_scope()
     }
     :mark(row) => {
       app.item_row = row % max(app.items.size, 1)
@@ -314,8 +322,18 @@ test "however the pack's files change, what's saved is what opens" (
   }
 }
 
+fn model_reaches(original: Definition, from: Name, to: Name) -> Bool {
+  from == to or original.tables[from].entries.any(entry => {
+    entry.table is some(called) and model_reaches(original, called, to)
+  })
+}
+
 // The ticket's rule, worked out without applying the setting.
 fn model_fits(original: Definition, setting: Setting) -> Bool {
+  if setting.chest() is some(chest) and setting.table() is some(table) {
+    if not original.chests.has(chest) or not model_reaches(original, chest, table) { return false }
+  }
+
   match Field.set_by(setting) {
     :rolls(table) | :nothing(table) => original.tables.has(table)
     :weight(table, name) =>
@@ -330,6 +348,14 @@ fn model_fits(original: Definition, setting: Setting) -> Bool {
 fn pack_texts() -> (List<u8>, List<u8>?) {
   text = Fs.files["pack/pack.json"]
   (text, if definition.parse(text).mods.is_empty() { none } else { Fs.files.get(hard_times) })
+}
+
+test "of own values for every table and chest, just those that fit are kept" (sketch: Sketch) {
+  names: List<Name> = ["t0", "t1", "t2", "gone"]
+  settings = names.flat_map(chest => names.map(table => own(chest, :count(table, "e0"), "2")))
+  (draft, left_out) = Draft(sketch.definition()).with_fitting(settings)
+  expect draft.settings == settings.filter(setting => model_fits(draft.original.value, setting))
+  expect draft.settings.size + left_out.size == settings.size
 }
 
 test "a field that's reset has no setting, whatever the override held" (
