@@ -46,7 +46,15 @@ fn press(terminal: net.Conn, edit screen: tui.Pane, keys: Str, text: Str) {
   Console.print("{text}: {Clock.monotonic() - start}")
 }
 
-fn main() {
+// Each chest gives the second item of "base" a weight of its own.
+fn own_values() -> Text {
+  set = `{"op": "set", "field": "weight", "table": "base", "entry": "base_item2", `
+  changes = List.filled_by(500, at => set + "\"to\": {100 + at}, \"chest\": \"chest{at}\"}")
+  "\{\"changes\": [{changes.join(", ")}]}"
+}
+
+// Opens the pack in this folder, and quits after `tune`.
+fn visit<E>(tune: fn(net.Conn, edit tui.Pane) fails E) {
   program = settings.program("PROGRAM") else panic("PROGRAM isn't set")
   options = exec.Start {
     input: :terminal,
@@ -56,11 +64,19 @@ fn main() {
     input_permit: exec.any_input(),
   }
 
-  io.save("pack.json", large_pack())
   :started(child) = exec.start("{program} .", options) else panic("it didn't start")
   terminal = Exec.stream(child, :input) else panic("it has no terminal")
   var screen = tui.Pane.new(80, 24, 0)
   press(terminal, edit screen, "", "[3-12]")
+  tune(terminal, edit screen)
+  terminal.add("q".bytes)
+
+  // Read to the end, since it can't end while the terminal's buffer is full.
+  while tasks.limit_waits(patience, () => terminal.next()) is not none {}
+  if not exec.wait_for_end(child) is :exited(0) { panic("it didn't end cleanly") }
+}
+
+fn tune_all_chests(terminal: net.Conn, edit screen: tui.Pane) {
   press(terminal, edit screen, "0-4294967295\r", "[0-4294967295]")
   press(terminal, edit screen, "u", "[3-12]")
   press(terminal, edit screen, "\t0.01", "which gives 0.010%")
@@ -73,11 +89,35 @@ fn main() {
   press(terminal, edit screen, "s", "Weight of chest0_item1 in chest0: 77")
   press(terminal, edit screen, "\r", "Odds in one chest0 chest")
   press(terminal, edit screen, "s", "Saved")
-  terminal.add("q".bytes)
+}
 
-  // Read to the end, since it can't end while the terminal's buffer is full.
-  while tasks.limit_waits(patience, () => terminal.next()) is not none {}
-  if not exec.wait_for_end(child) is :exited(0) { panic("it didn't end cleanly") }
+fn tune_with_own_values(terminal: net.Conn, edit screen: tui.Pane) {
+  press(terminal, edit screen, "c4\r", "[*4]")
+  press(terminal, edit screen, "u", "[3-12]")
+  press(terminal, edit screen, "\t0.005", "which gives 0.0050%")
+  press(terminal, edit screen, "c", "Editing: all chests")
+  press(terminal, edit screen, "\r", "is now")
+  press(terminal, edit screen, "s", "Saved")
+
+  // After this update, one chest no longer calls any table.
+  calls = List.filled_by(8, step => "theme{(499 + step) % 500}")
+  update =
+    large_pack().replace(table_json("chest499", "3-12", calls), table_json("chest499", "1", []))
+  io.save("pack.json", update)
+  press(terminal, edit screen, "s", "chest499 doesn't reach base")
+  press(terminal, edit screen, "\r", "Odds in one chest0 chest")
+  press(terminal, edit screen, "s", "Saved")
+}
+
+fn main() {
+  io.save("pack.json", large_pack())
+  visit(tune_all_chests)
   if not io.read_text("override.json").contains("base_item1") { panic("the weight wasn't saved") }
   if io.read_text("comparison.txt").count("rarer") != 500 * 39 { panic("the comparison is wrong") }
+
+  io.save("pack.json", large_pack())
+  io.save("override.json", own_values())
+  visit(tune_with_own_values)
+  if io.read_text("override.json").count(`"chest"`) != 499 { panic("an own value wasn't saved") }
+  if io.read_text("comparison.txt").count("rarer") != 499 * 38 { panic("the comparison is wrong") }
 }
