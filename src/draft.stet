@@ -14,7 +14,7 @@ pub type Draft {
   pub readonly lost: List<Name>,  // the essential items that can't be found
 }
   // The pack that's shown and checked is the one that the settings make.
-  claim overridden(@original.value, @settings) == @after.pack
+  claim identical(overridden(@original.value, @settings), @after.pack)
   claim @lost.is_empty() == keeps_essentials(@after.pack)
 
   // The lost items are just the essential ones whose chance is 0 in every chest.
@@ -23,7 +23,8 @@ pub type Draft {
   }
 
 pub fn Draft.new(take original: Definition) -> Draft {
-  forecast = Frozen.of(Forecast(link(original)))
+  pack = overridden(original, []) catch Misfit(_) { panic("there's no setting that could fail") }
+  forecast = Frozen.of(Forecast(pack))
   lost = find_lost(forecast.value)
   Draft { original: Frozen.of(original), settings: [], before: forecast, after: forecast, lost }
 }

@@ -4,7 +4,7 @@ import ./chance { Chance, at_least_once }
 import ./definition { Name, Weight }
 import ./essentials { can_give, is_obtainable }
 import ./fraction { Fraction, blend }
-import ./pack { Entry, Pack, Place, Table, TableId }
+import ./pack { Entry, Pack, Place, Table, TableId, calls_stay_in_reach, reaches }
 import ./roll { Roll }
 
 part proofs/odds
@@ -43,6 +43,8 @@ pub spec fn always_gives(tables: [Table], id: Int, item: Name) -> Bool {
 }
 
 pub fn Forecast.new(take pack: Pack) -> Forecast uses nothing {
+  claim identical(result.pack, pack)
+
   var by_table = List<ByItem>()
   for id, table in pack.tables {
     invariant by_table.size == id
@@ -60,7 +62,7 @@ pub fn Forecast.new(take pack: Pack) -> Forecast uses nothing {
 // from this forecast's only in its fields' values.
 pub fn Forecast.revised(self, take pack: Pack) -> Forecast uses nothing {
   require pack.tables.size == @pack.tables.size
-  claim result.pack == pack and result.lists_all_of(self)
+  claim identical(result.pack, pack) and result.lists_all_of(self)
 
   var by_table = List<ByItem>(), moved = List<Set<Name>>()  // the items to redo, for each table
   for id in 0..pack.tables.size {
@@ -89,21 +91,39 @@ pub fn Forecast.revised(self, take pack: Pack) -> Forecast uses nothing {
 
 // Whether opening the chest rolls just the same tables in both packs.
 fn rolls_alike(pack: Pack, other: Pack, chest: TableId) -> Bool {
+  proved require chest < pack.tables.size and other.tables.size == pack.tables.size
+  claim result == has_same_tables(pack, other, chest)
+  claim if result {
+    gives_alike(pack.tables_for(chest), other.tables_for(chest), chest)
+  }
+
   for id, is_reached in pack.reach(chest) {
     if is_reached and pack.table(chest, id) != other.table(chest, id) { return false }
   }
 
+  proof same_tables_give_alike(pack, other, chest, chest)
   true
 }
 
 // The odds in the chest of the items that its own values may move. Those of the tables below it
 // aren't kept, since they'd take many times the memory of the whole pack's.
 fn own_odds(pack: Pack, chest: TableId, shared: [ByItem]) -> ByItem {
+  proved require are_true_odds(shared, pack.tables) and chest < shared.size
+  claim completes(result.value, shared[chest].value, pack, chest)
+
   if not pack.own.has(chest) { return Frozen.of(Map()) }
 
   is_reached = pack.reach(chest)
   var by_table = List<ByItem>(), moved = List<Set<Name>>()
   for id in 0..chest {
+    invariant by_table.size == id and moved.size == id
+    invariant every done in 0..id { differs_only_in(by_table[done], shared[done], moved[done]) }
+    invariant every done in 0..id {
+      if reaches(pack.tables, chest, done) {
+        has_true_ends(by_table[done].value, pack.tables_for(chest), done)
+      }
+    }
+
     if not is_reached[id] {
       by_table.push(shared[id])
       moved.push(Set())
@@ -112,12 +132,14 @@ fn own_odds(pack: Pack, chest: TableId, shared: [ByItem]) -> ByItem {
 
     table = pack.table(chest, id)
     items = items_to_redo(pack, shared, id, table, by_table, moved)
+    proof reached_odds_suffice(pack, chest, id, by_table)
     by_table.push(updated(shared[id], table_odds(table, items, by_table)))
     moved.push(items)
   }
 
   table = pack.table(chest, chest)
   items = items_to_redo(pack, shared, chest, table, by_table, moved)
+  proof reached_odds_suffice(pack, chest, chest, by_table)
   if items.any(item => not shared[chest].has(item)) { panic("own values add no items") }
   Frozen.of(table_odds(table, items, by_table))
 }
@@ -187,10 +209,13 @@ pub fn Forecast.odds(self, table: TableId, item: Name) -> read Odds {
   claim result.chance.is_zero() == not can_give(@pack.tables_for(table), table, item)
   claim result.chance.is_one() == always_gives(@pack.tables_for(table), table, item)
 
-  @own[table].get(item) else @by_table[table].get(item) else no_odds
+  if @own[table].get(item) is some(odds) { return odds }
+  @by_table[table].get(item) else no_odds
 }
 
 pub spec fn Forecast.listed_odds(self, table: TableId, item: Name) -> Odds? {
+  claim (result is none) == (odds_in(@by_table, table, item) is none)
+
   odds_in(@own, table, item) else odds_in(@by_table, table, item)
 }
 
@@ -199,6 +224,14 @@ pub spec fn Forecast.chance(self, table: TableId, item: Name) -> Fraction {
 }
 
 pub spec fn Forecast.lists_all_of(self, other: Forecast) -> Bool {
+  claim every table: TableId {
+    every item: Name {
+      if result and other.listed_odds(table, item) is not none {
+        @listed_odds(table, item) is not none
+      }
+    }
+  }
+
   @by_table.size == other.by_table.size
     and every id in 0..@by_table.size { has_items_of(@by_table[id], other.by_table[id]) }
 }

@@ -66,16 +66,22 @@ pub proof fn no_table_calls_itself(pack: Pack, chain: [TableId]) {
 
 // The table as it's rolled when that chest is opened.
 pub fn Pack.table(self, chest: TableId, id: TableId) -> read Table {
+  claim result == @tables_for(chest)[id]
+
   if @own.get(chest) is some(versions) and versions.get(id) is some(version) { return version }
   @tables[id]
 }
 
 pub spec fn Pack.tables_for(self, chest: TableId) -> [Table] {
   claim result.size == @tables.size
-    and every id in 0..result.size { result[id] == @table(chest, id) }
+  claim every id in 0..result.size { result[id] == (@own_version(chest, id) else @tables[id]) }
 
   if not @own.has(chest) { return @tables }
-  range_list(0, @tables.size).map(id => @table(chest, id))
+  range_list(0, @tables.size).map(id => @own_version(chest, id) else @tables[id])
+}
+
+pub spec fn Pack.own_version(self, chest: TableId, id: Int) -> Table? {
+  (try @own.get(chest)).get(try TableId.of(id))
 }
 
 // The table is the chest's, or is called by one that the chest reaches, even with a weight of 0.
@@ -92,6 +98,20 @@ spec fn calls(table: Table, id: Int) -> Bool {
   any entry in table.entries { entry.prize is :call(called) and called == id }
 }
 
+// The same, by a caller that's at `lowest` or later.
+spec fn is_reached_above(tables: [Table], chest: Int, id: Int, lowest: Int) -> Bool {
+  id == chest or any caller in lowest..chest + 1 {
+    reaches(tables, chest, caller) and calls(tables[caller], id)
+  }
+}
+
+pub proof fn calls_stay_in_reach(pack: Pack, chest: TableId, id: TableId) {
+  require reaches(pack.tables, chest, id)
+  claim every entry in pack.tables_for(chest)[id].entries {
+    if entry.prize is :call(called) { called < id and reaches(pack.tables, chest, called) }
+  }
+}
+
 // For each table up to the chest's, whether the chest reaches it.
 pub fn Pack.reach(self, chest: TableId) -> List<Bool> {
   claim result.size == chest + 1
@@ -99,9 +119,21 @@ pub fn Pack.reach(self, chest: TableId) -> List<Bool> {
 
   var is_reached = List.filled(chest + 1, false)
   is_reached[chest] = true
-  for id in reverse 0..=chest {
+  for id in reverse 0..chest + 1 {
+    invariant is_reached.size == chest + 1
+    invariant every other in 0..chest + 1 {
+      is_reached[other] == is_reached_above(@tables, chest, other, id)
+    }
+
     if not is_reached[id] { continue }
-    for entry in @tables[id].entries {
+    for at, entry in @tables[id].entries {
+      invariant is_reached.size == chest + 1
+      invariant every other in 0..chest + 1 {
+        is_reached[other]
+          == (is_reached_above(@tables, chest, other, id + 1)
+            or any done in 0..at { @tables[id].entries[done].called() == other })
+      }
+
       if entry.prize is :call(called) { is_reached[called] = true }
     }
   }

@@ -92,3 +92,53 @@ spec fn completes(
       and is_true_at_ends(own.get(item) else shared.get(item), pack.tables_for(chest), chest, item)
   }
 }
+
+// For a table that a chest reaches, only the odds of the others that it reaches have to be true.
+proof fn reached_odds_suffice(pack: Pack, chest: TableId, id: TableId, earlier: [ByItem]) {
+  require reaches(pack.tables, chest, id), id <= earlier.size
+  require every done in 0..id {
+    if reaches(pack.tables, chest, done) {
+      has_true_ends(earlier[done].value, pack.tables_for(chest), done)
+    }
+  }
+
+  spec tables = pack.tables_for(chest)
+  claim every item: Name {
+    table_may_give(tables[id], item, earlier) == can_give(tables, id, item)
+  }
+
+  claim every item: Name {
+    table_never_misses(tables[id], item, earlier) == always_gives(tables, id, item)
+  }
+
+  calls_stay_in_reach(pack, chest, id)
+}
+
+spec fn has_same_tables(pack: Pack, other: Pack, chest: TableId) -> Bool {
+  chest < pack.tables.size and other.tables.size == pack.tables.size and every id in 0..chest + 1 {
+    if reaches(pack.tables, chest, id) { pack.tables_for(chest)[id] == other.tables_for(chest)[id] }
+  }
+}
+
+spec fn gives_alike(a: [Table], b: [Table], id: Int) -> Bool {
+  every item: Name {
+    can_give(a, id, item) == can_give(b, id, item)
+      and always_gives(a, id, item) == always_gives(b, id, item)
+  }
+}
+
+// What a chest can give doesn't depend on the tables that it doesn't reach.
+proof fn same_tables_give_alike(pack: Pack, other: Pack, chest: TableId, id: TableId) {
+  require has_same_tables(pack, other, chest), reaches(pack.tables, chest, id)
+  decreases id
+  claim gives_alike(pack.tables_for(chest), other.tables_for(chest), id)
+
+  calls_stay_in_reach(pack, chest, id)
+  prove every called in 0..id {
+    if reaches(pack.tables, chest, called) {
+      gives_alike(pack.tables_for(chest), other.tables_for(chest), called)
+    }
+  } by {
+    if reaches(pack.tables, chest, called) { same_tables_give_alike(pack, other, chest, called) }
+  }
+}
