@@ -2,9 +2,9 @@
 import ./definition { Definition, Name }
 import ./essentials { find_lost, keeps_essentials }
 import ./field { Field }
-import ./mods { Misfit, Setting, fits }
+import ./mods { Misfit, Setting, fits, values_of }
 import ./odds { Forecast }
-import ./pack { Pack, link }
+import ./pack { Pack, link, own_versions }
 
 pub type Draft {
   pub readonly original: Frozen<Definition>,  // with all of its mods
@@ -16,6 +16,14 @@ pub type Draft {
   // The pack that's shown and checked is the one that the settings make.
   claim identical(overridden(@original.value, @settings), @after.pack)
   claim @lost.is_empty() == keeps_essentials(@after.pack)
+
+  // Its tables come from the shared values alone, and a chest's versions from those and its own.
+  claim @after.pack.tables == with_shared(@original.value, values_of(@settings, none)).tables
+  claim @after.pack.chests == with_shared(@original.value, values_of(@settings, none)).chests
+  claim every chest in @after.pack.chests {
+    @after.pack.own.get(chest)
+      == own_versions(@after.pack.tables, values_of(@settings, @after.pack.tables[chest].name))
+  }
 
   // The lost items are just the essential ones whose chance is 0 in every chest.
   claim every item: Name {
@@ -30,8 +38,9 @@ pub fn Draft.new(take original: Definition) -> Draft {
 }
 
 pub fn overridden(original: Definition, settings: [Setting]) -> Pack {
-  with_shared(original, settings.filter(setting => setting.chest() is none))
-    .with_own(settings.filter(setting => setting.chest() is not none))
+  own = settings.filter(setting => setting.chest() is not none)
+  prove every name: Name { values_of(own, name) == values_of(settings, name) }
+  with_shared(original, values_of(settings, none)).with_own(own)
 }
 
 fn with_shared(original: Definition, settings: [Setting]) -> Pack {
@@ -42,7 +51,31 @@ fn with_shared(original: Definition, settings: [Setting]) -> Pack {
 
 // The same original, with these settings in place of the draft's.
 pub fn Draft.with_settings(self, take settings: List<Setting>) -> Draft {
-  after = Frozen.of(@after.revised(overridden(@original.value, settings)))
+  claim if succeeds and values_of(settings, none) == values_of(@settings, none) {
+    every chest in @after.pack.chests {
+      name = @after.pack.tables[chest].name
+      if values_of(settings, name) == values_of(@settings, name) {
+        result.after.has_odds_of(@after.value, chest)
+      }
+    }
+  }
+
+  pack = overridden(@original.value, settings)
+  spec has_same_shared = values_of(settings, none) == values_of(@settings, none)
+  prove if has_same_shared {
+    identical(values_of(settings, none), values_of(@settings, none))
+  }
+
+  prove if has_same_shared { pack.tables == @after.pack.tables }
+  prove if has_same_shared { pack.chests == @after.pack.chests }
+  prove every chest in @after.pack.chests {
+    name = @after.pack.tables[chest].name
+    if has_same_shared and values_of(settings, name) == values_of(@settings, name) {
+      pack.has_values_of(@after.pack, chest)
+    }
+  }
+
+  after = Frozen.of(@after.revised(pack))
   Draft { original: @original, settings, before: @before, after, lost: find_lost(after.value) }
 }
 
@@ -80,30 +113,44 @@ pub fn Draft.with_fitting(self, settings: [Setting]) -> (Draft, List<LeftOut>) {
   (@with_settings(kept) catch _ { panic("each of these settings fitted") }, left_out)
 }
 
+// Every other chest has exactly the odds that it had in the earlier draft.
+spec fn Draft.moves_only(self, chest: Name, earlier: Draft) -> Bool {
+  every other in earlier.after.pack.chests {
+    earlier.after.pack.tables[other].name == chest or @after.has_odds_of(earlier.after.value, other)
+  }
+}
+
 // Changes one field, which has to be in the pack. A shared value also takes the place of the
 // `selected` chest's own, and leaves the override if it's the pack's. An own value always stays.
 pub fn Draft.setting(self, setting: Setting, selected: Name? = none) -> Draft {
   claim result.after.lists_all_of(@after.value)
   claim result.value(Field.set_by(setting), setting.chest() else selected) == setting
+  claim if setting.chest() is some(chest) { result.moves_only(chest, self) }
 
   (field, chest) = (Field.set_by(setting), setting.chest())
-  var settings = @settings.filter(other => {
-    not sets(other, field, chest) and not sets(other, field, chest else selected)
-  })
-
+  var settings = all_but(all_but(@settings, field, chest), field, chest else selected)
   if chest is not none or setting != field.value_in(@original.value) { settings.push(setting) }
   @with_settings(settings) catch _ { panic("a field of the pack can have any value") }
 }
 
 // Removes that chest's own value for the field, or with none the shared setting.
 pub fn Draft.without(self, field: Field, chest: Name?) -> Draft {
-  settings = @settings.filter(setting => not sets(setting, field, chest))
-  @with_settings(settings) catch _ { panic("these settings fitted before") }
+  claim if chest is some(name) { result.moves_only(name, self) }
+
+  @with_settings(all_but(@settings, field, chest)) catch _ { panic("these settings fitted before") }
 }
 
 // That chest's own value for the field, or with none the shared setting.
 pub fn Draft.find(self, field: Field, chest: Name?) -> Setting? {
   @settings.last_where(setting => sets(setting, field, chest))
+}
+
+fn all_but(settings: [Setting], field: Field, chest: Name?) -> List<Setting> {
+  claim every other: Name? {
+    other == chest or values_of(result, other) == values_of(settings, other)
+  }
+
+  settings.filter(setting => not sets(setting, field, chest))
 }
 
 fn sets(setting: Setting, field: Field, chest: Name?) -> Bool {

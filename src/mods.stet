@@ -59,6 +59,11 @@ pub fn Setting.table(self) -> Name? {
   }
 }
 
+// That chest's own values among the settings, or with none the shared ones.
+pub fn values_of(settings: [Setting], chest: Name?) -> List<Setting> {
+  settings.filter(setting => setting.chest() == chest)
+}
+
 // The same value as that chest's own, or with none as the shared one. A mark is always pack-wide.
 pub fn Setting.for_chest(self, chest: Name?) -> Setting {
   match self {

@@ -25,6 +25,7 @@ pub type Forecast {
   claim @by_table.size == @pack.tables.size and @own.size == @pack.tables.size
   claim every id in 0..@by_table.size { has_true_ends(@by_table[id].value, @pack.tables, id) }
   claim every id in 0..@own.size { completes(@own[id].value, @by_table[id].value, @pack, id) }
+  claim every id in 0..@own.size { @pack.own.has(id) or @own[id].is_empty() }
 
 // The table always makes a roll, and whatever that picks gives at least one of the item.
 pub spec fn always_gives(tables: [Table], id: Int, item: Name) -> Bool {
@@ -64,9 +65,18 @@ pub fn Forecast.revised(self, take pack: Pack) -> Forecast uses nothing {
   require pack.tables.size == @pack.tables.size
   claim identical(result.pack, pack) and result.lists_all_of(self)
 
+  // Besides the shared values, a chest's odds depend on no own values but its own.
+  claim every chest in @pack.chests {
+    if pack.has_values_of(@pack, chest) { result.has_odds_of(self, chest) }
+  }
+
   var by_table = List<ByItem>(), moved = List<Set<Name>>()  // the items to redo, for each table
   for id in 0..pack.tables.size {
     invariant every done in 0..id { has_true_ends(by_table[done].value, pack.tables, done) }
+
+    invariant if pack.tables == @pack.tables {
+      every items in moved { items.is_empty() }
+    }
 
     // This is why the other items' odds can be reused.
     invariant every done in 0..id {
@@ -81,12 +91,30 @@ pub fn Forecast.revised(self, take pack: Pack) -> Forecast uses nothing {
     moved.push(items)
   }
 
-  own = List.filled_by(by_table.size, id => {
-    can_reuse = pack.own.has(id) and moved[id].is_empty() and rolls_alike(pack, @pack, id)
-    if can_reuse { @own[id] } else { own_odds(pack, id, by_table) }
-  })
-
+  own = List.filled_by(by_table.size, id => @revised_own(pack, id, by_table, moved[id]))
   Forecast { pack, by_table, own }
+}
+
+// The same as `own_odds`, but it reuses this forecast's if no change reaches the chest. `moved` has
+// the items whose shared odds in it were redone.
+fn Forecast.revised_own(
+  self,
+  pack: Pack,
+  chest: TableId,
+  shared: [ByItem],
+  moved: Set<Name>,
+) -> ByItem {
+  proved require are_true_odds(shared, pack.tables) and chest < shared.size == @by_table.size
+  proved require differs_only_in(shared[chest], @by_table[chest], moved)
+  claim completes(result.value, shared[chest].value, pack, chest)
+  claim pack.own.has(chest) or result.is_empty()
+  claim if pack.has_values_of(@pack, chest) and moved.is_empty() {
+    every item: Name { result.get(item) == @own[chest].get(item) }
+  }
+
+  prove if pack.has_values_of(@pack, chest) { has_same_tables(pack, @pack, chest) }
+  can_reuse = pack.own.has(chest) and moved.is_empty() and rolls_alike(pack, @pack, chest)
+  if can_reuse { @own[chest] } else { own_odds(pack, chest, shared) }
 }
 
 // Whether opening the chest rolls just the same tables in both packs.
@@ -110,6 +138,7 @@ fn rolls_alike(pack: Pack, other: Pack, chest: TableId) -> Bool {
 fn own_odds(pack: Pack, chest: TableId, shared: [ByItem]) -> ByItem {
   proved require are_true_odds(shared, pack.tables) and chest < shared.size
   claim completes(result.value, shared[chest].value, pack, chest)
+  claim pack.own.has(chest) or result.is_empty()
 
   if not pack.own.has(chest) { return Frozen.of(Map()) }
 
@@ -160,6 +189,10 @@ fn items_to_redo(
 
   claim every item: Name {
     result.has(item) or follows_entries(known[id].get(item), table, item, earlier)
+  }
+
+  claim if table == pack.tables[id] and (every items in moved { items.is_empty() }) {
+    result.is_empty()
   }
 
   if table != pack.tables[id] {
@@ -234,6 +267,12 @@ pub spec fn Forecast.lists_all_of(self, other: Forecast) -> Bool {
 
   @by_table.size == other.by_table.size
     and every id in 0..@by_table.size { has_items_of(@by_table[id], other.by_table[id]) }
+}
+
+pub spec fn Forecast.has_odds_of(self, other: Forecast, chest: TableId) -> Bool {
+  opaque
+
+  every item: Name { @listed_odds(chest, item) == other.listed_odds(chest, item) }
 }
 
 pub spec fn Forecast.has_no_chance(self, item: Name) -> Bool {

@@ -2,7 +2,7 @@
 import graph
 import ./amount { Amount }
 import ./definition { Definition, Name, Weight }
-import ./mods { Misfit, Setting }
+import ./mods { Misfit, Setting, values_of }
 
 // A table's position in its pack.
 pub type TableId = Size
@@ -177,20 +177,32 @@ fn Pack.find_chest(self, name: Name) -> TableId? {
   @chests.first_where(chest => @tables[chest].name == name)
 }
 
+// The shared values are the same in both, and so are that chest's own.
+pub spec fn Pack.has_values_of(self, other: Pack, chest: TableId) -> Bool {
+  @tables == other.tables and @own.get(chest) == other.own.get(chest)
+}
+
 // The same pack, in which these settings are the chests' own values. Each has to fit.
 pub fn Pack.with_own(take self, settings: [Setting]) -> Pack {
+  claim result.tables == (old self).tables and result.chests == (old self).chests
+  claim every chest in result.chests {
+    result.own.get(chest)
+      == own_versions(result.tables, values_of(settings, result.tables[chest].name))
+  }
+
   var own = Map<TableId, Map<TableId, Table>>()
   for chest in @chests {
-    values = settings.filter(setting => setting.chest() == @tables[chest].name)
-    if not values.is_empty() { own[chest] = own_versions(@tables, values) }
+    own[chest] = own_versions(@tables, values_of(settings, @tables[chest].name)) else continue
   }
 
   Pack { ..self, own }
 }
 
-fn own_versions(tables: [Table], values: [Setting]) -> Map<TableId, Table> {
-  claim are_versions_of(result, tables)
+// It's none if there are no values.
+pub fn own_versions(tables: [Table], values: [Setting]) -> Map<TableId, Table>? {
+  claim if result is some(versions) { are_versions_of(versions, tables) }
 
+  if values.is_empty() { return none }
   var versions = Map<TableId, Table>()
   for value in values {
     name = value.table() else panic("an own value is in a table")
