@@ -130,6 +130,12 @@ pub fn Draft.setting(self, setting: Setting, selected: Name? = none) -> Draft {
   (field, chest) = (Field.set_by(setting), setting.chest())
   var settings = all_but(all_but(@settings, field, chest), field, chest else selected)
   if chest is not none or setting != field.value_in(@original.value) { settings.push(setting) }
+  prove if setting.chest() is some(owner) {
+    every other: Name? {
+      other == owner or values_of(settings, other) == values_of(@settings, other)
+    }
+  }
+
   @with_settings(settings) catch _ { panic("a field of the pack can have any value") }
 }
 
