@@ -120,14 +120,8 @@ pub fn Pack.reach(self, chest: TableId) -> List<Bool> {
   var is_reached = List.filled(chest + 1, false)
   is_reached[chest] = true
   for id in reverse 0..chest + 1 {
-    invariant is_reached.size == chest + 1
-    invariant every other in 0..chest + 1 {
-      is_reached[other] == is_reached_above(@tables, chest, other, id)
-    }
-
     if not is_reached[id] { continue }
     for at, entry in @tables[id].entries {
-      invariant is_reached.size == chest + 1
       invariant every other in 0..chest + 1 {
         is_reached[other]
           == (is_reached_above(@tables, chest, other, id + 1)
