@@ -1,7 +1,7 @@
 # Notes
 
 ## Open questions
-None.
+- Should a filter hide items that become rarer? The ticket for the filter narrows the chance dialog's list, but doesn't mention rule 5. So that rule is kept: the lines that match come first, and any other rarer ones follow under a heading. With the filter `dia`, a chance of 10% for diamond still tells of emerald, opal and ruby.
 
 ## Rules that must always hold
 1. The chances of a single roll's outcomes add up to exactly one, including getting nothing.
@@ -13,6 +13,8 @@ None.
 7. None of my settings is dropped unless I've been shown it, and every one that fits is kept.
 8. Setting, changing or removing a chest's own value never changes any other chest's odds.
 9. Every rule about real odds, nearest weights, rarer items, essential items and saving holds with own values too.
+10. A filter never changes any odds, or anything that's saved.
+11. A key that acts on an item acts on the one that I see selected.
 
 ## Other rules
 - Packs, mods and the override are in a JSON format of this program's own, and not any game's.
@@ -27,6 +29,11 @@ None.
 - A `chest` on an essential mark or in a mod stops the pack from opening, and so does one that's null or blank.
 - A curator may take off any essential mark, even one that the pack or a mod set. The comparison lists it.
 - In the Tables panel, an entry whose id isn't its item or table shows both, as in "big (coal)" or "→ bonus (gems)". Everywhere else it goes by its id.
+- When the filter changes, the selected item stays selected if it's still shown, and otherwise the first is selected. If nothing matches, nothing is selected, and the keys that act on an item do nothing. Selecting a chest selects its first item that's shown.
+- In a filter, only A to Z match in either case, and a space counts like any other character. An empty filter is no filter. An essential item that no chest lists is filtered and counted like the rest.
+- While a filter is being typed, a paste is text too, without the spaces around it or any control characters. Shift-Tab, Ctrl-C and a click in another panel end the typing as Tab does. Other keys, such as Left and Page Down, do what they usually do, and the typing goes on.
+- A filter lasts through changes of panel or chest, edits, undo, saves and taking up a changed pack. It isn't saved or undone, and doesn't make the form unsaved. Esc clears it only in the Odds panel.
+- In the chance dialog, a filter is matched against the item's name and not the chest's, and the count is of the list's lines. "Nothing else becomes rarer" and the warnings take no notice of the filter.
 - A table whose weights are all 0 gives nothing, and a count that comes up 0 isn't a find.
 - Loops are looked for after all the mods are applied. One is refused even if its weight is 0, or no chest reaches it.
 - A mod's change that doesn't fit, such as one to an entry that an earlier mod removed, stops the pack from opening. So does a malformed override.
