@@ -2,6 +2,7 @@
 import ./definition { Name }
 import ./draft { Draft, LeftOut }
 import ./field { Field }
+import ./filter { Filter }
 import ./folder { Opened, Source }
 import ./form { Row, Scope, Side }
 import ./mods { SetEssential, Setting }
@@ -17,7 +18,10 @@ pub type Dialog =
 pub type App {
   pub readonly draft: Draft,
   pub readonly chest_row: Size = 0,
-  pub readonly items: List<Name> = [],  // the rows of the chest's odds
+  pub readonly all_items: Frozen<List<Name>> = Frozen.of([]),  // the chest's, and the strays
+  pub readonly filter: Filter = Filter {},
+  pub is_typing_filter: Bool = false,
+  pub readonly items: List<Name> = [],  // those that match, which are the rows of the chest's odds
   pub item_row: Size = 0,
   pub readonly rows: List<Row> = [],  // the rows of the chest's form
   pub readonly row: Size = 0,
@@ -92,10 +96,25 @@ pub fn App.scope_label(self) -> Text {
 
 pub fn App.select_chest(edit self, row: Size) {
   @chest_row = row
-  @items = @draft.after.items(@chest()) + @strays
+  @all_items = Frozen.of(@draft.after.items(@chest()) + @strays)
+  @items = @all_items.value.filter(item => @filter.matches(item))
   @item_row = 0
   @rows = form.rows(@draft.after.pack, @chest())
   @select_row(0)
+}
+
+fn App.selected_item(self) -> Name? { @items.get(@item_row) }
+
+// Selects the first item if the wanted one isn't shown.
+fn App.select_item(edit self, wanted: Name?) {
+  @item_row = @items.find_where(item => item == wanted) else 0
+}
+
+pub fn App.set_filter(edit self, take filter: Filter) {
+  selected = @selected_item()
+  @filter = filter
+  @items = @all_items.value.filter(item => @filter.matches(item))
+  @select_item(selected)
 }
 
 // A click can move the selection while a value is being typed, which mustn't go to the new field.
@@ -136,13 +155,13 @@ pub fn App.accept_typed(edit self) -> Bool {
 }
 
 pub fn App.toggle_essential(edit self) {
-  item = @items.get(@item_row) else return
+  item = @selected_item() else return
   @change(:essential(SetEssential { item, to: not @draft.after.pack.essential.has(item) }))
 }
 
 // Starts a wish for the selected item.
 pub fn App.start_wish(edit self, typed: Str) {
-  item = @items.get(@item_row) else return
+  item = @selected_item() else return
   wish = Wish.start(@draft, @chest(), item, typed)
   if wish is none {
     @notice = :problem("No table of this chest has an entry for {item}.")
@@ -297,7 +316,7 @@ fn App.selection(self) -> Selection {
   Selection {
     chest: @chest_name(),
     row: @rows[@row].nearest_field(@draft.after.pack, :weight),
-    item: @items.get(@item_row),
+    item: @selected_item(),
   }
 }
 
@@ -307,5 +326,5 @@ fn App.select(edit self, wanted: Selection) {
   pack = forecast.pack
   @select_chest(pack.chests.find_where(chest => pack.tables[chest].name == wanted.chest) else 0)
   @select_row(@rows.find_where(row => row.nearest_field(pack, :weight) == wanted.row) else 0)
-  @item_row = @items.find_where(item => item == wanted.item) else 0
+  @select_item(wanted.item)
 }

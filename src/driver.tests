@@ -7,16 +7,31 @@ import ./figures { percent }
 import ./folder
 import ./view
 
+pub const up = "\x1b[A"
 pub const down = "\x1b[B"
 pub const right = "\x1b[C"
 pub const back_tab = "\x1b[Z"
 pub const page_down = "\x1b[6~"
+pub const backspace = "\x7f"
 pub const escape = "\x1b"
 
-pub type Driver { pub app: App, pub session: ui.Session, pub screen: Text = "" }
+pub type Driver {
+  pub app: App,
+  pub session: ui.Session,
+  pub screen: Text = "",
+  pub highlighted: Text = "",  // the selected row of the panel that has the focus
+}
 
 pub fn Driver.new(keys: Str = "") -> Driver {
   var driver = Driver { app: App(folder.open("pack")), session: ui.Session.new((80, 30)) }
+  driver.press(keys)
+  driver
+}
+
+// Starts in the Odds panel, on a screen of 80 by 24.
+pub fn Driver.in_odds(keys: Str) -> Driver {
+  var driver = Driver("\t")
+  driver.session.resize((80, 24))
   driver.press(keys)
   driver
 }
@@ -25,6 +40,7 @@ pub fn Driver.press(edit self, keys: Str) {
   @session.send_keys(keys, uses_alt: false)
   frame = @session.render((edit provider) => with ui.View = edit provider { view.show(edit @app) })
   @screen = frame.text().lines().map(line => line.words().list().join(" ")).join("\n")
+  @highlighted = ui.highlighted_text(frame)
 }
 
 // Selects a chest, and in it the field, as the arrows would.

@@ -1,9 +1,13 @@
 // The panel with each item's odds in the selected chest.
+import unicode
 import extra/term_ui as ui
+import extra/tui { Event }
 import ./app { App }
 import ./comparison { trend }
 import ./definition { Name }
 import ./figures { percent, quantity, unlucky_wait, usual_wait }
+import ./filter { Filter }
+import ./filter_view
 import ./styles
 
 table Column | title: Str | width: ui.Length | align: ui.Align {
@@ -15,31 +19,80 @@ table Column | title: Str | width: ui.Length | align: ui.Align {
   unlucky    | "Unlucky"  | :fit             | :right
 }
 
-pub fn show(edit app: App) {
-  ui.panel("Odds in one {app.chest_name()} chest", height: :fill, () => {
-    headings = Column.all.map(column => ui.TableColumn {
-      title: column.title,
-      width: column.width,
-      align: column.align,
-    })
+// It isn't the form's "_", since many names have that in them.
+const cursor = "▏"
 
-    app.item_row = ui.table_list(
-      "odds",
-      headings,
-      app.items.size,
-      app.item_row,
-      (row, column) => cell(app, app.items[row], Column.all[column]),
-    )
+pub fn show(edit app: App) {
+  // A click can take the focus away in the middle of typing.
+  if not ui.has_focus("odds") { app.is_typing_filter = false }
+
+  // It's called on every pass. If it went away as Ctrl-C ended the typing, the handler that asks
+  // about unsaved changes would miss that key.
+  ui.intercept_keys(event => app.is_typing_filter and continue_typing(edit app, event))
+
+  ui.with_size((columns, _) => ui.panel(title(app, columns), height: :fill, () => {
+    if app.is_typing_filter or not app.filter.is_empty() { filter_lines(app) }
+    item_table(edit app)
     handle_keys(edit app)
+  }))
+}
+
+// The filter's keys are named here, since the other keys' line is full at 80 columns.
+fn title(app: App, columns: Size) -> Text {
+  name = "Odds in one {app.chest_name()} chest"
+  if app.is_typing_filter or not ui.has_focus("odds") { return name }
+
+  keys = if app.filter.is_empty() { " ─ / filter" } else { " ─ / filter  esc clear" }
+  unicode.truncate(name, columns - unicode.display_width("╭ {keys} ╮")) + keys
+}
+
+fn filter_lines(app: App) {
+  text = app.filter.text + if app.is_typing_filter { cursor } else { "" }
+  filter_view.show(text, "{app.items.size} of {app.all_items.value.size}")
+  if app.items.is_empty() { ui.label("Nothing matches in this chest.", styles.changed) }
+}
+
+fn item_table(edit app: App) {
+  headings = Column.all.map(column => ui.TableColumn {
+    title: column.title,
+    width: column.width,
+    align: column.align,
   })
+
+  app.item_row = ui.table_list(
+    "odds",
+    headings,
+    app.items.size,
+    app.item_row,
+    (row, column) => cell(app, app.items[row], Column.all[column]),
+  )
 }
 
 fn handle_keys(edit app: App) {
   if ui.is_pressed(:enter, help: "set a chance") { app.start_wish("") }
   if ui.is_pressed(:char('e'), help: "essential") { app.toggle_essential() }
+  if ui.is_pressed(:char('/')) { app.is_typing_filter = true }
+  if ui.is_pressed(:escape) { app.set_filter(Filter {}) }
   for digit in "0123456789.".chars {
     if ui.is_pressed(:char(digit)) { app.start_wish("{digit}") }
   }
+}
+
+// Returns false for a key that should go on to have its usual effect.
+fn continue_typing(edit app: App, event: Event) -> Bool {
+  match event {
+    :key(:char(char), :plain) => app.set_filter(app.filter.followed_by("{char}"))
+    :paste(text) => app.set_filter(app.filter.followed_by(text.trim()))
+    :key(:backspace, _) => app.set_filter(app.filter.without_last())
+    :key(:enter, _) => app.is_typing_filter = false
+    :key(:escape | :tab | :up | :down, _) | :key(:char('c'), :ctrl) => {
+      app.is_typing_filter = false
+      return false
+    }
+    else => return false
+  }
+
+  true
 }
 
 fn cell(app: App, item: Name, column: Column) {

@@ -105,6 +105,10 @@ fn field_story(app: App) -> Text {
 fn key_line(app: App) {
   if app.dialog is not none { return ui.label("") }
   if app.typed is not none { return ui.label("Enter accepts the value, and Esc cancels.") }
+  if app.is_typing_filter {
+    return ui.label("Enter keeps the filter, and Esc clears it.")
+  }
+
   ui.row(gap: 2, () => {
     ui.styled_text(
       [Run { text: "tab", style: styles.strong }, Run { text: " panel", style: styles.muted }],

@@ -1,0 +1,26 @@
+// Narrows what's shown to the items with some text in their names.
+
+// An empty one matches every name.
+pub data Filter { text: Text = "" }
+
+pub fn Filter.is_empty(self) -> Bool { @text.is_empty() }
+
+pub fn Filter.matches(self, name: Str) -> Bool {
+  @is_empty() or name.lower_ascii().contains(@text.lower_ascii())
+}
+
+// Adds the printable characters.
+pub fn Filter.followed_by(self, typed: Str) -> Filter {
+  var text = @text
+  for char in typed.chars {
+    if not char.is_unsafe_to_print() { text.push_char(char) }
+  }
+
+  Filter { text }
+}
+
+pub fn Filter.without_last(self) -> Filter {
+  var text = @text
+  _ = text.pop()
+  Filter { text }
+}
