@@ -2,7 +2,7 @@
 import ./definition { Name }
 import ./draft { Draft, LeftOut }
 import ./field { Field }
-import ./filter { Filter }
+import ./filter { Filter, ListedEffects }
 import ./folder { Opened, Source }
 import ./form { Row, Scope, Side }
 import ./mods { SetEssential, Setting }
@@ -32,6 +32,7 @@ pub type App {
   pub dialog: Dialog? = none,
   pub readonly wish: Wish? = none,
   pub readonly proposal: Frozen<Proposal>? = none,  // for that wish
+  pub readonly listed_effects: Frozen<ListedEffects> = Frozen.of(ListedEffects {}),
 
   // The curator's settings that aren't in the draft. The next save drops them.
   pub readonly left_out: List<LeftOut>,
@@ -115,6 +116,7 @@ pub fn App.set_filter(edit self, take filter: Filter) {
   @filter = filter
   @items = @all_items.value.filter(item => @filter.matches(item))
   @select_item(selected)
+  @list_effects()
 }
 
 // A click can move the selection while a value is being typed, which mustn't go to the new field.
@@ -182,6 +184,13 @@ fn App.propose(edit self) {
   } else {
     none
   }
+
+  @list_effects()
+}
+
+fn App.list_effects(edit self) {
+  listed = @proposal.map(proposal => @filter.narrow(proposal.side_effects)) else ListedEffects {}
+  @listed_effects = Frozen.of(listed)
 }
 
 pub fn App.grant_wish(edit self) {

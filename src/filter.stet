@@ -1,4 +1,5 @@
 // Narrows what's shown to the items with some text in their names.
+import ./comparison { Shift }
 
 // An empty one matches every name.
 pub data Filter { text: Text = "" }
@@ -23,4 +24,23 @@ pub fn Filter.without_last(self) -> Filter {
   var text = @text
   _ = text.pop()
   Filter { text }
+}
+
+// What the chance dialog lists, as positions among a proposal's side effects.
+pub data ListedEffects {
+  matching: List<Size> = [],
+  other_rarer: List<Size> = [],  // The curator is told of these, though they don't match.
+}
+
+pub fn Filter.narrow(self, effects: [Shift]) -> ListedEffects {
+  var listed = ListedEffects {}
+  for at, shift in effects {
+    if @matches(shift.item) {
+      listed.matching.push(at)
+    } else if shift.trend is :rarer {
+      listed.other_rarer.push(at)
+    }
+  }
+
+  listed
 }

@@ -200,7 +200,7 @@ test "whatever is pressed, a saved pack opens with its essential items" (choices
 }
 
 test "a screen of any size can be drawn" (columns: u8, rows: u8) {
-  var driver = Driver(each("9", "\t5", "9\rq", "c9\r", "c9\r\t5", "\t/al", "\t/z\r"))
+  var driver = Driver(each("9", "\t5", "9\rq", "c9\r", "c9\r\t5", "\t/al", "\t/z\r", "\t/dia\r9"))
   driver.session.resize((Int(columns), Int(rows)))
   driver.press("")
 }

@@ -4,6 +4,7 @@ import ./app { App }
 import ./comparison { Shift }
 import ./field { value_text }
 import ./figures { percent, quantity }
+import ./filter_view
 import ./styles
 import ./wish { Proposal, Wish }
 
@@ -26,6 +27,7 @@ pub fn show(edit app: App) {
       preview(app, proposal.value)
     } else {
       ui.text("Type a percentage from 0 to 100, or a ratio such as 1/40.", styles.muted)
+      if not app.filter.is_empty() { filter_view.show(app.filter.text, "") }
       ui.spacer()
     }
 
@@ -92,13 +94,29 @@ fn preview(app: App, proposal: Proposal) {
     )
   }
 
-  effects = proposal.side_effects
   ui.separator()
+  effect_list(app, proposal)
+}
+
+fn effect_list(app: App, proposal: Proposal) {
+  effects = proposal.side_effects
+  matching = app.listed_effects.matching
+  others = app.listed_effects.other_rarer
+  if not app.filter.is_empty() {
+    more = if others.is_empty() { "" } else { ", then {others.size} rarer outside it" }
+    filter_view.show(app.filter.text, "{matching.size} of {effects.size}{more}")
+  }
+
   if not effects.any(shift => shift.trend is :rarer) { ui.label("Nothing else becomes rarer.") }
 
   // The name makes each new proposal's list start at its top.
   ui.component("{proposal.setting}", () => {
-    ui.scroll_list("effects", effects.size, takes_focus: false, at => effect_row(app, effects[at]))
+    ui.scroll_list("effects", matching.size + others.size, takes_focus: false, row => {
+      if row == matching.size { ui.label("Also rarer, outside the filter:", styles.changed) }
+      at = if row < matching.size { matching[row] } else { others[row - matching.size] }
+      effect_row(app, effects[at])
+    })
+
     take_page_keys("effects")
   })
 }

@@ -1,5 +1,5 @@
 import io
-import ./driver { Driver, back_tab, down, escape }
+import ./driver { Driver, back_tab, down, escape, page_down }
 import ./field { Field }
 import ./override
 import ./samples { example_disk }
@@ -171,4 +171,68 @@ test "it warns of a lost essential item only if the other chests lose it too" {
   driver.select("dungeon", diamond)
   driver.press("{to_portal_key}0")
   expect driver.screen.contains("no chest would give portal_key")
+}
+
+test "a filter narrows the list, and what's saved is the same without it" {
+  var plain = Driver("{to_diamond}2")
+  expect effect_lines(plain).size == 11 and not plain.screen.contains("Filter")
+  plain.press("\rs")
+  saved = replace(edit Fs.files, example_disk().files)
+  expect saved.has("pack/override.json") and saved.has("pack/comparison.txt")
+
+  var driver = Driver.in_odds("/dia\r2")
+  expect driver.screen.contains("Filter: dia 2 of 11 ")
+  expect driver.screen.contains("The nearest weight is 5, which gives 1.86%.")
+  expect effect_lines(driver)
+    == ["rarer 1.99% → 1.04% diamond in mineshaft", "rarer 6.60% → 3.49% diamond in shipwreck"]
+  driver.press(escape)
+  expect driver.app.wish is none and driver.screen.contains("Filter: dia 1 of 9")
+  driver.press("2\rs")
+  expect Fs.files == saved
+}
+
+test "the dialog shows the filter before a chance is typed, and takes / as part of a ratio" {
+  var driver = Driver.in_odds("/dia\r\r")
+  expect driver.screen.contains("Type a percentage") and driver.screen.contains("Filter: dia ")
+  driver.press("1/10")
+  expect driver.screen.contains("weight is 35") and driver.screen.contains("Filter: dia ")
+}
+
+test "items that become rarer outside the filter are listed after those that match" {
+  driver = Driver.in_odds("/dia\r10")
+  all_lines = effect_lines(Driver("{to_diamond}10"))
+  expect effect_lines(Driver("\t/dia\r10")) == all_lines[9..] + all_lines[..9]
+  expect driver.screen.contains("Filter: dia 2 of 11, then 9 rarer outside it")
+
+  (above, some(below)) = driver.screen.cut_text("Also rarer") else panic("there's no heading")
+  expect above.count("→") == 2 and below.contains("emerald in dungeon")
+}
+
+test "a filter doesn't match a chest's name, or make it seem that nothing becomes rarer" {
+  expect Driver.in_odds("/i\r2").screen.contains("Filter: i 2 of 11 ")
+
+  driver = Driver.in_odds("/dia\r10c")
+  expect driver.screen.contains("0 of 3, then 3 rarer") and effect_lines(driver).size == 3
+  expect not driver.screen.contains("Nothing else")
+}
+
+test "a filter doesn't hide the warning about an essential item" {
+  var driver = Driver("c")
+  driver.select("shipwreck", :weight("relics", "portal_key"))
+  driver.press("0\r")
+  driver.select("dungeon", diamond)
+  driver.press("\t/apple\r0{down}")
+  expect driver.screen.contains("no chest would give portal_key")
+}
+
+test "paging through a filtered list skips no line" {
+  var driver = Driver.in_odds("/dia\r10"), seen = Set<Text>()
+  driver.session.resize((80, each(13..=24)))
+  driver.press("")
+  for _ in 0..12 {
+    seen.extend(effect_lines(driver).map(line => line.replace("┃", "").trim()))
+    driver.press(page_down)
+  }
+
+  expect seen == Set.of(effect_lines(Driver("{to_diamond}10")))
 }
