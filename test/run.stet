@@ -80,6 +80,11 @@ fn tune_all_chests(terminal: net.Conn, edit screen: tui.Pane) {
   press(terminal, edit screen, "0-4294967295\r", "[0-4294967295]")
   press(terminal, edit screen, "u", "[3-12]")
   press(terminal, edit screen, "\t0.01", "which gives 0.010%")
+
+  // The same chance is typed again with a filter, which stays from here on.
+  press(terminal, edit screen, "\x1b", "/ filter")
+  press(terminal, edit screen, "/ITEM1\r", "Filter: ITEM1  198 of 720")
+  press(terminal, edit screen, "0.01", "5499 of 19999, then 14500 rarer")
   press(terminal, edit screen, "\r", "is now")
   press(terminal, edit screen, "s", "Saved")
 
@@ -88,6 +93,7 @@ fn tune_all_chests(terminal: net.Conn, edit screen: tui.Pane) {
   io.save("pack.json", large_pack().replace("chest0_item1\"", "renamed\""))
   press(terminal, edit screen, "s", "Weight of chest0_item1 in chest0: 77")
   press(terminal, edit screen, "\r", "Odds in one chest0 chest")
+  press(terminal, edit screen, "", "197 of 720")
   press(terminal, edit screen, "s", "Saved")
 }
 
