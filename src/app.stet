@@ -49,6 +49,8 @@ pub type App {
   override_bytes: List<u8>?,
   saved: Set<Setting>?,  // none if a failed save may have left either override
 }
+  // Whatever else changes, the rows are just the items that match, in their usual order.
+  claim @items == @all_items.value.filter(item => @filter.matches(item))
 
 pub fn App.new(opened: Opened) -> App {
   var app = App {
@@ -112,6 +114,23 @@ fn App.select_item(edit self, wanted: Name?) {
 }
 
 pub fn App.set_filter(edit self, take filter: Filter) {
+  claim @filter == old filter
+
+  // Only what's shown changes, and not the odds, the settings, their undo or what's saved.
+  claim identical(self, App {
+    ..old self,
+    filter: @filter,
+    items: @items,
+    item_row: @item_row,
+    listed_effects: @listed_effects,
+  })
+
+  claim if (old self).selected_item() is some(item) and @items.has(item) {
+    @selected_item() == item
+  } else {
+    @item_row == 0
+  }
+
   selected = @selected_item()
   @filter = filter
   @items = @all_items.value.filter(item => @filter.matches(item))

@@ -33,6 +33,13 @@ pub data ListedEffects {
 }
 
 pub fn Filter.narrow(self, effects: [Shift]) -> ListedEffects {
+  claim every at in 0..effects.size { result.matching.has(at) == @matches(effects[at].item) }
+
+  // No filter hides an item that becomes rarer.
+  claim every at in 0..effects.size {
+    if effects[at].trend is :rarer { result.matching.has(at) or result.other_rarer.has(at) }
+  }
+
   var listed = ListedEffects {}
   for at, shift in effects {
     if @matches(shift.item) {
