@@ -57,3 +57,64 @@ I saw each of these, and none is clearly against a rule.
   is 124 MB.
 - **A `mods` folder that's a link to outside the pack stops it from opening.** Neither README.md nor
   NOTES.md says so, and the message tells the curator to edit package.stet.
+
+## 2027-01-08, at 780c2a6
+Three more bugs, and no wrong odds. The code hasn't changed since the review above, so I looked where
+that one didn't.
+
+### What I tried
+All of it was in the built program, on a terminal.
+- 150 drawn packs, whose three mods replace tables and add and remove entries, each with ten values
+  typed into the Tables panel. Each chest's part of comparison.txt matched a separate model. About 100
+  drawn keys and clicks after that caused no panic, and no quit without asking.
+- Odd numbers, chances and pastes, the keypad, resizing down to 1 by 1, no color, Ctrl-Z and a hangup.
+- Odd names and paths for the folder, odd JSON, one pack inside another, and a folder that's moved,
+  replaced or locked while it's open.
+- During a slow save: a change to the override or the pack, a second window's save, and a kill.
+- A chain and a loop of 50,000 tables, 60 levels of shared tables, 20,000 chests and 20,000 own values.
+  No step took over 5 s.
+
+### Bugs
+**1. A change that's made to override.json while a save is working is overwritten without asking.**
+- Input: 500 chests that all call one table, `base`, of 400 items, and an override with no changes.
+  Change the weight of `item0` to 9, and press `s`. Three seconds later the override is still as it
+  was. Write one then that sets the weight of `item5` to 77, as an editor or a file sync would.
+- Right answer: "override.json has been changed outside this window", as I get if I write it before
+  the `s`. NOTES.md says that a save asks first if the file has changed since it was read.
+- What it did: it replaced the file over three seconds after my write, and said "Saved". The setting
+  for `item5` was gone, and nothing mentioned it.
+- The same happens on the pack of 1,011 tables in test/run.stet, with an override that sets
+  `base_item40` to 9, and a write 0.4 s after the `s`. A second window of this program does get asked.
+
+**2. A pack whose path ends in `/.` opens, but can never be saved.**
+- Input: `cp -r example tmp/pack` and `tmp/main tmp/pack/.`, and then `5`, Enter and `s`. A script in
+  the pack's folder makes such a path from `"$PWD/$(dirname "$0")"`.
+- Right answer: it saves, as it does with `.`, `tmp/pack/` and `tmp/pack/./`. Or else the path is
+  refused before I've made any edits.
+- What it did: every save, and "save and quit", said "The save didn't finish: (an invalid path, such as
+  one with a name that's empty, . or .., or contains a slash): the path or the operation is invalid".
+  Nothing was written, so the only way out loses all of the session's edits.
+
+**3. A long refusal to save hides the Odds panel's rows, and `e` then acts on an item that I can't see.**
+- Input: on 80 by 24, a chest `a` that calls `q` and then has `apple`. `q` has 28 or more essential
+  items, from `minecraft:music_disc_00_side` up. Press Down, `0`, Enter, Tab, Down five times, `s` and `e`.
+- Right answer: the selected item stays in sight, or `e` does nothing (rule 11).
+- What it did: "Not saved: no chest gives essential …" pushed the selected row off the screen, and with
+  40 items the whole panel. `e` took the mark off `…_04_side`. This is minor, since the key also brings
+  the panel back. It's a different message and screen from bug 2 of the review above.
+
+### For the owner to decide
+I saw each of these, and none is clearly against a rule.
+- **A pack that's updated during a slow save gets "Saved", with no warning.** On the pack of bug 1, set
+  `item0` to 0 and press `s`. A second later, before anything is written, have pack.json mark `item0`
+  as essential. The form says "Saved" and quits without asking, and the pack next opens with "Saving is
+  blocked". README.md counts that update as coming after the save, but the gap is nearly the whole
+  save, which is 6 s here.
+- **An essential item can be made all but unobtainable, and saved.** In the example, type `10` for
+  golden_apple in the dungeon, and apply it. That's out of reach, so its weight becomes 4,294,967,295,
+  and portal_key's wait passes a billion chests. The dialog lists it as rarer, but with no ★ or warning
+  that it's essential.
+- **`.5` or `-5` in a weight's field sets it to 5,** since the first key is ignored. `0.5` is refused,
+  and in the Odds panel a `.` does start a number.
+- **Closing the terminal loses every unsaved edit,** with nothing to recover them from. NOTES.md allows
+  that for a signal.
