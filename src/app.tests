@@ -4,7 +4,7 @@ import json
 import tasks
 import ./comparison
 import ./definition { Definition }
-import ./driver { Driver, back_tab, down }
+import ./driver { Driver, back_tab, down, escape }
 import ./field { setting_label, value_text }
 import ./mods { SetWeight }
 import ./override
@@ -17,6 +17,7 @@ const has_changed = "Not saved: the pack has changed. Check the odds, and save a
 const to_diamond = down.repeat(12)
 const ruby_60 = `{"op": "set", "field": "weight", "table": "gems", "entry": "ruby", "to": 60}`
 const no_diamond = `{"op": "remove_entry", "table": "gems", "entry": "diamond"}`
+const saddle_9 = Setting.weight(SetWeight { table: "dungeon", entry: "saddle", to: 9 })
 
 fn saved_values() -> List<Text> {
   override.parse(io.read("pack/override.json"))
@@ -117,6 +118,32 @@ test "a save lists the settings that a changed pack doesn't fit, and the next on
   expect driver.screen.contains(has_changed) and driver.screen.contains("saddle 50.55% 31.48%")
   driver.press("s")
   expect saved_values() == ["Weight of saddle in dungeon: 24"]
+}
+
+test "a key that's sent with the s doesn't close the list of settings that are left out" {
+  io.save("pack/override.json", override.encode([saddle_9]))
+  var driver = Driver.small()
+  update_mod(`{"op": "remove_entry", "table": "dungeon", "entry": "saddle"}`)
+  key = each("\r", escape)
+  driver.press("s{key}")
+  driver.wait(1s)
+  expect driver.screen.contains("Weight of saddle in dungeon: 9")
+  expect saved_values() == ["Weight of saddle in dungeon: 9"]
+
+  driver.press("{key}s")
+  expect saved_values() == []
+}
+
+test "nor does it answer the question about a changed override" {
+  var driver = Driver.small("5\r")
+  io.save("pack/override.json", override.encode([saddle_9]))
+  driver.press("s{each("y", escape)}")
+  driver.wait(1s)
+  expect driver.screen.contains("changed outside")
+  expect saved_values() == ["Weight of saddle in dungeon: 9"]
+
+  driver.press("y")
+  expect saved_values() == ["Rolls of dungeon: 5"]
 }
 
 test "a setting that was left out comes back if it fits again before it's dropped" {

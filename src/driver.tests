@@ -28,19 +28,33 @@ pub fn Driver.new(keys: Str = "") -> Driver {
   driver
 }
 
-// Starts in the Odds panel, on a screen of 80 by 24.
-pub fn Driver.in_odds(keys: Str) -> Driver {
-  var driver = Driver("\t")
+// Starts on a screen of 80 by 24.
+pub fn Driver.small(keys: Str = "") -> Driver {
+  var driver = Driver()
   driver.session.resize((80, 24))
   driver.press(keys)
   driver
 }
+
+// The same, in the Odds panel.
+pub fn Driver.in_odds(keys: Str) -> Driver { Driver.small("\t{keys}") }
 
 pub fn Driver.press(edit self, keys: Str) {
   @session.send_keys(keys, uses_alt: false)
   frame = @session.render((edit provider) => with ui.View = edit provider { view.show(edit @app) })
   @screen = frame.text().lines().map(line => line.words().list().join(" ")).join("\n")
   @highlighted = ui.highlighted_text(frame)
+}
+
+// Lets time pass, and draws a frame whenever a timer is due.
+pub fn Driver.wait(edit self, time: Duration) {
+  var left = time
+  while left > 0s {
+    step = min(@session.next_timeout() else left, left)
+    @session.advance(step)
+    @press("")
+    left -= step
+  }
 }
 
 // Selects a chest, and in it the field, as the arrows would.
