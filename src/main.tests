@@ -1,8 +1,10 @@
 // These tests run the real main on a fake terminal. Time is simulated, so waiting takes no time.
 import sockets { FakeSignals }
 import system { FakeEnv, FakeLog, FakeStdin, FakeStdout }
+import tasks
 import unix { FakeTerminal }
-import ./samples { example_disk }
+import extra/tui
+import ./samples { example_disk, with_change }
 
 with Env = FakeEnv { vars: Map(), arguments: ["pack"] },
   Fs, Disk, FileInfo, FileControl = example_disk(),
@@ -54,4 +56,76 @@ test "a pack whose table calls itself is refused before the screen opens" {
   )
   expect main() == 1 and Stdout.out.is_empty()
   expect Log.lines == ["treasure-odds: table a calls itself: a -> a"]
+}
+
+fn screen_text() -> Text {
+  var screen = tui.Pane.new(80, 24, 0)
+  _ = screen.push(Stdout.out)
+  screen.frame(0).text()
+}
+
+// What a save brings up when a file has changed, and the keys that then complete it.
+table Changed | prompt: Str                      | answer: Str {
+  mod         | "Weight of saddle in dungeon: 9" | "\rs"
+  override    | "has been changed outside"       | "y"
+}
+
+fn change_file(changed: Changed) {
+  mod: Path = "pack/mods/hard_times.json"
+  removal = `{"op": "remove_entry", "table": "dungeon", "entry": "saddle"}`
+  match changed {
+    :mod => io.save(mod, with_change(io.read(mod), removal))
+    :override => io.save("pack/override.json", `{"changes": []}`)
+  }
+}
+
+// The save that the test starts after a second is held up for `delay` by another's lock, and then
+// finds a file changed. Its prompt has to stay until it's answered, half a second later.
+fn expect_prompt_to_wait(changed: Changed, delay: Duration) {
+  saddle = `{"op": "set", "field": "weight", "table": "dungeon", "entry": "saddle", "to": 9}`
+  io.save("pack/override.json", with_change(`{"changes": []}`, saddle))
+  Stdin.after(1.6s + delay, changed.answer)
+  Stdin.after(3s + delay, "q")
+  _ = tasks.all(
+    () => main(),
+    () => {
+      lock = io.lock("pack/")
+      _ = tasks.sleep(999ms + delay)
+      change_file(changed)
+      files = copy Fs.files
+      _ = take lock
+
+      _ = tasks.sleep(570ms)  // A save can take 64 ms to find that the lock is free.
+      expect screen_text().contains(changed.prompt) and Fs.files == files
+      _ = tasks.sleep(1s)
+      expect screen_text().contains("Saved override.json")
+    },
+  )
+}
+
+table Key   | bytes: Str {
+  enter     | "\r"
+  escape    | "\x1b"
+  yes       | "y"
+  save      | "s"
+  quit      | "q"
+  discard   | "d"
+  interrupt | "\x03"
+}
+
+// A save waits five seconds for the lock.
+type Milliseconds = Int where 0 <= it < 4900
+
+test "no key that's pressed during a save answers its prompt, however long it takes" (
+  changed: Changed,
+  delay: Milliseconds,
+  keys: [(Key, Milliseconds); 4],
+) {
+  run_as_written()
+  Stdin.after(1s, "s")
+  for (key, at) in keys {
+    Stdin.after(1s + Duration.from_ms(min(at, delay)), key.bytes)
+  }
+
+  expect_prompt_to_wait(changed, Duration.from_ms(delay))
 }
