@@ -10,7 +10,7 @@
 4. I can't save while an essential item can't be found in any chest.
 5. When I type a chance, no other whole-number weight comes nearer to it, and I'm told of each item that becomes rarer, in any chest.
 6. A save is checked against the pack's files as they are when I save, so what I save is what I get when I open the pack again. The pack's own files are never changed.
-7. None of my settings is dropped unless I've been shown it, and every one that fits is kept.
+7. No setting is dropped or overwritten unless I've been shown it or asked, whenever I press my keys. Every one that fits is kept.
 8. Setting, changing or removing a chest's own value never changes any other chest's odds.
 9. Every rule about real odds, nearest weights, rarer items, essential items and saving holds with own values too.
 10. A filter never changes any odds, or anything that's saved.
@@ -38,6 +38,7 @@
 - Loops are looked for after all the mods are applied. One is refused even if its weight is 0, or no chest reaches it.
 - A mod's change that doesn't fit, such as one to an entry that an earlier mod removed, stops the pack from opening. So does a malformed override.
 - A curator's setting doesn't fit if its table or entry is gone, or if it's the count of an entry that calls a table. Nor does an own value whose chest isn't a chest, or doesn't reach its table. A call of weight 0 still reaches. An essential mark always fits. The pack opens without such settings, and first lists each with its field, any chest, its value and the reason, all readable on 80 by 24. Enter or Esc closes the list, and nothing is saved until then, even by "save and quit".
+- That list, and the question about a changed override, ignore every key, even Ctrl-C, for their first 0.4 s on the screen, and then until 0.1 s has passed with no key. So a key that's held down, or still queued, doesn't answer them.
 - While a setting is left out, the form counts as unsaved. Only a save drops it. Until then it's tried again on each changed pack that's taken up, and either comes back or is listed again.
 - A pack doesn't open, and isn't saved, if a link makes pack.json or a listed mod the same file as override.json or comparison.txt, or if override.json links to comparison.txt or to a missing file. A save follows any other link at override.json that stays in the folder.
 - A weight, a count or a number of rolls is at most 4,294,967,295. A typed percentage has at most 16 decimal places.

@@ -7,6 +7,7 @@ import ./folder { Opened, Source }
 import ./form { Row, Scope, Side }
 import ./mods { SetEssential, Setting }
 import ./pack { TableId }
+import ./pause { Pause }
 import ./wish { Proposal, Wish }
 
 pub type Notice = news(Text) | problem(Text)
@@ -40,6 +41,9 @@ pub type App {
   // Their list isn't a `dialog`, since the one for quitting would replace it.
   pub is_listing_left_out: Bool,
 
+  // It begins when that list, or the question about a changed override, comes up.
+  pub pause: Pause,
+
   // Essential items that no chest lists. They're shown in every chest, so that they can be
   // unmarked.
   strays: List<Name>,
@@ -57,6 +61,7 @@ pub fn App.new(opened: Opened) -> App {
     draft: opened.draft,
     left_out: opened.left_out,
     is_listing_left_out: not opened.left_out.is_empty(),
+    pause: if opened.left_out.is_empty() { pause.over } else { pause.begun },
     strays: find_strays(opened.draft),
     source: Frozen.of(opened.source),
     folder: opened.folder,
@@ -275,6 +280,11 @@ pub fn App.save_over(edit self, take seen: List<u8>?) -> Bool {
   // The settings that were saved are still those in the form.
   claim if result { @draft.settings == old @draft.settings }
 
+  // Whatever prompt a save brings up starts by ignoring keys.
+  claim if @dialog is not none or (@is_listing_left_out and not old @is_listing_left_out) {
+    @pause == pause.begun
+  }
+
   @dialog = none
   @set_wish(none)  // It would cover the notice.
   if @is_listing_left_out {
@@ -288,7 +298,10 @@ pub fn App.save_over(edit self, take seen: List<u8>?) -> Bool {
       :unusable(message) => @notice = :problem("Not saved: {message}.")
       :essentials_lost(items) =>
         @notice = :problem("Not saved: no chest gives essential {items.join(", ")}.")
-      :changed_elsewhere(bytes) => @dialog = :replace_override(bytes)
+      :changed_elsewhere(bytes) => {
+        @dialog = :replace_override(bytes)
+        @pause = pause.begun
+      }
       :failed(error) => {
         @notice = :problem("The save didn't finish: {error.unquoted()}")
         @override_bytes = seen
@@ -331,6 +344,7 @@ fn App.take_up_pack(edit self) {
   @strays = find_strays(draft)
   @draft = draft
   @is_listing_left_out = not left_out.is_empty()
+  if @is_listing_left_out { @pause = pause.begun }
   @left_out = left_out
   @undo_steps = []
   @select(selected)

@@ -114,7 +114,7 @@ test "a save lists the settings that a changed pack doesn't fit, and the next on
   expect driver.screen.contains("1 setting left out") and driver.screen.contains(has_changed)
   expect driver.screen.contains("Weight of diamond in gems: 35")
   expect driver.screen.contains("table gems has no entry diamond")
-  driver.press("\r")
+  driver.answer("\r")
   expect driver.screen.contains(has_changed) and driver.screen.contains("saddle 50.55% 31.48%")
   driver.press("s")
   expect saved_values() == ["Weight of saddle in dungeon: 24"]
@@ -150,7 +150,8 @@ test "a setting that was left out comes back if it fits again before it's droppe
   _ = Driver("{to_diamond}35\rs")
   old_text = io.read(hard_times)
   update_mod(no_diamond)
-  var driver = Driver("\r")
+  var driver = Driver()
+  driver.answer("\r")
   io.save(hard_times, old_text)
   driver.press("s")
   expect driver.screen.contains("diamond 10.10%") and not driver.screen.contains("unsaved")
@@ -175,7 +176,7 @@ test "an own value follows the mods' updates, until its chest no longer reaches 
   driver.press("s")
   expect driver.screen.contains("Weight of diamond in gems for dungeon: 35")
   expect driver.screen.contains("dungeon doesn't reach gems")
-  driver.press("\rs")
+  driver.answer("\rs")
   expect saved_values() == []
 }
 
@@ -226,11 +227,11 @@ test "taking up a pack doesn't hide another window's save, even after agreeing t
   has_agreed = each(false, true)
   if has_agreed { driver.press("s") }
   update_mod(ruby_60)
-  driver.press(if has_agreed { "y" } else { "s" })
+  driver.answer(if has_agreed { "y" } else { "s" })
   expect driver.screen.contains(has_changed) and driver.screen.contains("rolls [8]")
   driver.press("s")
   expect driver.screen.contains("changed outside") and saved_values() == ["Rolls of dungeon: 9"]
-  driver.press("y")
+  driver.answer("y")
   expect saved_values() == ["Rolls of dungeon: 8"]
 }
 

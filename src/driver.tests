@@ -57,6 +57,12 @@ pub fn Driver.wait(edit self, time: Duration) {
   }
 }
 
+// Presses keys once a prompt has been on the screen for half a second.
+pub fn Driver.answer(edit self, keys: Str) {
+  @wait(500ms)
+  @press(keys)
+}
+
 // Selects a chest, and in it the field, as the arrows would.
 pub fn Driver.select(edit self, chest: Name, field: Field) {
   pack = copy @app.draft.after.pack

@@ -17,10 +17,17 @@ fn outdate_override() {
   io.save(hard_times, with_change(io.read(hard_times), removal))
 }
 
+// Opens the pack, and presses the keys once its list has been seen.
+fn answered(keys: Str) -> Driver {
+  var driver = Driver()
+  driver.answer(keys)
+  driver
+}
+
 // The words inside the dialog, on 80 by 24.
 fn listed(edit driver: Driver, keys: Str = "") -> Text {
   driver.session.resize((80, 24))
-  driver.press(keys)
+  driver.answer(keys)
   driver.screen.words()
     .map(word => word.replace("│", "").replace("┃", ""))
     .filter(word => word != "")
@@ -40,20 +47,57 @@ test "a setting that no longer fits is listed, and the others are kept" {
   expect driver.screen.contains("saddle 50.55% 31.48%")
 }
 
+test "a key that's held from before the list opens doesn't close it" {
+  outdate_override()
+  var driver = Driver()
+  for _ in 0..60 {
+    driver.press("\r")
+    driver.wait(33ms)
+  }
+
+  expect driver.screen.contains("1 setting left out")
+  driver.wait(100ms)
+  driver.press("\r")
+  expect not driver.screen.contains("left out")
+}
+
+test "nor do keys that have queued up, however long each piece of the queue takes to read" {
+  outdate_override()
+  var driver = Driver()
+  for _ in 0..60 {
+    driver.session.advance(1s)
+    driver.press("\r\r")
+  }
+
+  expect driver.screen.contains("1 setting left out")
+}
+
+test "keys that came too early don't keep one from working after half a second" {
+  outdate_override()
+  var driver = Driver("\r")
+  early = Duration.from_ms(each(1, 200, 399))
+  driver.wait(early)
+  driver.press("\r")
+  driver.wait(500ms - early)
+  expect driver.screen.contains("1 setting left out")
+  driver.press("\r")
+  expect not driver.screen.contains("left out")
+}
+
 test "the form has the focus once the list is closed" {
   outdate_override()
-  expect Driver("\r7\r").screen.contains("rolls [7]")
+  expect answered("\r7\r").screen.contains("rolls [7]")
 }
 
 test "the override stays as it was until a save, which drops what was listed" {
   outdate_override()
   files = copy Fs.files
-  var driver = Driver(each("\rq", "q", "\x03"))
+  var driver = answered(each("\rq", "q", "\x03"))
   expect driver.screen.contains("Save your changes")
   driver.press("d")
   expect driver.session.has_quit() and Fs.files == files
 
-  expect Driver("\rsq").session.has_quit()
+  expect answered("\rsq").session.has_quit()
   expect override.parse(io.read("pack/override.json")) == [saddle_24]
   screen = Driver().screen
   expect not screen.contains("left out") and not screen.contains("unsaved")
@@ -63,7 +107,7 @@ test "nothing is saved while the list is open, and asking to quit doesn't lose i
   outdate_override()
   files = copy Fs.files
   keys = each("s", "qs", "\x03s", "q{escape}", "\x03{escape}s")
-  driver = Driver(keys)
+  driver = answered(keys)
   expect driver.screen.contains("Weight of diamond in gems: 35")
   expect driver.screen.contains("Not saved: check the settings") == (keys is "qs" | "\x03s")
   expect Fs.files == files and not driver.session.has_quit()

@@ -6,10 +6,13 @@ import ./field { value_text }
 import ./form_view
 import ./left_out_view
 import ./odds_view
+import ./pause
 import ./styles
 import ./wish_view
 
 pub fn show(edit app: App) {
+  ignore_early_keys(edit app)  // This has to come before any other handler.
+
   // A notice lasts until the next key, apart from those that scroll or close the list.
   ui.intercept_keys(_ => {
     if not app.is_listing_left_out { app.notice = none }
@@ -50,6 +53,15 @@ pub fn show(edit app: App) {
     some(:replace_override(theirs)) => replace_dialog(edit app, theirs)
     none => {}
   }
+}
+
+fn ignore_early_keys(edit app: App) {
+  if not app.pause.is_over() and ui.every("pause", pause.beat) { app.pause.count_beat() }
+  ui.intercept_keys(_ => {
+    if app.pause.is_over() { return false }
+    app.pause.ignore_key()
+    true
+  })
 }
 
 fn title_line(app: App) {

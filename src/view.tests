@@ -147,7 +147,7 @@ test "another window's save is replaced only after asking" {
   _ = Driver("9\rs")
   first.press("s")
   expect first.screen.contains("changed outside") and Driver().screen.contains("rolls [9]")
-  first.press("y")
+  first.answer("y")
   expect Driver().screen.contains("rolls [8]")
 }
 

@@ -46,6 +46,12 @@ fn press(terminal: net.Conn, edit screen: tui.Pane, keys: Str, text: Str) {
   Console.print("{text}: {Clock.monotonic() - start}")
 }
 
+// The same, once a prompt has been on the screen for a second.
+fn answer(terminal: net.Conn, edit screen: tui.Pane, keys: Str, text: Str) {
+  _ = tasks.sleep(1s)
+  press(terminal, edit screen, keys, text)
+}
+
 // Each chest gives the second item of "base" a weight of its own.
 fn own_values() -> Text {
   set = `{"op": "set", "field": "weight", "table": "base", "entry": "base_item2", `
@@ -91,7 +97,10 @@ fn tune_all_chests(terminal: net.Conn, edit screen: tui.Pane) {
   // An update renames an item that has a setting, and the next save takes up the whole pack again.
   press(terminal, edit screen, "\x1b[Z" + "\x1b[B".repeat(9) + "77\r", "[77]")
   io.save("pack.json", large_pack().replace("chest0_item1\"", "renamed\""))
-  press(terminal, edit screen, "s", "Weight of chest0_item1 in chest0: 77")
+  terminal.add("s".bytes)
+  _ = tasks.sleep(200ms)  // These keys come before there's a list for them to close.
+  press(terminal, edit screen, "\r\x1b", "Weight of chest0_item1 in chest0: 77")
+  answer(terminal, edit screen, "qs", "check the settings that are left out")
   press(terminal, edit screen, "\r", "Odds in one chest0 chest")
   press(terminal, edit screen, "", "197 of 720")
   press(terminal, edit screen, "s", "Saved")
@@ -111,7 +120,7 @@ fn tune_with_own_values(terminal: net.Conn, edit screen: tui.Pane) {
     large_pack().replace(table_json("chest499", "3-12", calls), table_json("chest499", "1", []))
   io.save("pack.json", update)
   press(terminal, edit screen, "s", "chest499 doesn't reach base")
-  press(terminal, edit screen, "\r", "Odds in one chest0 chest")
+  answer(terminal, edit screen, "\r", "Odds in one chest0 chest")
   press(terminal, edit screen, "s", "Saved")
 }
 
