@@ -1,13 +1,10 @@
-// Tunes a very large pack in the built program, PROGRAM, on a terminal of its own. The pack has
-// 1,011 tables in four levels, and each of its 500 chests can give about 700 items.
-import exec
+// Tunes a very large pack in the built program. The pack has 1,011 tables in four levels, and each
+// of its 500 chests can give about 700 items.
 import io
 import net
-import settings
 import tasks
 import extra/tui
-
-const patience = 60s
+import ./program { answer, press, visit }
 
 fn table_json(name: Str, rolls: Str, calls: [Text]) -> Text {
   var entries = calls.map(called => "\{\"table\": \"{called}\", \"weight\": 7}")
@@ -34,24 +31,6 @@ fn large_pack() -> Text {
     + "\"tables\": \{{tables.join(", ")}}}"
 }
 
-// Types the keys, and plays the program's output on `screen` until that shows `text`.
-fn press(terminal: net.Conn, edit screen: tui.Pane, keys: Str, text: Str) {
-  start = Clock.monotonic()
-  terminal.add(keys.bytes)
-  while not screen.frame(0).text().contains(text) {
-    output = tasks.limit_waits(patience, () => terminal.next()) catch _ { none }
-    _ = screen.push(output else panic("it didn't show {text}, but {screen.frame(0).text()}"))
-  }
-
-  Console.print("{text}: {Clock.monotonic() - start}")
-}
-
-// The same, once a prompt has been on the screen for a second.
-fn answer(terminal: net.Conn, edit screen: tui.Pane, keys: Str, text: Str) {
-  _ = tasks.sleep(1s)
-  press(terminal, edit screen, keys, text)
-}
-
 // Each chest gives the second item of "base" a weight of its own.
 fn own_values() -> Text {
   set = `{"op": "set", "field": "weight", "table": "base", "entry": "base_item2", `
@@ -59,30 +38,8 @@ fn own_values() -> Text {
   "\{\"changes\": [{changes.join(", ")}]}"
 }
 
-// Opens the pack in this folder, and quits after `tune`.
-fn visit<E>(tune: fn(net.Conn, edit tui.Pane) fails E) {
-  program = settings.program("PROGRAM") else panic("PROGRAM isn't set")
-  options = exec.Start {
-    input: :terminal,
-    output: :terminal,
-    rows: 24,
-    columns: 80,
-    input_permit: exec.any_input(),
-  }
-
-  :started(child) = exec.start("{program} .", options) else panic("it didn't start")
-  terminal = Exec.stream(child, :input) else panic("it has no terminal")
-  var screen = tui.Pane.new(80, 24, 0)
-  press(terminal, edit screen, "", "[3-12]")
-  tune(terminal, edit screen)
-  terminal.add("q".bytes)
-
-  // Read to the end, since it can't end while the terminal's buffer is full.
-  while tasks.limit_waits(patience, () => terminal.next()) is not none {}
-  if not exec.wait_for_end(child) is :exited(0) { panic("it didn't end cleanly") }
-}
-
 fn tune_all_chests(terminal: net.Conn, edit screen: tui.Pane) {
+  press(terminal, edit screen, "", "[3-12]")
   press(terminal, edit screen, "0-4294967295\r", "[0-4294967295]")
   press(terminal, edit screen, "u", "[3-12]")
   press(terminal, edit screen, "\t0.01", "which gives 0.010%")
@@ -107,6 +64,7 @@ fn tune_all_chests(terminal: net.Conn, edit screen: tui.Pane) {
 }
 
 fn tune_with_own_values(terminal: net.Conn, edit screen: tui.Pane) {
+  press(terminal, edit screen, "", "[3-12]")
   press(terminal, edit screen, "c4\r", "[*4]")
   press(terminal, edit screen, "u", "[3-12]")
   press(terminal, edit screen, "\t0.005", "which gives 0.0050%")
