@@ -101,6 +101,10 @@ pub fn save(folder: Path, source: Source, draft: Draft, edit seen: List<u8>?) fa
       and after io.lock(_, _, _) returned _ { check_unchanged(folder, source) returned _ }
   }
 
+  // Nor is anything removed or replaced on the strength of a check from before the slow work.
+  claim before io.remove(_, _) { is_freshly_checked(folder, source, old seen) }
+  claim before io.save(_, _, _) { is_freshly_checked(folder, source, old seen) }
+
   check_unchanged(folder, source)
   if not draft.lost.is_empty() { fail NotSaved.essentials_lost(draft.lost) }
 
@@ -114,6 +118,19 @@ pub fn save(folder: Path, source: Source, draft: Draft, edit seen: List<u8>?) fa
   } catch io.Error(e) {
     fail NotSaved.failed(e)
   }
+}
+
+// Both files' texts have been worked out, and since then the pack and the override have been found
+// as they were.
+spec fn is_freshly_checked(folder: Path, source: Source, seen: List<u8>?) -> Bool {
+  override.encode returned _
+    and comparison.report returned _
+    and (after override.encode(_) returned _ { is_checked(folder, source, seen) })
+    and (after comparison.report(_) returned _ { is_checked(folder, source, seen) })
+}
+
+spec fn is_checked(folder: Path, source: Source, seen: List<u8>?) -> Bool {
+  check_unchanged(folder, source) returned _ and read_override(folder) returned seen
 }
 
 // pack.json comes first, so a mod that it no longer lists isn't looked for.

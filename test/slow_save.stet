@@ -21,7 +21,7 @@ fn wide_pack(essential: Str) -> Text {
 }
 
 fn is_locked() -> Bool {
-  _ = io.lock("./", wait: 0s) catch io.Error { reason: :busy, .. } { return true }
+  _lock = io.lock("./", wait: 0s) catch io.Error { reason: :busy, .. } { return true }
   false
 }
 
