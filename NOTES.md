@@ -15,6 +15,7 @@
 9. Every rule about real odds, nearest weights, rarer items, essential items and saving holds with own values too.
 10. A filter never changes any odds, or anything that's saved.
 11. A key that acts on an item acts on the one that I see selected.
+12. A save that stops because the pack or the override has changed leaves both the override and the comparison as they were.
 
 ## Other rules
 - Packs, mods and the override are in a JSON format of this program's own, and not any game's.
@@ -54,6 +55,7 @@
 - If the changed pack can't be opened, the save gives the reason, and the form stays as it was.
 - A setting is kept even if a mod's update gives its field the same value. `r` then removes it.
 - A save asks first if override.json has changed since it was read. If a change to the pack then stops that save, the next one asks again.
+- A change to the pack or the override while a save is working out what to write counts as one from before the save. Only the instant between its last check and replacing the files isn't covered.
 - A save that's cut short leaves the old override or the new one. The comparison may then be missing, but is never of the other override.
 - After a save of changes fails, the form counts as unsaved until a save succeeds, even if those changes are undone.
 - Quitting by q or Ctrl-C asks about unsaved changes. A second Ctrl-C, or a signal, drops them.

@@ -93,10 +93,10 @@ pub fn save(folder: Path, source: Source, draft: Draft, edit seen: List<u8>?) fa
   claim (fails :essentials_lost(_))
     == (check_unchanged returned _
       and any item in draft.after.pack.essential { draft.after.has_no_chance(item) })
-  claim if succeeds { write_files(folder, draft, _) returned _ }
+  claim if succeeds { write_files(folder, source, draft, _) returned _ }
 
   // Nothing is written unless the pack was found unchanged after the lock was taken.
-  claim before write_files(_, _, _) {
+  claim before write_files(_, _, _, _) {
     io.lock returned _
       and after io.lock(_, _, _) returned _ { check_unchanged(folder, source) returned _ }
   }
@@ -105,16 +105,18 @@ pub fn save(folder: Path, source: Source, draft: Draft, edit seen: List<u8>?) fa
   claim before io.remove(_, _) { is_freshly_checked(folder, source, old seen) }
   claim before io.save(_, _, _) { is_freshly_checked(folder, source, old seen) }
 
+  // A save that stops for a change leaves both files as they were.
+  claim if (fails :pack_changed) or (fails :changed_elsewhere(_)) or (fails :unusable(_)) {
+    io.remove never called and io.save never called
+  }
+
   check_unchanged(folder, source)
   if not draft.lost.is_empty() { fail NotSaved.essentials_lost(draft.lost) }
 
   {
     _lock = io.lock("{folder}/", wait: lock_wait)
-    check_unchanged(folder, source)  // A mod may have been updated during that wait.
-    check_links(folder, draft.original.mods) catch e { fail NotSaved.unusable(e.message) }
-    current = read_override(folder)
-    if current != seen { fail NotSaved.changed_elsewhere(current) }
-    write_files(folder, draft, edit seen)
+    check_files(folder, source, draft, seen)  // A save that has to stop needn't be slow.
+    write_files(folder, source, draft, edit seen)
   } catch io.Error(e) {
     fail NotSaved.failed(e)
   }
@@ -133,6 +135,13 @@ spec fn is_checked(folder: Path, source: Source, seen: List<u8>?) -> Bool {
   check_unchanged(folder, source) returned _ and read_override(folder) returned seen
 }
 
+fn check_files(folder: Path, source: Source, draft: Draft, seen: List<u8>?) {
+  check_unchanged(folder, source)
+  check_links(folder, draft.original.mods) catch e { fail NotSaved.unusable(e.message) }
+  current = read_override(folder)
+  if current != seen { fail NotSaved.changed_elsewhere(current) }
+}
+
 // pack.json comes first, so a mod that it no longer lists isn't looked for.
 fn check_unchanged(folder: Path, source: Source) fails NotSaved {
   claim if succeeds {
@@ -145,9 +154,9 @@ fn check_unchanged(folder: Path, source: Source) fails NotSaved {
   }
 }
 
-fn write_files(folder: Path, draft: Draft, edit seen: List<u8>?) {
-  // It touches just these two files, and each gets what this draft makes.
-  claim never uses files except [io.remove, io.save]
+fn write_files(folder: Path, source: Source, draft: Draft, edit seen: List<u8>?) {
+  // It changes just these two files, and each gets what this draft makes.
+  claim never uses files except [files.read, io.remove, io.save]
   claim before io.remove(path, _) { path == comparison_path(folder) }
   claim before io.save(path, written, _) {
     (path == override_path(folder) and written == override.encode(draft.settings).bytes)
@@ -162,6 +171,9 @@ fn write_files(folder: Path, draft: Draft, edit seen: List<u8>?) {
 
   contents = override.encode(draft.settings)
   report = comparison.report(draft)
+
+  // That can take many seconds, and the lock doesn't keep out an editor or a mod's update.
+  check_files(folder, source, draft, seen)
 
   // In this order, a save that's cut short can't leave the comparison of another override.
   io.remove(comparison_path(folder))

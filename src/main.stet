@@ -14,7 +14,7 @@ import ./folder
 import ./view
 
 // An override is written only if it leaves every essential item obtainable.
-claim before folder.write_files(_, saved, _) {
+claim before folder.write_files(_, _, saved, _) {
   keeps_essentials(overridden(saved.original.value, saved.settings))
 }
 

@@ -57,7 +57,7 @@ fn change_override(terminal: net.Conn, edit screen: tui.Pane) {
   answer(terminal, edit screen, "\x1b", "q quit")
   press(terminal, edit screen, "", "unsaved changes")
   expect_unsaved(theirs)
-  press(terminal, edit screen, "u", "[1]")
+  press(terminal, edit screen, "r", "[1]")
 }
 
 fn change_pack(terminal: net.Conn, edit screen: tui.Pane) {
@@ -68,7 +68,7 @@ fn change_pack(terminal: net.Conn, edit screen: tui.Pane) {
   press(terminal, edit screen, "", "Not saved: the pack has changed.")
   press(terminal, edit screen, "s", "Not saved: no chest gives essential item0.")
   expect_unsaved(no_changes)
-  press(terminal, edit screen, "u", "[1]")
+  press(terminal, edit screen, "r", "[1]")
 }
 
 fn put_files() {
