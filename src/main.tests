@@ -30,6 +30,28 @@ test "a typed value is saved in the pack's folder" {
   expect io.read_text("pack/comparison.txt").contains("Rolls of dungeon  2-4  3-5")
 }
 
+// Opens the pack by this path, and presses the keys. Returns the files that this leaves, and puts
+// the disk back as it was.
+fn files_after(path: Str, keys: Str) -> Map<Text, List<u8>> {
+  files = copy Fs.files
+  Env.arguments = [path]
+  Stdout.out = []
+  Stdin.after(1s, keys)
+  Stdin.after(2s, "qd")
+  expect main() == 0
+  Stdin.scheduled = []
+  replace(edit Fs.files, files)
+}
+
+test "a pack whose path ends in /. is saved as it is by its plain path" {
+  run_as_written()
+  keys = each("5\rs", "5\rqs")
+  plain = files_after("pack", keys)
+  expect plain.has("pack/override.json") and plain.has("pack/comparison.txt")
+  expect files_after(each("pack/.", "pack/./."), keys) == plain
+  expect Stdout.out.contains("47.23%") and Stdout.out.contains("Saved") == (keys == "5\rs")
+}
+
 test "Ctrl-C isn't a success" {
   run_as_written()
   Stdin.after(1s, "\x03")
