@@ -1,4 +1,5 @@
 // These tests run the real main on a fake terminal. Time is simulated, so waiting takes no time.
+import file_details
 import sockets { FakeSignals }
 import system { FakeEnv, FakeLog, FakeStdin, FakeStdout }
 import tasks
@@ -50,6 +51,28 @@ test "a pack whose path ends in /. is saved as it is by its plain path" {
   expect plain.has("pack/override.json") and plain.has("pack/comparison.txt")
   expect files_after(each("pack/.", "pack/./."), keys) == plain
   expect Stdout.out.contains("47.23%") and Stdout.out.contains("Saved") == (keys == "5\rs")
+}
+
+// Each of these leads from the pack's folder back to it.
+table Detour  | text: Str {
+  slash       | "/"
+  dot         | "/."
+  down_and_up | "/mods/.."
+  up_and_down | "/../pack"
+  link        | "/../link"
+}
+
+test "any path to the folder saves as its plain path does, even through a linked override" {
+  run_as_written()
+  file_details.make_symlink("pack", "link")
+  if each(false, true) {
+    io.save("pack/mine.json", `{"changes": []}`)
+    file_details.make_symlink("mine.json", "pack/override.json")
+  }
+
+  path = "{each("pack", "./pack", "/here/pack")}{each(Detour.all).text}{each(Detour.all).text}"
+  plain = files_after("pack", "5\rs")
+  expect files_after(path, "5\rs") == plain and Stdout.out.contains("Saved")
 }
 
 test "Ctrl-C isn't a success" {
