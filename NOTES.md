@@ -42,6 +42,7 @@
 - That list, and the question about a changed override, ignore every key, even Ctrl-C, for their first 0.4 s on the screen, and then until 0.1 s has passed with no key. So a key that's held down, or still queued, doesn't answer them.
 - While a setting is left out, the form counts as unsaved. Only a save drops it. Until then it's tried again on each changed pack that's taken up, and either comes back or is listed again.
 - A pack doesn't open, and isn't saved, if a link makes pack.json or a listed mod the same file as override.json or comparison.txt, or if override.json links to comparison.txt or to a missing file. A save follows any other link at override.json that stays in the folder.
+- Any path that opens a pack's folder, such as `pack/.`, saves there as its plain path does.
 - A weight, a count or a number of rolls is at most 4,294,967,295. A typed percentage has at most 16 decimal places.
 - Odds are exact fractions until a denominator passes about 300 digits, and are then rounded to about 150 significant digits. A change of less than 1 in 10^100 isn't listed, unless it's to or from 0% or 100%. Nor is a change beyond an average's 140th digit.
 - A chance that matches a weight's limit to 140 places is in reach, and one that matches a wait's half or nine in ten is enough for it.

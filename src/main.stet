@@ -25,6 +25,13 @@ data Options { folder: cli.File }
 
 Options is cli.Cli { folder as "FOLDER" }
 
+// In a Path, "/./" marks where names from data begin. So adding to one that ends in "/." gives a
+// path that's invalid, or that can't be saved through a link. With a slash after it, that dot is
+// left out of the Path.
+fn folder_path(given: cli.File) -> Path {
+  if given.text().ends_with("/.") { "{given.setting()}/" } else { given.path() }
+}
+
 // How long the program has to finish after a signal such as SIGTERM.
 const time_to_stop = 5s
 
@@ -45,7 +52,7 @@ fn run_on_screen(edit app: App) -> ui.Ending {
 
 fn main() -> u8 {
   options = cli.read<Options>("treasure-odds") catch e { return cli.report(e) }
-  opened = folder.open(options.folder.path()) catch e {
+  opened = folder.open(folder_path(options.folder)) catch e {
     return io.report(1, "treasure-odds: {system.unquoted_line(e.message)}")
   }
 

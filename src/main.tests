@@ -31,14 +31,13 @@ test "a typed value is saved in the pack's folder" {
   expect io.read_text("pack/comparison.txt").contains("Rolls of dungeon  2-4  3-5")
 }
 
-// Opens the pack by this path, and presses the keys. Returns the files that this leaves, and puts
-// the disk back as it was.
+// Opens the pack by this path, presses the keys and quits. Returns the files that this leaves, and
+// puts the disk back as it was.
 fn files_after(path: Str, keys: Str) -> Map<Text, List<u8>> {
   files = copy Fs.files
   Env.arguments = [path]
   Stdout.out = []
-  Stdin.after(1s, keys)
-  Stdin.after(2s, "qd")
+  for at, key in "{keys}qd".bytes { Stdin.after(1s + 100ms * at, [key]) }
   expect main() == 0
   Stdin.scheduled = []
   replace(edit Fs.files, files)
