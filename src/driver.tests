@@ -75,6 +75,11 @@ pub fn Driver.select(edit self, chest: Name, field: Field) {
   @press("")
 }
 
+// The screen as one line, without the sides of a dialog.
+pub fn Driver.words(self) -> Text {
+  @screen.replace("│", "").replace("┃", "").words().list().join(" ")
+}
+
 // The item's chance in each chest.
 pub fn Driver.chances(self, item: Name) -> List<Text> {
   forecast = @app.draft.after

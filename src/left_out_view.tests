@@ -28,10 +28,7 @@ fn answered(keys: Str) -> Driver {
 fn listed(edit driver: Driver, keys: Str = "") -> Text {
   driver.session.resize((80, 24))
   driver.answer(keys)
-  driver.screen.words()
-    .map(word => word.replace("│", "").replace("┃", ""))
-    .filter(word => word != "")
-    .join(" ")
+  driver.words()
 }
 
 test "a setting that no longer fits is listed, and the others are kept" {
