@@ -11,6 +11,7 @@ pub const up = "\x1b[A"
 pub const down = "\x1b[B"
 pub const right = "\x1b[C"
 pub const back_tab = "\x1b[Z"
+pub const page_up = "\x1b[5~"
 pub const page_down = "\x1b[6~"
 pub const backspace = "\x7f"
 pub const escape = "\x1b"
@@ -84,4 +85,24 @@ pub fn Driver.words(self) -> Text {
 pub fn Driver.chances(self, item: Name) -> List<Text> {
   forecast = @app.draft.after
   forecast.pack.chests.map(chest => percent(forecast.odds(chest, item).chance))
+}
+
+// Presses the key until the chance dialog's list stops, by when each line has to have been whole on
+// the screen.
+pub fn Driver.expect_to_read_effects(edit self, key: Str) {
+  proposal = @app.proposal else panic("no chance has been typed")
+  var unread = proposal.side_effects.map(shift => {
+    figures = "{percent(shift.before.chance)} → {percent(shift.after.chance)}"
+    "{shift.trend.name} {figures} {shift.item} in {@app.table_name(shift.chest)} "
+  })
+
+  expect not unread.is_empty()
+  var words = ""
+  while @words() != words {
+    words = @words()
+    unread.retain(line => not words.contains(line))
+    @press(key)
+  }
+
+  expect unread == []
 }

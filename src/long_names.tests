@@ -1,8 +1,9 @@
 // Long names, on 80 by 24.
 import io
 import json
+import unicode
 import ./definition { Definition, Entry, Name, Table }
-import ./driver { Driver, down }
+import ./driver { Driver, down, page_down, page_up }
 import ./samples { example_disk }
 
 with Fs, Disk, FileInfo, FileControl = example_disk()
@@ -42,4 +43,83 @@ test "the chance dialog gives each line's item and chest whole, and a filter cou
   expect words.contains("rarer 33.33% → 25.00% {each(tier_1, tier_2)} in {each(mason, tannery)} ")
   expect words.contains("likelier 33.33% → 50.00% apple in {tannery} ")
   expect Driver.in_odds("/tier\r50").screen.contains("Filter: tier 3 of 5, then 2 rarer")
+}
+
+table Filler | text: Str {
+  letters    | "x"
+  wide       | "宝"
+  path       | "ab/c-"
+  words      | "ab c"
+}
+
+// How many columns a name is short of 60, which is the widest that's promised to be whole.
+type Slack = Int where 0 <= it <= 56
+
+data Names { filler: Filler, slack: [Slack; 5] }
+
+// Names differ only in their ends.
+fn Names.get(self, kind: Str, number: Size) -> Name {
+  room = 56 - @slack[(kind[0] + number) % 5]
+  unicode.truncate(@filler.text.repeat(60), room, "") + "_{kind}{number.zero_pad(2)}"
+}
+
+// It has two chests and twelve items, and every other entry has an id.
+fn Names.put_pack(self) {
+  entries = List.filled_by(12, at => Entry {
+    item: @get("i", at),
+    id: if at % 2 == 1 { @get("e", at) } else { none },
+  })
+
+  put_pack([@get("c", 0), @get("c", 1)], @get("t", 0), entries)
+}
+
+// The selected row has the mark and the end of each name, and the screen has each name whole.
+fn expect_selected(driver: Driver, mark: Str, names: [Name]) {
+  expect driver.highlighted.trim().starts_with(mark)
+  for name in names {
+    expect driver.highlighted.contains(name.last_bytes(4)) and driver.screen.contains(name)
+  }
+}
+
+test "each panel shows a selected name's mark and its end, and it can be read whole" (
+  names: Names,
+) {
+  run_as_written()
+  names.put_pack()
+
+  // Each save leaves a notice in the status line.
+  var driver = Driver.small("c2\rs")
+  expect_selected(driver, "", [names.get("c", 0)])
+  expect driver.screen.contains("_c00 only")
+  driver.press("{down}s")
+  expect_selected(driver, "→", [names.get("t", 0)])
+  driver.press(down.repeat(2))
+  for at in 0..12 {
+    driver.press("{down}s")
+    expect_selected(driver, "", [names.get("i", at)])
+    if at % 2 == 1 { expect_selected(driver, "", [names.get("e", at)]) }
+  }
+
+  driver.press("\t/_\r")
+  expect driver.screen.lines().any(line => line.contains("Odds in one") and line.contains("_c00"))
+  for at in 0..12 {
+    driver.press("es")
+    expect_selected(driver, "★", [names.get("i", at)])
+    driver.press(down)
+  }
+
+  driver.press("\ts")
+  expect_selected(driver, "*", [names.get("c", 0)])
+  driver.press("{down}s")
+  expect_selected(driver, "", [names.get("c", 1)])
+}
+
+test "paging either way shows each line of the chance dialog whole" (
+  names: Names,
+  is_filtered: Bool,
+) {
+  run_as_written()
+  names.put_pack()
+  var driver = Driver.in_odds(if is_filtered { "/_i1\r50" } else { "50" })
+  for key in [page_down, page_up] { driver.expect_to_read_effects(key) }
 }
