@@ -30,6 +30,7 @@
 - A `chest` on an essential mark or in a mod stops the pack from opening, and so does one that's null or blank.
 - A curator may take off any essential mark, even one that the pack or a mod set. The comparison lists it.
 - In the Tables panel, an entry whose id isn't its item or table shows both, as in "big (coal)" or "→ bonus (gems)". Everywhere else it goes by its id.
+- In the three panels and their titles, a name that doesn't fit loses its start, and keeps its end and its mark. An entry's id and its item or table share the room, and each keeps its end. If the selected row of the panel that I'm in is cut, its names are shown whole above the status line.
 - When the filter changes, the selected item stays selected if it's still shown, and otherwise the first is selected. If nothing matches, nothing is selected, and the keys that act on an item do nothing. Selecting a chest selects its first item that's shown.
 - In a filter, only A to Z match in either case, and a space counts like any other character. An empty filter is no filter. An essential item that no chest lists is filtered and counted like the rest.
 - While a filter is being typed, a paste is text too, without the spaces around it or any control characters. Shift-Tab, Ctrl-C and a click in another panel end the typing as Tab does. Other keys, such as Left and Page Down, do what they usually do, and the typing goes on.

@@ -3,6 +3,7 @@ import ./definition { Name }
 import ./draft { Draft, LeftOut }
 import ./field { Field }
 import ./filter { Filter, ListedEffects }
+import ./fitting
 import ./folder { Opened, Source }
 import ./form { Row, Scope, Side }
 import ./mods { SetEssential, Setting }
@@ -98,8 +99,9 @@ pub fn App.switch_scope(edit self) {
   @propose()
 }
 
-pub fn App.scope_label(self) -> Text {
-  if @edited_chest() is some(chest) { "Editing: {chest} only" } else { "Editing: all chests" }
+pub fn App.scope_label(self, columns: Int) -> Text {
+  chest = @edited_chest() else return "Editing: all chests"
+  fitting.between("Editing: ", chest, " only", columns)
 }
 
 pub fn App.select_chest(edit self, row: Size) {

@@ -1,14 +1,18 @@
 // The panel with the fields of the selected chest's tables.
+import unicode
 import extra/term_ui as ui
 import extra/tui { Event }
 import ./app { App }
+import ./definition { Name }
 import ./field { value_text }
 import ./figures { percent }
 import ./form { Row, Side }
 import ./fraction { Fraction }
-import ./pack { Pack, Table, TableId }
+import ./name_view
+import ./pack { Pack, Table }
 import ./roll { Roll }
 import ./styles
+import ./fitting
 
 table Column | title: Str       | align: ui.Align {
   name       | "Table or entry" | :left
@@ -23,33 +27,38 @@ const name_room = 16
 const widest_percent = "<0.000001%".size
 const widest_field = "[4294967294-4294967295_]".size
 
-pub fn show(edit app: App) {
+pub fn show(edit app: App, edit cut_names: List<Name>) {
   // A click can take the focus away in the middle of typing.
   if not ui.has_focus("form") { app.typed = none }
   if app.typed is not none { ui.intercept_keys(event => continue_typing(edit app, event)) }
 
-  ui.panel("Tables ─ {app.scope_label()}", width: :fill, () => {
-    ui.with_size((room, _) => {
-      columns = layout(app, room)
-      headings = columns.map(((column, width)) => ui.TableColumn {
-        title: column.title,
-        width,
-        align: column.align,
-      })
-
-      selected = ui.table_list(
-        "form",
-        headings,
-        app.rows.size,
-        app.row,
-        (row, at) => cell(app, row, columns[at].0),
-      )
-      if selected != app.row { app.select_row(selected) }
-    })
-
+  ui.with_size((columns, _) => ui.panel(title(app, columns), height: :fill, () => {
+    ui.with_size((room, _) => field_table(edit app, room, edit cut_names))
     if app.has_own_values() { own_value_line(app) }
     handle_keys(edit app)
+  }))
+}
+
+fn title(app: App, columns: Size) -> Text {
+  "Tables ─ {app.scope_label(columns - unicode.display_width("╭ Tables ─  ╮"))}"
+}
+
+fn field_table(edit app: App, room: Size, edit cut_names: List<Name>) {
+  columns = layout(app, room)
+  headings = columns.map(((column, width)) => ui.TableColumn {
+    title: column.title,
+    width,
+    align: column.align,
   })
+
+  selected = ui.table_list(
+    "form",
+    headings,
+    app.rows.size,
+    app.row,
+    (row, at) => cell(app, row, columns[at].0, edit cut_names),
+  )
+  if selected != app.row { app.select_row(selected) }
 }
 
 // It isn't in the status line, where a notice or a long name would hide it.
@@ -132,11 +141,16 @@ fn continue_typing(edit app: App, event: Event) -> Bool {
   true
 }
 
-fn cell(app: App, at: Size, column: Column) {
+fn cell(app: App, at: Size, column: Column, edit cut_names: List<Name>) {
   row = app.rows[at]
   table = app.draft.after.pack.table(app.chest(), row.table)
   match column {
-    :name => name_label(app.draft.after.pack, row)
+    :name => {
+      is_cut = name_label(app.draft.after.pack, row)
+      if is_cut and at == app.row and ui.has_focus("form") {
+        cut_names = row_names(app.draft.after.pack, row)
+      }
+    }
     :weight => if row.part is :heading {
       ui.label("rolls ", styles.muted, :right)
     } else {
@@ -155,23 +169,37 @@ fn cell(app: App, at: Size, column: Column) {
   }
 }
 
-fn name_label(pack: Pack, row: Row) {
-  match row.part {
-    :heading => ui.label(pack.tables[row.table].name, styles.heading)
-    :entry(at) => ui.label(entry_text(pack, row.table, at))
-    :nothing => ui.label("  nothing", styles.muted)
+fn name_label(pack: Pack, row: Row) -> Bool {
+  (mark, style) = match row.part {
+    :heading => ("", styles.heading)
+    :entry(at) if pack.tables[row.table].entries[at].prize is :call(_) => ("→ ", styles.plain)
+    :entry(_) => ("  ", styles.plain)
+    :nothing => ("  ", styles.muted)
   }
+
+  names = row_names(pack, row)
+  [id, target] = names else return name_view.label(mark, names[0], style)
+  name_view.fitted_label(style, columns => {
+    (first, second) = fitting.pair(id, target, columns - unicode.display_width("{mark} ()"))
+    "{mark}{first} ({second})"
+  })
 }
 
-// The entry's name, and what it gives or calls if its id doesn't say.
-fn entry_text(pack: Pack, table: TableId, at: Size) -> Text {
-  entry = pack.tables[table].entries[at]
-  (mark, target) = match entry.prize {
-    :item(item, _) => (" ", item)
-    :call(called) => ("→", pack.tables[called].name)
+// The row's name, and then what an entry gives or calls if its id doesn't say.
+fn row_names(pack: Pack, row: Row) -> List<Name> {
+  table = pack.tables[row.table]
+  entry = match row.part {
+    :heading => return [table.name]
+    :entry(at) => table.entries[at]
+    :nothing => return ["nothing"]
   }
 
-  if entry.name == target { "{mark} {target}" } else { "{mark} {entry.name} ({target})" }
+  target = match entry.prize {
+    :item(item, _) => item
+    :call(called) => pack.tables[called].name
+  }
+
+  if entry.name == target { [target] } else { [entry.name, target] }
 }
 
 fn field_label(app: App, at: Size, side: Side) {

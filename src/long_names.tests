@@ -102,9 +102,9 @@ test "each panel shows a selected name's mark and its end, and it can be read wh
 
   driver.press("\t/_\r")
   expect driver.screen.lines().any(line => line.contains("Odds in one") and line.contains("_c00"))
-  for at in 0..12 {
+  for item in List.filled_by(12, at => names.get("i", at)).sorted() {
     driver.press("es")
-    expect_selected(driver, "★", [names.get("i", at)])
+    expect_selected(driver, "★", [item])
     driver.press(down)
   }
 

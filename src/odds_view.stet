@@ -8,6 +8,8 @@ import ./definition { Name }
 import ./figures { percent, quantity, unlucky_wait, usual_wait }
 import ./filter { Filter }
 import ./filter_view
+import ./fitting
+import ./name_view
 import ./styles
 
 table Column | title: Str | width: ui.Length | align: ui.Align {
@@ -22,7 +24,7 @@ table Column | title: Str | width: ui.Length | align: ui.Align {
 // It isn't the form's "_", since many names have that in them.
 const cursor = "▏"
 
-pub fn show(edit app: App) {
+pub fn show(edit app: App, edit cut_names: List<Name>) {
   // A click can take the focus away in the middle of typing.
   if not ui.has_focus("odds") { app.is_typing_filter = false }
 
@@ -32,18 +34,23 @@ pub fn show(edit app: App) {
 
   ui.with_size((columns, _) => ui.panel(title(app, columns), height: :fill, () => {
     if app.is_typing_filter or not app.filter.is_empty() { filter_lines(app) }
-    item_table(edit app)
+    item_table(edit app, edit cut_names)
     handle_keys(edit app)
   }))
 }
 
 // The filter's keys are named here, since the other keys' line is full at 80 columns.
 fn title(app: App, columns: Size) -> Text {
-  name = "Odds in one {app.chest_name()} chest"
-  if app.is_typing_filter or not ui.has_focus("odds") { return name }
+  keys = if app.is_typing_filter or not ui.has_focus("odds") {
+    ""
+  } else if app.filter.is_empty() {
+    " ─ / filter"
+  } else {
+    " ─ / filter  esc clear"
+  }
 
-  keys = if app.filter.is_empty() { " ─ / filter" } else { " ─ / filter  esc clear" }
-  unicode.truncate(name, columns - unicode.display_width("╭ {keys} ╮")) + keys
+  room = columns - unicode.display_width("╭  ╮")
+  fitting.between("Odds in one ", app.chest_name(), " chest{keys}", room)
 }
 
 fn filter_lines(app: App) {
@@ -52,7 +59,7 @@ fn filter_lines(app: App) {
   if app.items.is_empty() { ui.label("Nothing matches in this chest.", styles.changed) }
 }
 
-fn item_table(edit app: App) {
+fn item_table(edit app: App, edit cut_names: List<Name>) {
   headings = Column.all.map(column => ui.TableColumn {
     title: column.title,
     width: column.width,
@@ -64,7 +71,7 @@ fn item_table(edit app: App) {
     headings,
     app.items.size,
     app.item_row,
-    (row, column) => cell(app, app.items[row], Column.all[column]),
+    (row, column) => cell(app, row, Column.all[column], edit cut_names),
   )
 }
 
@@ -95,7 +102,8 @@ fn continue_typing(edit app: App, event: Event) -> Bool {
   true
 }
 
-fn cell(app: App, item: Name, column: Column) {
+fn cell(app: App, row: Size, column: Column, edit cut_names: List<Name>) {
+  item = app.items[row]
   was = app.draft.before.odds(app.chest(), item)
   now = app.draft.after.odds(app.chest(), item)
   moved = trend(was, now)
@@ -103,7 +111,10 @@ fn cell(app: App, item: Name, column: Column) {
   is_chance_moved = moved is some(:rarer | :likelier)
 
   match column {
-    :item => item_label(app, item)
+    :item => {
+      is_cut = item_label(app, item)
+      if is_cut and row == app.item_row and ui.has_focus("odds") { cut_names = [item] }
+    }
     :chance =>
       ui.label(percent(now.chance), if is_chance_moved { style } else { styles.plain }, :right)
     :was => ui.label(if is_chance_moved { percent(was.chance) } else { "" }, styles.muted, :right)
@@ -113,7 +124,8 @@ fn cell(app: App, item: Name, column: Column) {
   }
 }
 
-fn item_label(app: App, item: Name) {
+fn item_label(app: App, item: Name) -> Bool {
   mark = if app.draft.after.pack.essential.has(item) { "★" } else { " " }
-  ui.label("{mark} {item}", if app.draft.lost.has(item) { styles.alarm } else { styles.plain })
+  style = if app.draft.lost.has(item) { styles.alarm } else { styles.plain }
+  name_view.label("{mark} ", item, style)
 }

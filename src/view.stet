@@ -2,9 +2,11 @@
 import extra/term_ui as ui
 import extra/tui { Run }
 import ./app { App }
+import ./definition { Name }
 import ./field { value_text }
 import ./form_view
 import ./left_out_view
+import ./name_view
 import ./odds_view
 import ./pause
 import ./styles
@@ -20,12 +22,16 @@ pub fn show(edit app: App) {
   })
 
   title_line(app)
+
+  // The panel that has the focus sets this to its selected row's names, if they don't fit there.
+  var cut_names = List<Name>()
   ui.row(height: :fill, () => {
-    chest_list(edit app)
-    form_view.show(edit app)
+    chest_list(edit app, edit cut_names)
+    form_view.show(edit app, edit cut_names)
   })
 
-  odds_view.show(edit app)
+  odds_view.show(edit app, edit cut_names)
+  for name in cut_names { _ = name_view.label("", name) }
   status_line(app)
   key_line(app)
   ui.autofocus("form")
@@ -78,12 +84,14 @@ fn title_line(app: App) {
   }
 }
 
-fn chest_list(edit app: App) {
+fn chest_list(edit app: App, edit cut_names: List<Name>) {
   ui.panel("Chests", width: :percent(22), () => {
     chests = app.draft.after.pack.chests
     row = ui.list("chests", chests.size, app.chest_row, at => {
       mark = if app.draft.after.pack.own.has(chests[at]) { styles.own_mark } else { "" }
-      ui.label("{mark}{app.table_name(chests[at])}")
+      name = app.table_name(chests[at])
+      is_cut = name_view.label(mark, name)
+      if is_cut and at == app.chest_row and ui.has_focus("chests") { cut_names = [name] }
     })
 
     if row != app.chest_row { app.select_chest(row) }

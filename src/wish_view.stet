@@ -5,6 +5,7 @@ import ./comparison { Shift }
 import ./field { value_text }
 import ./figures { percent, quantity }
 import ./filter_view
+import ./name_view
 import ./styles
 import ./wish { Proposal, Wish }
 
@@ -39,7 +40,7 @@ pub fn show(edit app: App) {
 
 fn scope_line(edit app: App) {
   ui.row(gap: 2, () => {
-    ui.label(app.scope_label(), width: :fill)
+    _ = name_view.fitted_label(styles.plain, columns => app.scope_label(columns))
     ui.label("c switches", styles.muted)
   })
 
