@@ -31,11 +31,12 @@
 - A curator may take off any essential mark, even one that the pack or a mod set. The comparison lists it.
 - In the Tables panel, an entry whose id isn't its item or table shows both, as in "big (coal)" or "→ bonus (gems)". Everywhere else it goes by its id.
 - In the three panels and their titles, a name that doesn't fit loses its start, and keeps its end and its mark. An entry's id and its item or table share the room, and each keeps its end. If the selected row of the panel that I'm in is cut, its names are shown whole above the status line.
+- In the chance dialog, a line of the list takes up to three rows, and never breaks inside a name. Pages then overlap, so that each line is whole on one of them. In the list of weights, long names lose their starts.
 - When the filter changes, the selected item stays selected if it's still shown, and otherwise the first is selected. If nothing matches, nothing is selected, and the keys that act on an item do nothing. Selecting a chest selects its first item that's shown.
 - In a filter, only A to Z match in either case, and a space counts like any other character. An empty filter is no filter. An essential item that no chest lists is filtered and counted like the rest.
 - While a filter is being typed, a paste is text too, without the spaces around it or any control characters. Shift-Tab, Ctrl-C and a click in another panel end the typing as Tab does. Other keys, such as Left and Page Down, do what they usually do, and the typing goes on.
 - A filter lasts through changes of panel or chest, edits, undo, saves and taking up a changed pack. It isn't saved or undone, and doesn't make the form unsaved. Esc clears it only in the Odds panel.
-- In the chance dialog, a filter is matched against the item's name and not the chest's, and the count is of the list's lines. "Nothing else becomes rarer" and the warnings take no notice of the filter.
+- In the chance dialog, a filter is matched against the item's name and not the chest's, and the count is of the list's lines, however many rows each takes. "Nothing else becomes rarer" and the warnings take no notice of the filter.
 - A table whose weights are all 0 gives nothing, and a count that comes up 0 isn't a find.
 - Loops are looked for after all the mods are applied. One is refused even if its weight is 0, or no chest reaches it.
 - A mod's change that doesn't fit, such as one to an entry that an earlier mod removed, stops the pack from opening. So does a malformed override.

@@ -12,3 +12,18 @@ pub fn pair(first: Str, second: Str, columns: Int) -> (Text, Text) {
   shown = truncate_start(first, max(columns / 2, columns - display_width(second)))
   (shown, truncate_start(second, columns - display_width(shown)))
 }
+
+// Fills rows with the pieces, with a space between each two. Unlike a paragraph, this never breaks
+// a name at a slash or a space.
+pub fn rows(pieces: [Text], columns: Int) -> List<Text> {
+  var filled = List<Text>()
+  for piece in pieces {
+    if filled.last() is some(row) and display_width("{row} {piece}") <= columns {
+      filled[filled.size - 1].add(" {piece}")
+    } else {
+      filled.push(truncate_start(piece, columns))
+    }
+  }
+
+  filled
+}

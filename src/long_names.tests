@@ -121,5 +121,6 @@ test "paging either way shows each line of the chance dialog whole" (
   run_as_written()
   names.put_pack()
   var driver = Driver.in_odds(if is_filtered { "/_i1\r50" } else { "50" })
+  expect driver.screen.contains("_t00, now 1") and driver.screen.contains("_c00, now 1")
   for key in [page_down, page_up] { driver.expect_to_read_effects(key) }
 }

@@ -1,13 +1,17 @@
 // The dialog in which a desired chance is typed.
+import unicode
 import extra/term_ui as ui
 import ./app { App }
 import ./comparison { Shift }
 import ./field { value_text }
 import ./figures { percent, quantity }
 import ./filter_view
+import ./fitting
 import ./name_view
 import ./styles
 import ./wish { Proposal, Wish }
+
+const trend_width = "likelier".size
 
 pub fn show(edit app: App) {
   var wish = copy app.wish else return
@@ -64,7 +68,12 @@ fn source_list(app: App, edit wish: Wish) {
       table = app.draft.after.pack.table(wish.chest, wish.sources[at].table)
       entry = table.entries[wish.sources[at].entry]
       mark = if app.is_own(:weight(table.name, entry.name)) { styles.own_mark } else { "" }
-      ui.label("  {entry.name} in {table.name}, now {mark}{entry.weight}")
+      weight = ", now {mark}{entry.weight}"
+      _ = name_view.fitted_label(styles.plain, columns => {
+        room = columns - unicode.display_width("   in {weight}")
+        (entry_name, table_name) = fitting.pair(entry.name, table.name, room)
+        "  {entry_name} in {table_name}{weight}"
+      })
     },
   )
 }
@@ -111,24 +120,27 @@ fn effect_list(app: App, proposal: Proposal) {
   if not effects.any(shift => shift.trend is :rarer) { ui.label("Nothing else becomes rarer.") }
 
   // The name makes each new proposal's list start at its top.
-  ui.component("{proposal.setting}", () => {
-    ui.scroll_list("effects", matching.size + others.size, takes_focus: false, row => {
-      if row == matching.size { ui.label("Also rarer, outside the filter:", styles.changed) }
-      at = if row < matching.size { matching[row] } else { others[row - matching.size] }
-      effect_row(app, effects[at])
+  ui.with_size((columns, rows) => ui.component("{proposal.setting}", () => {
+    var tallest = 1
+    ui.scroll_list("effects", matching.size + others.size, takes_focus: false, line => {
+      has_heading = line == matching.size
+      if has_heading { ui.label("Also rarer, outside the filter:", styles.changed) }
+      at = if line < matching.size { matching[line] } else { others[line - matching.size] }
+      height = effect_line(app, effects[at], columns)
+      tallest = max(tallest, if has_heading { height + 1 } else { height })
     })
 
-    take_page_keys("effects")
-  })
+    // Pages overlap, so that a line that's cut off on one is whole on the next.
+    take_page_keys("effects", max(rows - tallest + 1, 1))
+  }))
 }
 
 // The list of weights would otherwise get these keys first.
-fn take_page_keys(list: Str) {
-  (first, end) = ui.visible_items(list)
+fn take_page_keys(list: Str, page_rows: Int) {
   ui.intercept_keys(event => {
     match event {
-      :key(:page_down, _) => ui.scroll_by(list, end - first)
-      :key(:page_up, _) => ui.scroll_by(list, first - end)
+      :key(:page_down, _) => ui.scroll_by(list, page_rows)
+      :key(:page_up, _) => ui.scroll_by(list, -page_rows)
       else => return false
     }
 
@@ -136,15 +148,25 @@ fn take_page_keys(list: Str) {
   })
 }
 
-fn effect_row(app: App, shift: Shift) {
+// Returns the number of rows that it takes.
+fn effect_line(app: App, shift: Shift, columns: Size) -> Size {
   (before, after) = match shift.trend {
     :rarer | :likelier => (percent(shift.before.chance), percent(shift.after.chance))
     :fewer | :more => (quantity(shift.before.average), quantity(shift.after.average))
   }
 
+  room = columns - trend_width - 2  // The gap and the scroll bar take a column each.
+  names: List<Text> = [shift.item, "in {app.table_name(shift.chest)}"]
+  start = "{before.pad_start(10)} → "
+  var rows = fitting.rows([start + after.pad_end(10)] + names, room)
+
+  // Long names get the room that lines up the short ones.
+  if rows.size > 1 { rows = fitting.rows([start + after] + names, room) }
+
   ui.row(gap: 1, () => {
-    ui.label(shift.trend.name, styles.of_trend(shift.trend), width: :fixed(8))
-    ui.label("{before.pad_start(10)} → {after.pad_end(10)}")
-    ui.label("{shift.item} in {app.table_name(shift.chest)}", width: :fill)
+    ui.label(shift.trend.name, styles.of_trend(shift.trend), width: :fixed(trend_width))
+    ui.column(width: :fill, () => for row in rows { ui.label(row) })
   })
+
+  rows.size
 }
