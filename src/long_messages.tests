@@ -2,7 +2,8 @@
 import io
 import json
 import ./definition { Definition, Entry, Name, Table }
-import ./driver { Driver, down, page_down }
+import ./driver { Driver, down, page_down, page_up }
+import ./long_names { Names, expect_selected }
 import ./samples { example_disk }
 
 with Fs, Disk, FileInfo, FileControl = example_disk()
@@ -51,4 +52,75 @@ test "a refusal about 40 essential items leaves the selected item in sight" {
   expect expect_summary(driver, refusal, discs(40)) == 5
   driver.press("e")
   expect driver.app.draft.lost == discs(40).filter(disc => not disc.contains("04"))
+}
+
+type Count = Int where 1 <= it <= 40
+
+// The chest has an item, and calls a table that has that item and all of the essential ones.
+fn crowded_pack(names: Names, count: Count) -> Definition {
+  (chest, table, item) = (names.get("c", 0), names.get("t", 0), names.get("i", 0))
+  essential = List.filled_by(count, at => names.get("k", at))
+  tables = Map.of_pairs([
+    (chest, Table { entries: [Entry { table, id: names.get("e", 0) }, Entry { item }] }),
+    (table, Table { entries: (essential + [item]).map(given => Entry { item: given }) }),
+  ])
+
+  Definition { name: "Crowded", chests: [chest], essential, tables }
+}
+
+test "with every warning at once, each line of the chance dialog can still be read" (
+  names: Names,
+  count: Count,
+) {
+  run_as_written()
+  pack = crowded_pack(names, count)
+  io.save("pack/pack.json", json.encode(pack))
+
+  // The call gets an own weight, and then the item is rarest without it, though not impossible.
+  var driver = Driver.small("{down}c2\rc{down}{down}99\r\t/_i00\r0{down}{down}")
+  for text in ["Out of reach", "own weight of 2", "Filter: _i00", "Enter applies it."] {
+    expect driver.screen.contains(text)
+  }
+
+  _ = expect_summary(driver, warning, pack.essential)
+  for key in [page_down, page_up] { driver.expect_to_read_effects(key) }
+}
+
+// Reasons not to save, whose messages can be of any length.
+type Trouble = lost_essentials | long_loop | long_missing_name
+
+fn cause(edit pack: Definition, trouble: Trouble) {
+  match trouble {
+    :lost_essentials => {}
+    :long_loop => for at, name in copy pack.essential {
+      next = pack.essential[(at + 1) % pack.essential.size]
+      pack.tables[name] = Table { entries: [Entry { table: next }] }
+    }
+    :long_missing_name => pack.chests.push(pack.essential.join(""))
+  }
+}
+
+test "no refusal to save hides what's selected, in any panel" (
+  names: Names,
+  count: Count,
+  trouble: Trouble,
+) {
+  run_as_written()
+  var pack = crowded_pack(names, count)
+  io.save("pack/pack.json", json.encode(pack))
+
+  // An own value, a blocked save and a filter each take a row too.
+  var driver = Driver.small("{down}c0\r\t/_k\r{down.repeat(count)}")
+  cause(edit pack, trouble)
+  io.save("pack/pack.json", json.encode(pack))
+  for (keys, mark, selected) in [
+    ("s", "★", pack.essential.sorted()[count - 1]),
+    ("\ts", "*", names.get("c", 0)),
+    ("\ts", "→", names.get("t", 0)),
+  ] {
+    driver.press(keys)
+    expect driver.screen.contains("Not saved: ") and driver.screen.contains("q quit")
+    expect_selected(driver, mark, [selected])
+    if trouble is :lost_essentials { _ = expect_summary(driver, refusal, pack.essential) }
+  }
 }

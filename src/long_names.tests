@@ -45,20 +45,20 @@ test "the chance dialog gives each line's item and chest whole, and a filter cou
   expect Driver.in_odds("/tier\r50").screen.contains("Filter: tier 3 of 5, then 2 rarer")
 }
 
-table Filler | text: Str {
-  letters    | "x"
-  wide       | "宝"
-  path       | "ab/c-"
-  words      | "ab c"
+pub table Filler | text: Str {
+  letters        | "x"
+  wide           | "宝"
+  path           | "ab/c-"
+  words          | "ab c"
 }
 
 // How many columns a name is short of 60, which is the widest that's promised to be whole.
-type Slack = Int where 0 <= it <= 56
+pub type Slack = Int where 0 <= it <= 56
 
-data Names { filler: Filler, slack: [Slack; 5] }
+pub data Names { filler: Filler, slack: [Slack; 5] }
 
 // Names differ only in their ends.
-fn Names.get(self, kind: Str, number: Size) -> Name {
+pub fn Names.get(self, kind: Str, number: Size) -> Name {
   room = 56 - @slack[(kind[0] + number) % 5]
   unicode.truncate(@filler.text.repeat(60), room, "") + "_{kind}{number.zero_pad(2)}"
 }
@@ -74,7 +74,7 @@ fn Names.put_pack(self) {
 }
 
 // The selected row has the mark and the end of each name, and the screen has each name whole.
-fn expect_selected(driver: Driver, mark: Str, names: [Name]) {
+pub fn expect_selected(driver: Driver, mark: Str, names: [Name]) {
   expect driver.highlighted.trim().starts_with(mark)
   for name in names {
     expect driver.highlighted.contains(name.last_bytes(4)) and driver.screen.contains(name)
