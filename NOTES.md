@@ -16,6 +16,7 @@
 10. A filter never changes any odds, or anything that's saved.
 11. A key that acts on an item acts on the one that I see selected.
 12. A save that stops because the pack or the override has changed leaves both the override and the comparison as they were.
+13. On 80 by 24, no message hides the item that I've selected, or keeps me from reading each item that becomes rarer by keys alone.
 
 ## Other rules
 - Packs, mods and the override are in a JSON format of this program's own, and not any game's.
@@ -32,6 +33,7 @@
 - In the Tables panel, an entry whose id isn't its item or table shows both, as in "big (coal)" or "→ bonus (gems)". Everywhere else it goes by its id.
 - In the three panels and their titles, a name that doesn't fit loses its start, and keeps its end and its mark. An entry's id and its item or table share the room, and each keeps its end. If the selected row of the panel that I'm in is cut, its names are shown whole above the status line.
 - In the chance dialog, a line of the list takes up to three rows, and never breaks inside a name. Pages then overlap, so that each line is whole on one of them. In the list of weights, long names lose their starts.
+- The refusal to save and the chance dialog's warning about essential items take three rows at most. Each names the first items that fit, and at least one, and ends as in "and 21 more." Any other message in the status line is cut off after seven rows.
 - When the filter changes, the selected item stays selected if it's still shown, and otherwise the first is selected. If nothing matches, nothing is selected, and the keys that act on an item do nothing. Selecting a chest selects its first item that's shown.
 - In a filter, only A to Z match in either case, and a space counts like any other character. An empty filter is no filter. An essential item that no chest lists is filtered and counted like the rest.
 - While a filter is being typed, a paste is text too, without the spaces around it or any control characters. Shift-Tab, Ctrl-C and a click in another panel end the typing as Tab does. Other keys, such as Left and Page Down, do what they usually do, and the typing goes on.

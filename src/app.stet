@@ -11,7 +11,7 @@ import ./pack { TableId }
 import ./pause { Pause }
 import ./wish { Proposal, Wish }
 
-pub type Notice = news(Text) | problem(Text)
+pub type Notice = news(Text) | problem(Text) | essentials_lost(List<Name>)
 
 pub type Dialog =
   | quit_unsaved
@@ -298,8 +298,7 @@ pub fn App.save_over(edit self, take seen: List<u8>?) -> Bool {
     match e {
       :pack_changed => @take_up_pack()
       :unusable(message) => @notice = :problem("Not saved: {message}.")
-      :essentials_lost(items) =>
-        @notice = :problem("Not saved: no chest gives essential {items.join(", ")}.")
+      :essentials_lost(items) => @notice = :essentials_lost(items)
       :changed_elsewhere(bytes) => {
         @dialog = :replace_override(bytes)
         @pause = pause.begun

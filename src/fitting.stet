@@ -1,6 +1,9 @@
 // Fits names into the columns that there are. A name that's too long loses its start, since a
 // pack's names tend to differ only in their ends.
 import unicode { display_width, truncate_start }
+import ./definition { Name }
+
+const summary_rows = 3
 
 // The name with the texts around it, which stay whole.
 pub fn between(before: Str, name: Str, after: Str, columns: Int) -> Text {
@@ -16,6 +19,8 @@ pub fn pair(first: Str, second: Str, columns: Int) -> (Text, Text) {
 // Fills rows with the pieces, with a space between each two. Unlike a paragraph, this never breaks
 // a name at a slash or a space.
 pub fn rows(pieces: [Text], columns: Int) -> List<Text> {
+  claim result.size <= pieces.size
+
   var filled = List<Text>()
   for piece in pieces {
     if filled.last() is some(row) and display_width("{row} {piece}") <= columns {
@@ -26,4 +31,32 @@ pub fn rows(pieces: [Text], columns: Int) -> List<Text> {
   }
 
   filled
+}
+
+// The rows of a sentence that ends with the first names that fit, and how many more there are.
+pub fn summary(start: Str, names: [Name], columns: Int) -> List<Text> {
+  require not names.is_empty()
+  claim result.size <= 3
+
+  var best = sentence(start, names, 1, columns)
+  for count in 2..=names.size {
+    longer = sentence(start, names, count, columns)
+    if longer.size <= summary_rows { best = longer }
+
+    // A row too many may hold only the number of the others, and they may be shorter than that.
+    if longer.size > summary_rows + 1 { break }
+  }
+
+  best
+}
+
+fn sentence(start: Str, names: [Name], count: Size, columns: Int) -> List<Text> {
+  last = names[count - 1]
+  end: List<Text> = if count == names.size {
+    ["{last}."]
+  } else {
+    [last, "and {names.size - count} more."]
+  }
+
+  rows(["{start}"] + names[..count - 1].map(name => "{name},") + end, columns)
 }

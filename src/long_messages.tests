@@ -8,7 +8,7 @@ import ./samples { example_disk }
 
 with Fs, Disk, FileInfo, FileControl = example_disk()
 
-const warning = "That would block saving"
+const warning = "That would block saving: no chest would give"
 const refusal = "Not saved: no chest gives essential"
 
 fn discs(count: Size) -> List<Name> {
@@ -30,7 +30,7 @@ fn expect_summary(driver: Driver, start: Str, items: [Name]) -> Size {
   words = rest.lines().first_items(3).join(" ").replace("│", "").words().list().join(" ")
   named = items.count(item => words.contains(item))
   more = if named == items.size { "" } else { " and {items.size - named} more" }
-  expect named > 0 and words.contains(" {items[..named].join(", ")}{more}.")
+  expect named > 0 and words.starts_with("{items[..named].join(", ")}{more}.")
   named
 }
 
@@ -52,6 +52,19 @@ test "a refusal about 40 essential items leaves the selected item in sight" {
   expect expect_summary(driver, refusal, discs(40)) == 5
   driver.press("e")
   expect driver.app.draft.lost == discs(40).filter(disc => not disc.contains("04"))
+}
+
+test "another refusal is cut off after seven rows" {
+  var driver = Driver.small()
+  io.save("pack/pack.json", json.encode(Definition {
+    name: "Gone",
+    chests: [discs(40).join(" ")],
+    tables: Map(),
+  }))
+
+  driver.press("s")
+  lines = driver.screen.lines()
+  expect lines[16].starts_with("Not saved: ") and lines[22].ends_with("…")
 }
 
 type Count = Int where 1 <= it <= 40
@@ -113,14 +126,17 @@ test "no refusal to save hides what's selected, in any panel" (
   var driver = Driver.small("{down}c0\r\t/_k\r{down.repeat(count)}")
   cause(edit pack, trouble)
   io.save("pack/pack.json", json.encode(pack))
+  item = pack.essential.sorted()[count - 1]
   for (keys, mark, selected) in [
-    ("s", "★", pack.essential.sorted()[count - 1]),
+    ("s", "★", item),
     ("\ts", "*", names.get("c", 0)),
     ("\ts", "→", names.get("t", 0)),
   ] {
     driver.press(keys)
     expect driver.screen.contains("Not saved: ") and driver.screen.contains("q quit")
     expect_selected(driver, mark, [selected])
+    expect driver.screen.lines()
+      .any(line => line.contains("│★") and line.contains(item.last_bytes(4)))
     if trouble is :lost_essentials { _ = expect_summary(driver, refusal, pack.essential) }
   }
 }

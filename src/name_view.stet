@@ -1,6 +1,7 @@
 // Rows that have names in them.
 import extra/term_ui as ui
 import extra/tui { Style }
+import ./definition { Name }
 import ./fitting
 import ./styles
 
@@ -19,4 +20,11 @@ pub fn fitted_label(style: Style, text: fn(Size) -> Text) -> Bool {
 // The same, for a mark and one name.
 pub fn label(mark: Str, name: Str, style: Style = styles.plain) -> Bool {
   fitted_label(style, columns => fitting.between(mark, name, "", columns))
+}
+
+// An alarm about essential items, which stays short however many there are.
+pub fn summary(start: Str, items: [Name]) {
+  ui.with_size(height: :fit, (columns, _) => {
+    for row in fitting.summary(start, items, columns) { ui.label(row, styles.alarm) }
+  })
 }

@@ -12,6 +12,9 @@ import ./pause
 import ./styles
 import ./wish_view
 
+// On the fullest screen of 24 rows, this leaves each panel room for its selected row.
+const notice_rows = 7
+
 pub fn show(edit app: App) {
   ignore_early_keys(edit app)  // This has to come before any other handler.
 
@@ -99,11 +102,12 @@ fn chest_list(edit app: App, edit cut_names: List<Name>) {
 }
 
 fn status_line(app: App) {
-  match app.notice {
+  ui.column(height: :at_most(notice_rows), () => match app.notice {
     some(:news(text)) => ui.text(text, styles.strong)
     some(:problem(text)) => ui.text(text, styles.alarm)
+    some(:essentials_lost(items)) => name_view.summary("Not saved: no chest gives essential", items)
     none => ui.label(hint(app), styles.muted)
-  }
+  })
 }
 
 fn hint(app: App) -> Text {

@@ -98,10 +98,7 @@ fn preview(app: App, proposal: Proposal) {
   }
 
   if not proposal.newly_lost.is_empty() {
-    ui.text(
-      "That would block saving: no chest would give {proposal.newly_lost.join(", ")}.",
-      styles.alarm,
-    )
+    name_view.summary("That would block saving: no chest would give", proposal.newly_lost)
   }
 
   ui.separator()
