@@ -1,7 +1,7 @@
 # Notes
 
 ## Open questions
-- Should a filter hide items that become rarer? The ticket for the filter narrows the chance dialog's list, but doesn't mention rule 5. So that rule is kept: the lines that match come first, and any other rarer ones follow under a heading. With the filter `dia`, a chance of 10% for diamond still tells of emerald, opal and ruby.
+None.
 
 ## Rules that must always hold
 1. The chances of a single roll's outcomes add up to exactly one, including getting nothing.
@@ -38,6 +38,7 @@
 - In a filter, only A to Z match in either case, and a space counts like any other character. An empty filter is no filter. An essential item that no chest lists is filtered and counted like the rest.
 - While a filter is being typed, a paste is text too, without the spaces around it or any control characters. Shift-Tab, Ctrl-C and a click in another panel end the typing as Tab does. Other keys, such as Left and Page Down, do what they usually do, and the typing goes on.
 - A filter lasts through changes of panel or chest, edits, undo, saves and taking up a changed pack. It isn't saved or undone, and doesn't make the form unsaved. Esc clears it only in the Odds panel.
+- A filter never hides an item that becomes rarer. The lines that match come first, and any other rarer ones follow under a heading.
 - In the chance dialog, a filter is matched against the item's name and not the chest's, and the count is of the list's lines, however many rows each takes. "Nothing else becomes rarer" and the warnings take no notice of the filter.
 - A table whose weights are all 0 gives nothing, and a count that comes up 0 isn't a find.
 - Loops are looked for after all the mods are applied. One is refused even if its weight is 0, or no chest reaches it.

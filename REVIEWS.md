@@ -1,4 +1,6 @@
 # Reviews
+The five bugs below have been fixed, and so have the long names. The owner has settled the other
+questions: a pack that's updated during a save now stops it, and the rest stay as they're built.
 
 ## 2027-01-08, at c6a25ab
 Two bugs. I found no wrong odds or weights, and no fault in the filter.
