@@ -6,13 +6,13 @@ import ./app { App }
 import ./definition { Name }
 import ./field { value_text }
 import ./figures { percent }
+import ./fitting
 import ./form { Row, Side }
 import ./fraction { Fraction }
 import ./name_view
 import ./pack { Pack, Table }
 import ./roll { Roll }
 import ./styles
-import ./fitting
 
 table Column | title: Str       | align: ui.Align {
   name       | "Table or entry" | :left

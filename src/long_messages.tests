@@ -140,3 +140,18 @@ test "no refusal to save hides what's selected, in any panel" (
     if trouble is :lost_essentials { _ = expect_summary(driver, refusal, pack.essential) }
   }
 }
+
+test "long names and messages can be drawn on a screen that's too small for them" {
+  run_as_written()
+  io.save("pack/pack.json", json.encode(crowded_pack(Names { filler: :wide, slack: [0; 5] }, 5)))
+  var driver = Driver.small(each<Text>(down, "{down}0\r\ts", "\t0{down}{down}"))
+  highlighted = copy driver.highlighted
+  for columns in [0, 1, 9, 30, 80] {
+    for rows in 0..=24 {
+      driver.session.resize((columns, rows))
+      driver.press("")
+    }
+  }
+
+  expect driver.highlighted == highlighted
+}
