@@ -252,6 +252,64 @@ test "an update that comes while a save waits for another's is noticed" {
   expect app.notice == :problem(has_changed) and not Fs.files.has("pack/override.json")
 }
 
+test "an override that's deleted from outside is written again only after asking" {
+  var driver = Driver.small("5\rs")
+  io.remove("pack/override.json")
+  files = copy Fs.files
+  driver.press("6\rs")
+  expect driver.screen.contains("override.json has been changed outside")
+
+  driver.wait(1s)
+  driver.press(escape)
+  expect Fs.files == files and Fs.files.has("pack/comparison.txt")
+  expect driver.screen.contains("unsaved changes") and not driver.screen.contains("outside")
+
+  driver.press("s")
+  driver.wait(1s)
+  driver.press("y")
+  expect saved_values() == ["Rolls of dungeon: 6"] and driver.screen.contains("saddle 53.56%")
+}
+
+test "a save gives up after five seconds if the folder stays locked, and can be tried again" {
+  run_as_written()
+  var driver = Driver.small("5\r")
+  lock = io.lock("pack/")
+  start = Clock.monotonic()
+  driver.press("s")
+  expect 5s <= Clock.monotonic() - start < 5.1s
+  expect driver.screen.contains("The save didn't finish")
+  expect Fs.files == example_disk().files and driver.screen.contains("unsaved changes")
+
+  _ = take lock
+  driver.press("s")
+  expect saved_values() == ["Rolls of dungeon: 5"] and not driver.screen.contains("unsaved")
+}
+
+test "an item that no table has an entry for takes no chance, and only its mark is compared" {
+  update_mod(`{"op": "remove_entry", "table": "relics", "entry": "portal_key"}`)
+  var driver = Driver.in_odds(down.repeat(20))
+  expect driver.highlighted.contains("portal_key")
+  driver.press("5")
+  expect not driver.screen.contains("Desired chance") and not driver.screen.contains("unsaved")
+  expect driver.screen.contains("No table of this chest has an entry for portal_key.")
+
+  driver.press("es")
+  expect io.read_text("pack/comparison.txt").starts_with("""
+    Hollow Peaks: the override compared with the original pack
+    Mods in both: more_gems, sunken_ships, hard_times
+
+    Setting                       Was  Now
+    Essential mark on portal_key  yes   no
+
+    Chest dungeon: no change
+
+    Chest mineshaft: no change
+
+    Chest shipwreck: no change
+
+    """)
+}
+
 type Step =
   | tune(chest: u8, row: u8, side: Side, to: Tiny)
   | tune_own(chest: u8, row: u8, side: Side, to: Tiny)

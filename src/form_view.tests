@@ -1,7 +1,7 @@
 import json
 import ./amount { Amount }
 import ./definition { Definition, Entry, Name }
-import ./driver { Driver, back_tab, down, escape, right }
+import ./driver { Driver, back_tab, down, escape, right, up }
 import ./field { Field }
 import ./figures { quantity, unlucky_wait, usual_wait }
 import ./mods { SetWeight, Setting }
@@ -57,6 +57,16 @@ test "a wrong value stays in its field, with what to type" {
   expect driver.screen.contains("rolls [4-6]") and not driver.screen.contains("a rising range")
 }
 
+test "a paste goes into a field without its spaces, and Ctrl-C only drops what's typed" {
+  var driver = Driver.small("{to_saddle}2\x1b[200~ 4 \x1b[201~")
+  expect driver.screen.contains("saddle [24_]")
+  driver.press("\r")
+  expect driver.screen.contains("saddle 50.55%")
+  driver.press("7\x03")
+  expect driver.screen.contains("saddle [24]")
+  expect not driver.session.has_quit() and not driver.screen.contains("Save your changes")
+}
+
 test "a click doesn't carry a half-typed value to another field" {
   app = Driver("7\x1b[<0;30;7M\r\r").app
   expect app.row == 3 and app.draft.settings.is_empty()
@@ -72,6 +82,13 @@ test "the selected field says which mods changed it" {
   story = "Weight of diamond in gems was 10: more_gems set 35, then hard_times set 10"
   expect Driver("{to_diamond}7\r").screen.contains(story)
   expect Driver(to_diamond + down).screen.contains("Weight of ruby in gems: more_gems added it")
+}
+
+test "each field of a table that a mod wrote says so" {
+  var driver = Driver.small("{back_tab}{down}{down}\t")
+  expect driver.screen.lines()[22] == "Rolls of shipwreck: sunken_ships wrote the table"
+  driver.press(down)
+  expect driver.screen.lines()[22] == "Weight of kelp in shipwreck: sunken_ships wrote the table"
 }
 
 test "r resets a field, and u undoes one change at a time" {
@@ -171,6 +188,22 @@ test "an edit for all chests takes the own value, even if either has that number
   value = each("5", "6")
   driver = Driver("5\rc6\rc{value}\r")
   expect driver.app.draft.settings == Driver("{value}\r").app.draft.settings
+}
+
+test "for all chests, an own value that's opened and accepted becomes the shared one" {
+  var driver = Driver.small()
+  driver.select("dungeon", diamond)
+  driver.press("c35\rc\r{escape}")
+  expect driver.screen.contains("diamond [*35]")
+
+  driver.press("\r{down}")
+  expect driver.app.draft.settings
+    == [Setting.weight(SetWeight { table: "gems", entry: "diamond", to: 35 })]
+  expect driver.chances("diamond") == ["10.10%", "5.72%", "18.24%"]
+
+  driver.press("u{up}")
+  expect driver.screen.contains("diamond [*35]") and driver.screen.contains("shared one is 10.")
+  expect driver.chances("diamond") == ["10.10%", "1.99%", "6.60%"]
 }
 
 test "rolls, nothing and a count can be a chest's own, and give the shares that it uses" {

@@ -124,3 +124,30 @@ test "paging either way shows each line of the chance dialog whole" (
   expect driver.screen.contains("_t00, now 1") and driver.screen.contains("_c00, now 1")
   for key in [page_down, page_up] { driver.expect_to_read_effects(key) }
 }
+
+// The rows between the panels and the status line.
+fn rows_under_panels(driver: Driver) -> List<Text> {
+  lines = driver.screen.lines()
+  border = lines.find_last_where(line => line.starts_with("╰")) else panic("there's no panel")
+  lines[border + 1..lines.size - 2].map(line => "{line}")
+}
+
+test "the rows under the panels have just the cut names that are selected, in the focused panel" {
+  id: Name = "rare_upgrade_for_masons"
+  chest = Table { entries: [Entry { item: "apple" }, Entry { item: tier_1, id }] }
+  pack = Definition { name: "Long", chests: [mason], tables: Map.of_pairs([(mason, chest)]) }
+  io.save("pack/pack.json", json.encode(pack))
+
+  var driver = Driver.small()
+  expect rows_under_panels(driver) == [mason]
+  driver.press(down)
+  expect driver.highlighted.contains("apple") and rows_under_panels(driver) == []
+  driver.press(down)
+  expect rows_under_panels(driver) == [id, tier_1]
+  driver.press("\t")
+  expect driver.highlighted.contains("apple") and rows_under_panels(driver) == []
+  driver.press(down)
+  expect rows_under_panels(driver) == [tier_1]
+  driver.press("\t")
+  expect rows_under_panels(driver) == [mason]
+}
