@@ -1,20 +1,20 @@
 // The pack's files change while the form is open.
 import io
-import json
 import tasks
 import ./comparison
 import ./definition { Definition }
 import ./driver { Driver, back_tab, down, escape }
+import ./example {
+  example_disk, hard_times, put_pack, to_diamond_weight, to_saddle_weight, update_mod,
+}
 import ./field { setting_label, value_text }
 import ./mods { SetWeight }
 import ./override
-import ./samples { Sketch, Tiny, example_disk, own, with_change }
+import ./samples { Sketch, Tiny, own }
 
 with Fs, Disk, FileInfo, FileControl = example_disk()
 
-const hard_times = "pack/mods/hard_times.json"
 const has_changed = "Not saved: the pack has changed. Check the odds, and save again."
-const to_diamond = down.repeat(12)
 const ruby_60 = `{"op": "set", "field": "weight", "table": "gems", "entry": "ruby", "to": 60}`
 const no_diamond = `{"op": "remove_entry", "table": "gems", "entry": "diamond"}`
 const saddle_9 = Setting.weight(SetWeight { table: "dungeon", entry: "saddle", to: 9 })
@@ -22,10 +22,6 @@ const saddle_9 = Setting.weight(SetWeight { table: "dungeon", entry: "saddle", t
 fn saved_values() -> List<Text> {
   override.parse(io.read("pack/override.json"))
     .map(setting => "{setting_label(setting)}: {value_text(setting)}")
-}
-
-fn update_mod(change: Str) {
-  io.save(hard_times, with_change(io.read(hard_times), change))
 }
 
 // Chests a and b each hold the essential key, and the one mod has no changes.
@@ -65,7 +61,7 @@ test "an update that brings an essential item back is taken up, though saving wa
 }
 
 test "save and quit takes up a changed pack, and stays open with the new odds" {
-  var driver = Driver("{to_diamond}35\r")
+  var driver = Driver("{to_diamond_weight}35\r")
   expect driver.screen.contains("diamond 10.10%")
   update_mod(ruby_60)
   files = copy Fs.files
@@ -80,7 +76,7 @@ test "save and quit takes up a changed pack, and stays open with the new odds" {
 }
 
 test "a pack that can't be opened leaves the form as it was" {
-  var driver = Driver("{to_diamond}35\r")
+  var driver = Driver("{to_diamond_weight}35\r")
   old_text = io.read(hard_times)
   is_missing = each(false, true)
   update_mod(`{"op": "add_entry", "table": "gems", "entry": {"table": "dungeon"}}`)
@@ -105,7 +101,7 @@ test "a pack that can't be opened leaves the form as it was" {
 }
 
 test "a save lists the settings that a changed pack doesn't fit, and the next one drops them" {
-  var driver = Driver("{down.repeat(3)}24{down.repeat(9)}35\r")
+  var driver = Driver("{to_saddle_weight}24{down.repeat(9)}35\r")
   update_mod(no_diamond)
   files = copy Fs.files
 
@@ -147,7 +143,7 @@ test "nor does it answer the question about a changed override" {
 }
 
 test "a setting that was left out comes back if it fits again before it's dropped" {
-  _ = Driver("{to_diamond}35\rs")
+  _ = Driver("{to_diamond_weight}35\rs")
   old_text = io.read(hard_times)
   update_mod(no_diamond)
   var driver = Driver()
@@ -181,7 +177,7 @@ test "an own value follows the mods' updates, until its chest no longer reaches 
 }
 
 test "r, and the story of a field, refer to the new pack" {
-  var driver = Driver("{to_diamond}{down}7\r")
+  var driver = Driver("{to_diamond_weight}{down}7\r")
   update_mod(ruby_60)
   driver.press("s\x1b[D")  // The notice is in the story's place until the next key.
   expect driver.screen.contains("ruby in gems was 60: more_gems added it, then hard_times set 60")
@@ -190,7 +186,7 @@ test "r, and the story of a field, refer to the new pack" {
 }
 
 test "r takes a setting out of the override, even if an update has given the pack its value" {
-  var driver = Driver("{to_diamond}{down}60\r")
+  var driver = Driver("{to_diamond_weight}{down}60\r")
   update_mod(ruby_60)
   driver.press("ss")
   expect saved_values() == ["Weight of ruby in gems: 60"]
@@ -350,7 +346,7 @@ fn write_mod(text: ModText) {
 fn write_pack(sketches: [Sketch; 2], version: Tiny) {
   var source = sketches[version % 2].definition()
   if version < 2 { source.mods = ["hard_times"] }
-  io.save("pack/pack.json", json.encode(source))
+  put_pack(source)
 }
 
 // Takes any step but a save.
@@ -414,7 +410,7 @@ fn model_reaches(original: Definition, from: Name, to: Name) -> Bool {
   })
 }
 
-// The ticket's rule, worked out without applying the setting.
+// Whether the setting fits the pack, worked out without applying it.
 fn model_fits(original: Definition, setting: Setting) -> Bool {
   if setting.chest() is some(chest) and setting.table() is some(table) {
     if not original.chests.has(chest) or not model_reaches(original, chest, table) { return false }

@@ -106,3 +106,11 @@ pub fn Driver.expect_to_read_effects(edit self, key: Str) {
 
   expect unread == []
 }
+
+// The selected row has the mark and the end of each name, and the screen has each name whole.
+pub fn Driver.expect_selected(self, mark: Str, names: [Name]) {
+  expect @highlighted.trim().starts_with(mark)
+  for name in names {
+    expect @highlighted.contains(name.last_bytes(4)) and @screen.contains(name)
+  }
+}

@@ -3,8 +3,8 @@
 import ./app { App }
 import ./definition { Name }
 import ./driver { Driver, back_tab, backspace, down, escape, up }
+import ./example { example_disk }
 import ./folder
-import ./samples { example_disk }
 
 with Fs, Disk, FileInfo, FileControl = example_disk()
 

@@ -2,14 +2,13 @@ import file_details
 import system
 import tasks
 import ./definition { Definition }
+import ./example { diamond, example_disk, hard_times }
 import ./field { Field, value_text }
 import ./modded { Modded, item_names }
 import ./model
-import ./samples { example_disk, typed }
+import ./samples { typed }
 
 with Fs, Disk, FileInfo, FileControl = example_disk()
-
-const diamond = Field.weight("gems", "diamond")
 
 fn put_change(file: Str, change: Str) {
   Fs.files["pack/{file}"] = concat([`{"changes": [`, change, "]}"])
@@ -198,12 +197,12 @@ test "an override that's a link to the comparison is refused, since a save would
 test "a link that's made while the pack is open doesn't let a save change a mod" {
   var opened = open("pack")
   file_details.make_symlink("mods/hard_times.json", "pack/override.json")
-  mod = Fs.files["pack/mods/hard_times.json"]
+  mod = Fs.files[hard_times]
 
   // This is what's seen once the curator agrees to replace an override that has changed.
   opened.override_bytes = mod
   save("pack", opened.source, opened.draft, edit opened.override_bytes) catch _ {}
-  expect Fs.files["pack/mods/hard_times.json"] == mod
+  expect Fs.files[hard_times] == mod
 }
 
 test "a comparison that's a broken link doesn't stop the pack from opening" {

@@ -1,17 +1,14 @@
-import json
 import ./amount { Amount }
 import ./definition { Definition, Entry, Name }
 import ./driver { Driver, back_tab, down, escape, right, up }
+import ./example { diamond, example_disk, put_pack, to_diamond_weight, to_saddle_weight }
 import ./field { Field }
 import ./figures { quantity, unlucky_wait, usual_wait }
 import ./mods { SetWeight, Setting }
 import ./override
-import ./samples { example_disk }
 
 with Fs, Disk, FileInfo, FileControl = example_disk()
 
-const to_saddle = down.repeat(3)
-const diamond = Field.weight("gems", "diamond")
 const original_diamond: List<Text> = ["3.55%", "1.99%", "6.60%"]
 
 test "the form shows each outcome of a roll" {
@@ -39,15 +36,15 @@ test "an entry with an id shows what it gives, and is saved by its id" {
 }
 
 test "a weight that's typed changes the odds" {
-  screen = Driver("1\r{to_saddle}88\r").screen
+  screen = Driver("1\r{to_saddle_weight}88\r").screen
   expect screen.contains("saddle [88] 1 88/176 50.00%")
   expect screen.contains("saddle 50.00% 31.48% 0.50 1 4")
 }
 
 test "moving on accepts a value, and Esc drops it" {
-  expect Driver("{to_saddle}5{right}2-3{down}").screen.contains("saddle 5 2-3 5/93")
-  expect Driver("{to_saddle}\r\x7f5\r").screen.contains("saddle [15]")
-  expect Driver("{to_saddle}5{escape}").app.draft.settings.is_empty()
+  expect Driver("{to_saddle_weight}5{right}2-3{down}").screen.contains("saddle 5 2-3 5/93")
+  expect Driver("{to_saddle_weight}\r\x7f5\r").screen.contains("saddle [15]")
+  expect Driver("{to_saddle_weight}5{escape}").app.draft.settings.is_empty()
 }
 
 test "a wrong value stays in its field, with what to type" {
@@ -58,7 +55,7 @@ test "a wrong value stays in its field, with what to type" {
 }
 
 test "a paste goes into a field without its spaces, and Ctrl-C only drops what's typed" {
-  var driver = Driver.small("{to_saddle}2\x1b[200~ 4 \x1b[201~")
+  var driver = Driver.small("{to_saddle_weight}2\x1b[200~ 4 \x1b[201~")
   expect driver.screen.contains("saddle [24_]")
   driver.press("\r")
   expect driver.screen.contains("saddle 50.55%")
@@ -78,10 +75,10 @@ test "e marks an item as essential" {
 }
 
 test "the selected field says which mods changed it" {
-  to_diamond = down.repeat(12)
   story = "Weight of diamond in gems was 10: more_gems set 35, then hard_times set 10"
-  expect Driver("{to_diamond}7\r").screen.contains(story)
-  expect Driver(to_diamond + down).screen.contains("Weight of ruby in gems: more_gems added it")
+  expect Driver("{to_diamond_weight}7\r").screen.contains(story)
+  expect Driver(to_diamond_weight + down).screen
+    .contains("Weight of ruby in gems: more_gems added it")
 }
 
 test "each field of a table that a mod wrote says so" {
@@ -99,7 +96,7 @@ test "r resets a field, and u undoes one change at a time" {
 }
 
 test "the heaviest weight, which an out-of-reach chance gets, leaves the names readable" {
-  screen = Driver("{down.repeat(12)}4294967295\r").screen
+  screen = Driver("{to_diamond_weight}4294967295\r").screen
   expect screen.contains("diamond [4294967295] 1") and screen.contains("emerald 60 1-2")
 }
 
@@ -113,8 +110,7 @@ test "80 columns show a row's name and all of its figures, whatever the values" 
   amount = Amount { least: most - 1, most }
   entries: List<Entry> = [Entry { item: "portal_key", weight, count: amount }]
   tables = Map.of_pairs([(Name("chest"), definition.Table { rolls: amount, nothing, entries })])
-  pack = Definition { name: "Wide", chests: ["chest"], tables }
-  Fs.files["pack/pack.json"] = json.encode(pack).into_bytes()
+  put_pack(Definition { name: "Wide", chests: ["chest"], tables })
 
   var driver = Driver(down)
   share = percent(Fraction(weight, Int(weight) + nothing))

@@ -1,20 +1,18 @@
 import io
 import ./driver { Driver, down, escape, page_down }
+import ./example { example_disk, to_saddle_weight, update_mod }
 import ./folder
 import ./mods { SetNothing, SetWeight, Setting }
 import ./override
-import ./samples { example_disk, with_change }
 
 with Fs, Disk, FileInfo, FileControl = example_disk()
 
-const hard_times = "pack/mods/hard_times.json"
 const saddle_24 = Setting.weight(SetWeight { table: "dungeon", entry: "saddle", to: 24 })
 
 // Saves weights for saddle and diamond, and then a mod's update removes diamond.
 fn outdate_override() {
-  _ = Driver("{down.repeat(3)}24{down.repeat(9)}35\rsq")
-  removal = `{"op": "remove_entry", "table": "gems", "entry": "diamond"}`
-  io.save(hard_times, with_change(io.read(hard_times), removal))
+  _ = Driver("{to_saddle_weight}24{down.repeat(9)}35\rsq")
+  update_mod(`{"op": "remove_entry", "table": "gems", "entry": "diamond"}`)
 }
 
 // Opens the pack, and presses the keys once its list has been seen.

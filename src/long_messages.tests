@@ -1,10 +1,8 @@
 // Long messages, on 80 by 24.
-import io
-import json
 import ./definition { Definition, Entry, Name, Table }
+import ./drawn_names { Names }
 import ./driver { Driver, down, page_down, page_up }
-import ./long_names { Names, expect_selected }
-import ./samples { example_disk }
+import ./example { example_disk, put_pack }
 
 with Fs, Disk, FileInfo, FileControl = example_disk()
 
@@ -16,11 +14,10 @@ fn discs(count: Size) -> List<Name> {
 }
 
 // The chest is a, and the table q has the items.
-fn put_pack(chest: Table, others: List<Name>, essential: List<Name>) {
+fn put_discs(chest: Table, others: List<Name>, essential: List<Name>) {
   called = Table { entries: (others + essential).map(item => Entry { item }) }
   tables = Map.of_pairs([(Name("a"), chest), (Name("q"), called)])
-  pack = Definition { name: "Discs", chests: ["a"], essential, tables }
-  io.save("pack/pack.json", json.encode(pack))
+  put_pack(Definition { name: "Discs", chests: ["a"], essential, tables })
 }
 
 // Within three rows, the message names the first of the items and counts the others. Returns how
@@ -35,7 +32,7 @@ fn expect_summary(driver: Driver, start: Str, items: [Name]) -> Size {
 }
 
 test "a warning about 26 essential items leaves the chance dialog's list in sight" {
-  put_pack(Table { nothing: 5, entries: [Entry { table: "q" }] }, ["apple", "zinc"], discs(26))
+  put_discs(Table { nothing: 5, entries: [Entry { table: "q" }] }, ["apple", "zinc"], discs(26))
   var driver = Driver.in_odds("0{down}")
   expect expect_summary(driver, warning, discs(26)) == 5
   expect driver.screen.contains("rarer 0.60% → 0%") and driver.screen.contains("Enter applies it.")
@@ -45,7 +42,7 @@ test "a warning about 26 essential items leaves the chance dialog's list in sigh
 }
 
 test "a refusal about 40 essential items leaves the selected item in sight" {
-  put_pack(Table { entries: [Entry { table: "q" }, Entry { item: "apple" }] }, [], discs(40))
+  put_discs(Table { entries: [Entry { table: "q" }, Entry { item: "apple" }] }, [], discs(40))
   var driver = Driver.small("{down}0\r\t{down.repeat(5)}s")
   expect not Fs.files.has("pack/override.json")
   expect driver.highlighted.contains("★ minecraft:music_disc_04_side")
@@ -56,12 +53,7 @@ test "a refusal about 40 essential items leaves the selected item in sight" {
 
 test "another refusal is cut off after seven rows" {
   var driver = Driver.small()
-  io.save("pack/pack.json", json.encode(Definition {
-    name: "Gone",
-    chests: [discs(40).join(" ")],
-    tables: Map(),
-  }))
-
+  put_pack(Definition { name: "Gone", chests: [discs(40).join(" ")], tables: Map() })
   driver.press("s")
   lines = driver.screen.lines()
   expect lines[16].starts_with("Not saved: ") and lines[22].ends_with("…")
@@ -87,7 +79,7 @@ test "with every warning at once, each line of the chance dialog can still be re
 ) {
   run_as_written()
   pack = crowded_pack(names, count)
-  io.save("pack/pack.json", json.encode(pack))
+  put_pack(pack)
 
   // The call gets an own weight, and then the item is rarest without it, though not impossible.
   var driver = Driver.small("{down}c2\rc{down}{down}99\r\t/_i00\r0{down}{down}")
@@ -120,12 +112,12 @@ test "no refusal to save hides what's selected, in any panel" (
 ) {
   run_as_written()
   var pack = crowded_pack(names, count)
-  io.save("pack/pack.json", json.encode(pack))
+  put_pack(pack)
 
   // An own value, a blocked save and a filter each take a row too.
   var driver = Driver.small("{down}c0\r\t/_k\r{down.repeat(count)}")
   cause(edit pack, trouble)
-  io.save("pack/pack.json", json.encode(pack))
+  put_pack(pack)
   item = pack.essential.sorted()[count - 1]
   for (keys, mark, selected) in [
     ("s", "★", item),
@@ -134,7 +126,7 @@ test "no refusal to save hides what's selected, in any panel" (
   ] {
     driver.press(keys)
     expect driver.screen.contains("Not saved: ") and driver.screen.contains("q quit")
-    expect_selected(driver, mark, [selected])
+    driver.expect_selected(mark, [selected])
     expect driver.screen.lines()
       .any(line => line.contains("│★") and line.contains(item.last_bytes(4)))
     if trouble is :lost_essentials { _ = expect_summary(driver, refusal, pack.essential) }
@@ -143,7 +135,7 @@ test "no refusal to save hides what's selected, in any panel" (
 
 test "long names and messages can be drawn on a screen that's too small for them" {
   run_as_written()
-  io.save("pack/pack.json", json.encode(crowded_pack(Names { filler: :wide, slack: [0; 5] }, 5)))
+  put_pack(crowded_pack(Names { filler: :wide, slack: [0; 5] }, 5))
   var driver = Driver.small(each<Text>(down, "{down}0\r\ts", "\t0{down}{down}"))
   highlighted = copy driver.highlighted
   for columns in [0, 1, 9, 30, 80] {

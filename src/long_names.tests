@@ -1,10 +1,8 @@
 // Long names, on 80 by 24.
-import io
-import json
-import unicode
 import ./definition { Definition, Entry, Name, Table }
+import ./drawn_names { Names }
 import ./driver { Driver, down, page_down, page_up }
-import ./samples { example_disk }
+import ./example { example_disk, put_pack }
 
 with Fs, Disk, FileInfo, FileControl = example_disk()
 
@@ -14,14 +12,15 @@ const tier_1: Name = "sophisticatedbackpacks:stack_upgrade_tier_1"
 const tier_2: Name = "sophisticatedbackpacks:stack_upgrade_tier_2"
 
 // Each chest only calls the table, which has the entries.
-fn put_pack(chests: [Name], table: Name, entries: [Entry]) {
+fn one_table_pack(chests: [Name], table: Name, entries: [Entry]) -> Definition {
   var tables = Map.of(chests, chest => (chest, Table { entries: [Entry { table }] }))
   tables[table] = Table { entries }
-  io.save("pack/pack.json", json.encode(Definition { name: "Long", chests, tables }))
+  Definition { name: "Long", chests, tables }
 }
 
 fn put_village() {
-  put_pack([mason, tannery], "q", [Name("apple"), tier_1, tier_2].map(item => Entry { item }))
+  entries = [Name("apple"), tier_1, tier_2].map(item => Entry { item })
+  put_pack(one_table_pack([mason, tannery], "q", entries))
 }
 
 test "a name that doesn't fit a panel keeps its end, and is whole when it's selected" {
@@ -45,73 +44,47 @@ test "the chance dialog gives each line's item and chest whole, and a filter cou
   expect Driver.in_odds("/tier\r50").screen.contains("Filter: tier 3 of 5, then 2 rarer")
 }
 
-pub table Filler | text: Str {
-  letters        | "x"
-  wide           | "宝"
-  path           | "ab/c-"
-  words          | "ab c"
-}
-
-// How many columns a name is short of 60, which is the widest that's promised to be whole.
-pub type Slack = Int where 0 <= it <= 56
-
-pub data Names { filler: Filler, slack: [Slack; 5] }
-
-// Names differ only in their ends.
-pub fn Names.get(self, kind: Str, number: Size) -> Name {
-  room = 56 - @slack[(kind[0] + number) % 5]
-  unicode.truncate(@filler.text.repeat(60), room, "") + "_{kind}{number.zero_pad(2)}"
-}
-
-// It has two chests and twelve items, and every other entry has an id.
-fn Names.put_pack(self) {
+// It has two chests, and every other entry has an id.
+fn twelve_item_pack(names: Names) -> Definition {
   entries = List.filled_by(12, at => Entry {
-    item: @get("i", at),
-    id: if at % 2 == 1 { @get("e", at) } else { none },
+    item: names.get("i", at),
+    id: if at % 2 == 1 { names.get("e", at) } else { none },
   })
 
-  put_pack([@get("c", 0), @get("c", 1)], @get("t", 0), entries)
-}
-
-// The selected row has the mark and the end of each name, and the screen has each name whole.
-pub fn expect_selected(driver: Driver, mark: Str, names: [Name]) {
-  expect driver.highlighted.trim().starts_with(mark)
-  for name in names {
-    expect driver.highlighted.contains(name.last_bytes(4)) and driver.screen.contains(name)
-  }
+  one_table_pack([names.get("c", 0), names.get("c", 1)], names.get("t", 0), entries)
 }
 
 test "each panel shows a selected name's mark and its end, and it can be read whole" (
   names: Names,
 ) {
   run_as_written()
-  names.put_pack()
+  put_pack(twelve_item_pack(names))
 
   // Each save leaves a notice in the status line.
   var driver = Driver.small("c2\rs")
-  expect_selected(driver, "", [names.get("c", 0)])
+  driver.expect_selected("", [names.get("c", 0)])
   expect driver.screen.contains("_c00 only")
   driver.press("{down}s")
-  expect_selected(driver, "→", [names.get("t", 0)])
+  driver.expect_selected("→", [names.get("t", 0)])
   driver.press(down.repeat(2))
   for at in 0..12 {
     driver.press("{down}s")
-    expect_selected(driver, "", [names.get("i", at)])
-    if at % 2 == 1 { expect_selected(driver, "", [names.get("e", at)]) }
+    driver.expect_selected("", [names.get("i", at)])
+    if at % 2 == 1 { driver.expect_selected("", [names.get("e", at)]) }
   }
 
   driver.press("\t/_\r")
   expect driver.screen.lines().any(line => line.contains("Odds in one") and line.contains("_c00"))
   for item in List.filled_by(12, at => names.get("i", at)).sorted() {
     driver.press("es")
-    expect_selected(driver, "★", [item])
+    driver.expect_selected("★", [item])
     driver.press(down)
   }
 
   driver.press("\ts")
-  expect_selected(driver, "*", [names.get("c", 0)])
+  driver.expect_selected("*", [names.get("c", 0)])
   driver.press("{down}s")
-  expect_selected(driver, "", [names.get("c", 1)])
+  driver.expect_selected("", [names.get("c", 1)])
 }
 
 test "paging either way shows each line of the chance dialog whole" (
@@ -119,7 +92,7 @@ test "paging either way shows each line of the chance dialog whole" (
   is_filtered: Bool,
 ) {
   run_as_written()
-  names.put_pack()
+  put_pack(twelve_item_pack(names))
   var driver = Driver.in_odds(if is_filtered { "/_i1\r50" } else { "50" })
   expect driver.screen.contains("_t00, now 1") and driver.screen.contains("_c00, now 1")
   for key in [page_down, page_up] { driver.expect_to_read_effects(key) }
@@ -135,8 +108,7 @@ fn rows_under_panels(driver: Driver) -> List<Text> {
 test "the rows under the panels have just the cut names that are selected, in the focused panel" {
   id: Name = "rare_upgrade_for_masons"
   chest = Table { entries: [Entry { item: "apple" }, Entry { item: tier_1, id }] }
-  pack = Definition { name: "Long", chests: [mason], tables: Map.of_pairs([(mason, chest)]) }
-  io.save("pack/pack.json", json.encode(pack))
+  put_pack(Definition { name: "Long", chests: [mason], tables: Map.of_pairs([(mason, chest)]) })
 
   var driver = Driver.small()
   expect rows_under_panels(driver) == [mason]

@@ -5,7 +5,7 @@ import system { FakeEnv, FakeLog, FakeStdin, FakeStdout }
 import tasks
 import unix { FakeTerminal }
 import extra/tui
-import ./samples { example_disk, with_change }
+import ./example { example_disk, update_mod }
 
 with Env = FakeEnv { vars: Map(), arguments: ["pack"] },
   Fs, Disk, FileInfo, FileControl = example_disk(),
@@ -115,10 +115,8 @@ table Changed | prompt: Str                      | answer: Str {
 }
 
 fn change_file(changed: Changed) {
-  mod: Path = "pack/mods/hard_times.json"
-  removal = `{"op": "remove_entry", "table": "dungeon", "entry": "saddle"}`
   match changed {
-    :mod => io.save(mod, with_change(io.read(mod), removal))
+    :mod => update_mod(`{"op": "remove_entry", "table": "dungeon", "entry": "saddle"}`)
     :override => io.save("pack/override.json", `{"changes": []}`)
   }
 }
@@ -127,7 +125,7 @@ fn change_file(changed: Changed) {
 // finds a file changed. Its prompt has to stay until it's answered, half a second later.
 fn expect_prompt_to_wait(changed: Changed, delay: Duration) {
   saddle = `{"op": "set", "field": "weight", "table": "dungeon", "entry": "saddle", "to": 9}`
-  io.save("pack/override.json", with_change(`{"changes": []}`, saddle))
+  io.save("pack/override.json", `{"changes": [` + saddle + "]}")
   Stdin.after(1.6s + delay, changed.answer)
   Stdin.after(3s + delay, "q")
   _ = tasks.all(

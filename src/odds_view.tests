@@ -2,13 +2,12 @@
 import io
 import ./definition { Name }
 import ./driver { Driver, back_tab, backspace, down, escape, page_down, right, up }
+import ./example { example_disk, update_mod }
 import ./mods { SetEssential, Setting }
 import ./override
-import ./samples { example_disk, with_change }
 
 with Fs, Disk, FileInfo, FileControl = example_disk()
 
-const hard_times = "pack/mods/hard_times.json"
 const next_chest = "\t" + down + back_tab
 
 // The panel has just these rows, each of which is a name and a chance.
@@ -81,8 +80,7 @@ test "e marks the item that's shown, and the filter isn't saved or undone" {
 
 test "the filter and the selected item last when a changed pack is taken up" {
   var driver = Driver.in_odds("/al\r{down}")
-  coal = `{"op": "add_entry", "table": "dungeon", "entry": {"item": "coal", "weight": 5}}`
-  io.save(hard_times, with_change(io.read(hard_times), coal))
+  update_mod(`{"op": "add_entry", "table": "dungeon", "entry": {"item": "coal", "weight": 5}}`)
   driver.press("s")
   expect_rows(driver, ["coal", "emerald", "opal", "portal_key"], "Filter: al 4 of 10")
   expect driver.screen.contains("the pack has changed") and driver.highlighted.contains("opal")
@@ -136,8 +134,7 @@ test "the other panels aren't filtered, and their / and Esc leave the filter alo
 }
 
 test "an essential item that no chest lists is filtered too, and blocks saving while it's hidden" {
-  removal = `{"op": "remove_entry", "table": "relics", "entry": "portal_key"}`
-  io.save(hard_times, with_change(io.read(hard_times), removal))
+  update_mod(`{"op": "remove_entry", "table": "relics", "entry": "portal_key"}`)
   var driver = Driver.in_odds("/ruby\rs")
   expect driver.screen.contains("Not saved: no chest gives essential portal_key.")
   expect_rows(driver, ["ruby"], "1 of 9")

@@ -4,13 +4,13 @@ import json
 import ./app { App }
 import ./comparison { Trend }
 import ./definition { Definition, Name, Weight }
+import ./example { example_disk }
 import ./field { Field, value_text }
 import ./folder
 import ./modded { Modded, item_names }
 import ./model { Modeled, agree, in_steps }
 import ./mods { Setting }
 import ./odds { Forecast }
-import ./samples { example_disk }
 
 with Fs, Disk, FileInfo, FileControl = example_disk()
 

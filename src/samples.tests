@@ -1,11 +1,9 @@
 // Packs for the other tests.
-import json
-import system { FakeDisk }
 import ./amount { Amount }
 import ./definition { Definition, Entry, Name, Table }
 import ./draft { Draft }
 import ./field { Field }
-import ./mods { Change, Setting }
+import ./mods { Setting }
 import ./pack { Pack }
 
 // The arguments are the insides of the JSON fields that they're named after.
@@ -73,22 +71,4 @@ pub fn Sketch.definition(self) -> Definition {
   }
 
   Definition { name: "Sketch", chests: ["t2", "t1"], tables }
-}
-
-const example_mods = embed "../example/mods/"
-const example_pack: [u8] = embed "../example/pack.json"
-
-// A disk that has the example in the folder "pack".
-pub fn example_disk() -> FakeDisk {
-  var disk = FakeDisk.new()
-  disk.files["pack/pack.json"] = copy example_pack
-  for (name, bytes) in example_mods { disk.files["pack/mods/{name}"] = copy bytes }
-  disk
-}
-
-// A mod's text with one more change, which is given as JSON.
-pub fn with_change(mod: [u8], change: Str) -> List<u8> {
-  var updated = mods.parse(mod)
-  updated.changes.push(json.decode_strict<Change>(change))
-  json.encode(updated).into_bytes()
 }

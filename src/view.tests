@@ -1,11 +1,10 @@
 import file_details
 import io
-import json
 import ./amount { Amount }
 import ./driver { Driver, back_tab, down, escape }
+import ./example { example_disk, hard_times, put_pack }
 import ./field { Field }
 import ./folder
-import ./samples { example_disk }
 import ./tower { Level, stacked }
 
 with Fs, Disk, FileInfo, FileControl = example_disk()
@@ -34,7 +33,7 @@ test "on the screen, only an impossible find reads 0%, and only a certain one re
 
 test "a huge average leaves the names and the waits readable" {
   many = Level { rolls: Amount { least: 4_000_000_000, most: 4_000_000_000 } }
-  Fs.files["pack/pack.json"] = json.encode(stacked(List.filled(6, many))).into_bytes()
+  put_pack(stacked(List.filled(6, many)))
   expect Driver().screen.contains("gem 100% 4.10e57 1 1")
 }
 
@@ -76,7 +75,7 @@ test "saving is blocked only when no chest gives an essential item with its own 
 
 test "an essential item that a mod removed can be unmarked" {
   removal = `{"changes": [{"op": "remove_entry", "table": "relics", "entry": "portal_key"}]}`
-  Fs.files["pack/mods/hard_times.json"] = copy removal.bytes
+  Fs.files[hard_times] = copy removal.bytes
   var driver = Driver("\t" + down.repeat(20) + "s")
   expect driver.screen.contains("Not saved") and driver.screen.contains("★ portal_key 0% 0 never")
   driver.press("es")

@@ -1,21 +1,16 @@
 import io
 import ./driver { Driver, back_tab, down, escape, page_down }
-import ./field { Field }
+import ./example { diamond, example_disk, to_diamond_odds, to_portal_key_odds }
 import ./override
-import ./samples { example_disk }
 
 with Fs, Disk, FileInfo, FileControl = example_disk()
-
-const diamond = Field.weight("gems", "diamond")
-const to_diamond = "\t" + down
-const to_portal_key = "\t" + down.repeat(5)
 
 fn shows_rarer(driver: Driver, find: Str) -> Bool {
   driver.screen.lines().any(line => line.contains("rarer") and line.contains(find))
 }
 
 test "typing a chance shows the weight, and what gets rarer in every chest" {
-  driver = Driver("{to_diamond}10")
+  driver = Driver("{to_diamond_odds}10")
   expect driver.screen.contains("The nearest weight is 35, which gives 10.10%.")
   expect driver.screen.contains("rarer 19.93% → 16.84% emerald in dungeon")
   expect driver.screen.count("rarer") == 9
@@ -27,22 +22,22 @@ test "typing a chance shows the weight, and what gets rarer in every chest" {
 }
 
 test "Enter applies the weight, and Esc doesn't" {
-  expect Driver("{to_diamond}\r1 in 10\r").screen.contains("diamond 10.10% 3.55%")
-  expect Driver("{to_diamond}10\ru").app.draft.settings.is_empty()
+  expect Driver("{to_diamond_odds}\r1 in 10\r").screen.contains("diamond 10.10% 3.55%")
+  expect Driver("{to_diamond_odds}10\ru").app.draft.settings.is_empty()
 
-  app = Driver("{to_diamond}10{escape}").app
+  app = Driver("{to_diamond_odds}10{escape}").app
   expect app.wish is none and app.draft.settings.is_empty()
 }
 
 test "a chance that's out of one weight's reach can be had from another" {
-  var driver = Driver("{to_portal_key}20")
+  var driver = Driver("{to_portal_key_odds}20")
   expect driver.screen.contains("Out of reach: this weight can only give 0% to 8.70%.")
   driver.press(down)
   expect not driver.screen.contains("Out of reach") and shows_rarer(driver, "saddle in dungeon")
 }
 
 test "it warns before an essential item is lost" {
-  var driver = Driver("{to_portal_key}0")
+  var driver = Driver("{to_portal_key_odds}0")
   expect driver.screen.contains("no chest would give portal_key")
 
   // Without relics in dungeons, the key can still be found in shipwrecks.
@@ -51,23 +46,23 @@ test "it warns before an essential item is lost" {
 }
 
 test "Enter does nothing until a chance is typed" {
-  driver = Driver("{to_diamond}101\r")
+  driver = Driver("{to_diamond_odds}101\r")
   expect driver.screen.contains("Type a percentage") and driver.app.draft.settings.is_empty()
 }
 
 test "Page Down shows the effects that don't fit" {
   var driver = Driver()
   driver.session.resize((80, 16))
-  driver.press("{to_diamond}10")
+  driver.press("{to_diamond_odds}10")
   expect not shows_rarer(driver, "ruby in shipwreck")
   driver.press("\x1b[6~")
   expect shows_rarer(driver, "ruby in shipwreck") and driver.screen.contains("weight is 35")
 }
 
 test "it says that nothing else becomes rarer only if that's so" {
-  expect Driver("{to_diamond}3.55").screen.contains("Nothing else becomes rarer.")
+  expect Driver("{to_diamond_odds}3.55").screen.contains("Nothing else becomes rarer.")
 
-  driver = Driver("{to_diamond}1")
+  driver = Driver("{to_diamond_odds}1")
   expect not driver.screen.contains("Nothing else") and driver.screen.count("rarer") == 2
   expect shows_rarer(driver, "diamond in {each("mineshaft", "shipwreck")}")
 }
@@ -89,7 +84,7 @@ fn effect_lines(driver: Driver) -> List<Text> {
 test "c in the dialog makes the chance one chest's own, and a save keeps it so" {
   var driver = Driver()
   driver.session.resize((80, 24))
-  driver.press("{to_diamond}10")
+  driver.press("{to_diamond_odds}10")
   expect driver.screen.contains("Editing: all chests")
   driver.press("c")
   expect driver.screen.contains("Editing: dungeon only")
@@ -120,16 +115,16 @@ test "c in the dialog makes the chance one chest's own, and a save keeps it so" 
 }
 
 test "c keeps the typed chance and the chosen entry, and the switch outlasts the dialog" {
-  var driver = Driver("{to_diamond}1{down}c0")
-  expect driver.screen == Driver("c{to_diamond}10{down}").screen
+  var driver = Driver("{to_diamond_odds}1{down}c0")
+  expect driver.screen == Driver("c{to_diamond_odds}10{down}").screen
   driver.press("c")
-  expect driver.screen == Driver("{to_diamond}10{down}").screen
+  expect driver.screen == Driver("{to_diamond_odds}10{down}").screen
   driver.press("c{escape}")
   expect driver.screen.contains("Editing: dungeon only")
 }
 
 test "c does nothing while the question about quitting covers the dialog" {
-  expect Driver("9\r{to_diamond}10\x03c{escape}").screen.contains("Editing: all chests")
+  expect Driver("9\r{to_diamond_odds}10\x03c{escape}").screen.contains("Editing: all chests")
 }
 
 test "an own value that equals the shared one holds its chest steady" {
@@ -139,7 +134,7 @@ test "an own value that equals the shared one holds its chest steady" {
   expect driver.chances("diamond") == ["3.55%", "1.99%", "6.60%"] and driver.app.is_unsaved()
 
   driver.select("dungeon", diamond)
-  driver.press("c{to_diamond}10")
+  driver.press("c{to_diamond_odds}10")
   expect effect_lines(driver).size == 7 and not driver.screen.contains("in shipwreck")
   driver.press("\rs")
   expect driver.chances("diamond") == ["10.10%", "5.72%", "6.60%"]
@@ -151,7 +146,7 @@ test "an own value that equals the shared one holds its chest steady" {
 }
 
 test "for all chests, the dialog says that the chest's own weight goes, and what the others get" {
-  var driver = Driver("c{to_diamond}10\r10")
+  var driver = Driver("c{to_diamond_odds}10\r10")
   expect driver.screen.contains("diamond in gems, now *35") and effect_lines(driver).is_empty()
   expect not driver.screen.contains("would remove")
 
@@ -159,22 +154,22 @@ test "for all chests, the dialog says that the chest's own weight goes, and what
   expect driver.screen.contains("That would remove this chest's own weight of 35.")
   expect effect_lines(driver).size == 8 and not driver.screen.contains("emerald in dungeon")
   driver.press("\r")
-  expect driver.app.draft.settings == Driver("{to_diamond}10\r").app.draft.settings
+  expect driver.app.draft.settings == Driver("{to_diamond_odds}10\r").app.draft.settings
 }
 
 test "it warns of a lost essential item only if the other chests lose it too" {
-  var driver = Driver("c{to_portal_key}0")
+  var driver = Driver("c{to_portal_key_odds}0")
   expect driver.screen.contains("weight is 0") and not driver.screen.contains("block saving")
   driver.press("{escape}{back_tab}")
   driver.select("shipwreck", :weight("relics", "portal_key"))
   driver.press("0\r")
   driver.select("dungeon", diamond)
-  driver.press("{to_portal_key}0")
+  driver.press("{to_portal_key_odds}0")
   expect driver.screen.contains("no chest would give portal_key")
 }
 
 test "a filter narrows the list, and what's saved is the same without it" {
-  var plain = Driver("{to_diamond}2")
+  var plain = Driver("{to_diamond_odds}2")
   expect effect_lines(plain).size == 11 and not plain.screen.contains("Filter")
   plain.press("\rs")
   saved = replace(edit Fs.files, example_disk().files)
@@ -200,7 +195,7 @@ test "the dialog shows the filter before a chance is typed, and takes / as part 
 
 test "items that become rarer outside the filter are listed after those that match" {
   driver = Driver.in_odds("/dia\r10")
-  all_lines = effect_lines(Driver("{to_diamond}10"))
+  all_lines = effect_lines(Driver("{to_diamond_odds}10"))
   expect effect_lines(Driver("\t/dia\r10")) == all_lines[9..] + all_lines[..9]
   expect driver.screen.contains("Filter: dia 2 of 11, then 9 rarer outside it")
 
@@ -234,5 +229,5 @@ test "paging through a filtered list skips no line" {
     driver.press(page_down)
   }
 
-  expect seen == Set.of(effect_lines(Driver("{to_diamond}10")))
+  expect seen == Set.of(effect_lines(Driver("{to_diamond_odds}10")))
 }
