@@ -3,7 +3,7 @@ import io
 import tasks
 import ./comparison
 import ./definition { Definition }
-import ./driver { Driver, back_tab, down, escape }
+import ./driver { Driver, back_tab, down, escape, left }
 import ./example {
   example_disk, hard_times, put_pack, to_diamond_weight, to_saddle_weight, update_mod,
 }
@@ -179,7 +179,7 @@ test "an own value follows the mods' updates, until its chest no longer reaches 
 test "r, and the story of a field, refer to the new pack" {
   var driver = Driver("{to_diamond_weight}{down}7\r")
   update_mod(ruby_60)
-  driver.press("s\x1b[D")  // The notice is in the story's place until the next key.
+  driver.press("s{left}")  // The notice is in the story's place until the next key.
   expect driver.screen.contains("ruby in gems was 60: more_gems added it, then hard_times set 60")
   driver.press("r")
   expect driver.screen.contains("ruby [60]") and driver.app.draft.settings.is_empty()
@@ -283,7 +283,7 @@ test "a save gives up after five seconds if the folder stays locked, and can be 
 
 test "an item that no table has an entry for takes no chance, and only its mark is compared" {
   update_mod(`{"op": "remove_entry", "table": "relics", "entry": "portal_key"}`)
-  var driver = Driver.in_odds(down.repeat(20))
+  var driver = Driver.small_in_odds(down.repeat(20))
   expect driver.highlighted.contains("portal_key")
   driver.press("5")
   expect not driver.screen.contains("Desired chance") and not driver.screen.contains("unsaved")

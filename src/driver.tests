@@ -9,12 +9,19 @@ import ./view
 
 pub const up = "\x1b[A"
 pub const down = "\x1b[B"
+pub const left = "\x1b[D"
 pub const right = "\x1b[C"
 pub const back_tab = "\x1b[Z"
 pub const page_up = "\x1b[5~"
 pub const page_down = "\x1b[6~"
 pub const backspace = "\x7f"
 pub const escape = "\x1b"
+pub const ctrl_c = "\x03"
+
+pub fn paste(text: Str) -> Text { "\x1b[200~{text}\x1b[201~" }
+
+// The top left cell is in column 1 and row 1.
+pub fn click(column: Int, row: Int) -> Text { "\x1b[<0;{column};{row}M" }
 
 pub type Driver {
   pub app: App,
@@ -23,6 +30,7 @@ pub type Driver {
   pub highlighted: Text = "",  // the selected row of the panel that has the focus
 }
 
+// Starts on a screen of 80 by 30.
 pub fn Driver.new(keys: Str = "") -> Driver {
   var driver = Driver { app: App(folder.open("pack")), session: ui.Session.new((80, 30)) }
   driver.press(keys)
@@ -38,7 +46,7 @@ pub fn Driver.small(keys: Str = "") -> Driver {
 }
 
 // The same, in the Odds panel.
-pub fn Driver.in_odds(keys: Str) -> Driver { Driver.small("\t{keys}") }
+pub fn Driver.small_in_odds(keys: Str) -> Driver { Driver.small("\t{keys}") }
 
 pub fn Driver.press(edit self, keys: Str) {
   @session.send_keys(keys, uses_alt: false)
@@ -49,12 +57,12 @@ pub fn Driver.press(edit self, keys: Str) {
 
 // Lets time pass, and draws a frame whenever a timer is due.
 pub fn Driver.wait(edit self, time: Duration) {
-  var left = time
-  while left > 0s {
-    step = min(@session.next_timeout() else left, left)
+  var remaining = time
+  while remaining > 0s {
+    step = min(@session.next_timeout() else remaining, remaining)
     @session.advance(step)
     @press("")
-    left -= step
+    remaining -= step
   }
 }
 

@@ -40,7 +40,7 @@ type Run {
 
 fn Run.new() -> Run {
   for path, bytes in example_disk().files { Fs.files["other_{path}"] = bytes }
-  Run { driver: Driver.in_odds(""), unfiltered: App(folder.open("other_pack")) }
+  Run { driver: Driver.small_in_odds(""), unfiltered: App(folder.open("other_pack")) }
 }
 
 fn Run.shown(self) -> List<Name> {

@@ -1,6 +1,6 @@
 import ./amount { Amount }
 import ./definition { Definition, Entry, Name }
-import ./driver { Driver, back_tab, down, escape, right, up }
+import ./driver { Driver, back_tab, backspace, click, ctrl_c, down, escape, left, paste, right, up }
 import ./example { diamond, example_disk, put_pack, to_diamond_weight, to_saddle_weight }
 import ./field { Field }
 import ./figures { quantity, unlucky_wait, usual_wait }
@@ -43,29 +43,29 @@ test "a weight that's typed changes the odds" {
 
 test "moving on accepts a value, and Esc drops it" {
   expect Driver("{to_saddle_weight}5{right}2-3{down}").screen.contains("saddle 5 2-3 5/93")
-  expect Driver("{to_saddle_weight}\r\x7f5\r").screen.contains("saddle [15]")
+  expect Driver("{to_saddle_weight}\r{backspace}5\r").screen.contains("saddle [15]")
   expect Driver("{to_saddle_weight}5{escape}").app.draft.settings.is_empty()
 }
 
 test "a wrong value stays in its field, with what to type" {
   var driver = Driver("4-2{down}")
   expect driver.screen.contains("[4-2_]") and driver.screen.contains("a rising range")
-  driver.press("\x7f6\r")
+  driver.press("{backspace}6\r")
   expect driver.screen.contains("rolls [4-6]") and not driver.screen.contains("a rising range")
 }
 
 test "a paste goes into a field without its spaces, and Ctrl-C only drops what's typed" {
-  var driver = Driver.small("{to_saddle_weight}2\x1b[200~ 4 \x1b[201~")
+  var driver = Driver.small("{to_saddle_weight}2{paste(" 4 ")}")
   expect driver.screen.contains("saddle [24_]")
   driver.press("\r")
   expect driver.screen.contains("saddle 50.55%")
-  driver.press("7\x03")
+  driver.press("7{ctrl_c}")
   expect driver.screen.contains("saddle [24]")
   expect not driver.session.has_quit() and not driver.screen.contains("Save your changes")
 }
 
 test "a click doesn't carry a half-typed value to another field" {
-  app = Driver("7\x1b[<0;30;7M\r\r").app
+  app = Driver("7{click(30, 7)}\r\r").app
   expect app.row == 3 and app.draft.settings.is_empty()
 }
 
@@ -131,9 +131,7 @@ test "80 columns show a row's name and all of its figures, whatever the values" 
 }
 
 test "c switches to the selected chest and back, which isn't saved or undone" {
-  var driver = Driver()
-  driver.session.resize((80, 24))
-  driver.press("\t")
+  var driver = Driver.small("\t")
   expect driver.screen.contains("Editing: all chests")
   expect driver.screen.contains("c one chest u undo s save q quit")
   driver.press("cu")
@@ -227,8 +225,7 @@ test "an essential mark is pack-wide, even when editing one chest" {
 }
 
 test "an own value and its chest are marked, and the shared value shows when it's selected" {
-  var driver = Driver()
-  driver.session.resize((80, 24))
+  var driver = Driver.small()
   driver.select("dungeon", diamond)
   expect not driver.screen.contains("*")
   driver.press("c35\r")
@@ -249,10 +246,9 @@ test "an own value and its chest are marked, and the shared value shows when it'
 }
 
 test "the widest own value fits 80 by 24, beside the widest shared one" {
-  var driver = Driver()
-  driver.session.resize((80, 24))
+  var driver = Driver.small()
   driver.select("dungeon", :count("gems", "diamond"))
-  driver.press("4294967293-4294967294\rc4294967294-4294967295\r\x1b[D4294967295{right}")
+  driver.press("4294967293-4294967294\rc4294967294-4294967295\r{left}4294967295{right}")
   expect driver.screen.contains("diamond *4294967295 [*4294967294-4294967295] ")
   expect driver.screen.contains("The shared one is 4294967293-4294967294.")
   expect driver.screen.contains("Editing: dungeon only")

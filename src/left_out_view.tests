@@ -1,5 +1,5 @@
 import io
-import ./driver { Driver, down, escape, page_down }
+import ./driver { Driver, ctrl_c, down, escape, page_down }
 import ./example { example_disk, to_saddle_weight, update_mod }
 import ./folder
 import ./mods { SetNothing, SetWeight, Setting }
@@ -22,16 +22,15 @@ fn answered(keys: Str) -> Driver {
   driver
 }
 
-// The words inside the dialog, on 80 by 24.
+// The words inside the dialog, after these keys.
 fn listed(edit driver: Driver, keys: Str = "") -> Text {
-  driver.session.resize((80, 24))
   driver.answer(keys)
   driver.words()
 }
 
 test "a setting that no longer fits is listed, and the others are kept" {
   outdate_override()
-  var driver = Driver()
+  var driver = Driver.small()
   expect driver.screen.contains("1 setting left out")
   expect listed(edit driver)
     .contains("Weight of diamond in gems: 35 table gems has no entry diamond")
@@ -87,7 +86,7 @@ test "the form has the focus once the list is closed" {
 test "the override stays as it was until a save, which drops what was listed" {
   outdate_override()
   files = copy Fs.files
-  var driver = answered(each("\rq", "q", "\x03"))
+  var driver = answered(each("\rq", "q", ctrl_c))
   expect driver.screen.contains("Save your changes")
   driver.press("d")
   expect driver.session.has_quit() and Fs.files == files
@@ -101,10 +100,11 @@ test "the override stays as it was until a save, which drops what was listed" {
 test "nothing is saved while the list is open, and asking to quit doesn't lose it" {
   outdate_override()
   files = copy Fs.files
-  keys = each("s", "qs", "\x03s", "q{escape}", "\x03{escape}s")
+  keys = each("s", "qs", "{ctrl_c}s", "q{escape}", "{ctrl_c}{escape}s")
   driver = answered(keys)
   expect driver.screen.contains("Weight of diamond in gems: 35")
-  expect driver.screen.contains("Not saved: check the settings") == (keys is "qs" | "\x03s")
+  expect driver.screen.contains("Not saved: check the settings")
+    == (keys == "qs" or keys == "{ctrl_c}s")
   expect Fs.files == files and not driver.session.has_quit()
 }
 
@@ -115,7 +115,7 @@ test "each setting has its own reason" {
     `{"op": "set", "field": "weight", "table": "supplies", "entry": "cake", "to": 5},`,
     `{"op": "set", "field": "weight", "table": "dungeon", "entry": "saddle", "to": 24}]}`,
   ]))
-  var driver = Driver()
+  var driver = Driver.small()
   expect driver.screen.contains("3 settings left out")
   expect listed(edit driver).contains(
     "Rolls of tower: 2 there's no table tower "
@@ -135,7 +135,7 @@ test "an own value is left out if its chest isn't one, or doesn't reach its tabl
     `{"op": "set", "field": "count", "table": "dungeon", "entry": "gems", "to": 2,`,
     `"chest": "dungeon"}]}`,
   ]))
-  var driver = Driver()
+  var driver = Driver.small()
   expect listed(edit driver).contains(
     "Weight of diamond in gems for tower: 35 tower isn't a chest "
       + "Weight of diamond in gems for gems: 20 gems isn't a chest "
@@ -149,7 +149,7 @@ test "each of 100 settings can be read on 80 by 24" {
   settings = List.filled_by(100, at => Setting.nothing(SetNothing { table: "t{at}", to: u32(at) }))
   io.save("pack/override.json", override.encode(settings))
   (key, presses) = each((down, 200), (page_down, 15))
-  var driver = Driver(), seen = listed(edit driver)
+  var driver = Driver.small(), seen = listed(edit driver)
   for _ in 0..presses { seen.add(listed(edit driver, key) + " ") }
   for at in 0..100 {
     expect seen.contains("Weight of nothing in t{at}: {at} ")
@@ -162,7 +162,7 @@ test "so can one whose name is more than a screenful" {
   gap = each("", " ")
   setting = Setting.nothing(SetNothing { table: parts.join(gap), to: 4_294_967_295 })
   io.save("pack/override.json", override.encode([setting]))
-  var driver = Driver(), seen = listed(edit driver)
+  var driver = Driver.small(), seen = listed(edit driver)
   for _ in 0..60 { seen.add(listed(edit driver, down)) }
   joined = seen.replace(" ", "")
   expect parts.all(part => joined.contains(part))

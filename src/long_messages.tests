@@ -33,7 +33,7 @@ fn expect_summary(driver: Driver, start: Str, items: [Name]) -> Size {
 
 test "a warning about 26 essential items leaves the chance dialog's list in sight" {
   put_discs(Table { nothing: 5, entries: [Entry { table: "q" }] }, ["apple", "zinc"], discs(26))
-  var driver = Driver.in_odds("0{down}")
+  var driver = Driver.small_in_odds("0{down}")
   expect expect_summary(driver, warning, discs(26)) == 5
   expect driver.screen.contains("rarer 0.60% → 0%") and driver.screen.contains("Enter applies it.")
   expect driver.app.proposal?.side_effects.size == 27

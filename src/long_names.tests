@@ -37,11 +37,11 @@ test "a name that doesn't fit a panel keeps its end, and is whole when it's sele
 
 test "the chance dialog gives each line's item and chest whole, and a filter counts lines" {
   put_village()
-  words = Driver.in_odds("50").words()
+  words = Driver.small_in_odds("50").words()
   expect words.contains("The nearest weight is 2,") and words.count("→") == 5
   expect words.contains("rarer 33.33% → 25.00% {each(tier_1, tier_2)} in {each(mason, tannery)} ")
   expect words.contains("likelier 33.33% → 50.00% apple in {tannery} ")
-  expect Driver.in_odds("/tier\r50").screen.contains("Filter: tier 3 of 5, then 2 rarer")
+  expect Driver.small_in_odds("/tier\r50").screen.contains("Filter: tier 3 of 5, then 2 rarer")
 }
 
 // It has two chests, and every other entry has an id.
@@ -93,7 +93,7 @@ test "paging either way shows each line of the chance dialog whole" (
 ) {
   run_as_written()
   put_pack(twelve_item_pack(names))
-  var driver = Driver.in_odds(if is_filtered { "/_i1\r50" } else { "50" })
+  var driver = Driver.small_in_odds(if is_filtered { "/_i1\r50" } else { "50" })
   expect driver.screen.contains("_t00, now 1") and driver.screen.contains("_c00, now 1")
   for key in [page_down, page_up] { driver.expect_to_read_effects(key) }
 }

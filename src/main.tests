@@ -5,6 +5,7 @@ import system { FakeEnv, FakeLog, FakeStdin, FakeStdout }
 import tasks
 import unix { FakeTerminal }
 import extra/tui
+import ./driver { ctrl_c, escape }
 import ./example { example_disk, update_mod }
 
 with Env = FakeEnv { vars: Map(), arguments: ["pack"] },
@@ -76,7 +77,7 @@ test "any path to the folder saves as its plain path does, even through a linked
 
 test "Ctrl-C isn't a success" {
   run_as_written()
-  Stdin.after(1s, "\x03")
+  Stdin.after(1s, ctrl_c)
   expect main() == 130
 }
 
@@ -147,12 +148,12 @@ fn expect_prompt_to_wait(changed: Changed, delay: Duration) {
 
 table Key   | bytes: Str {
   enter     | "\r"
-  escape    | "\x1b"
+  escape    | escape
   yes       | "y"
   save      | "s"
   quit      | "q"
   discard   | "d"
-  interrupt | "\x03"
+  interrupt | ctrl_c
 }
 
 // A save waits five seconds for the lock.

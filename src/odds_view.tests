@@ -1,7 +1,9 @@
 // Filtering the Odds panel.
 import io
 import ./definition { Name }
-import ./driver { Driver, back_tab, backspace, down, escape, page_down, right, up }
+import ./driver {
+  Driver, back_tab, backspace, click, ctrl_c, down, escape, page_down, paste, right, up,
+}
 import ./example { example_disk, update_mod }
 import ./mods { SetEssential, Setting }
 import ./override
@@ -29,7 +31,7 @@ fn put_long_chest(chest: Name) {
 }
 
 test "a filter narrows the panel in each chest, and leaves nothing unsaved" {
-  var driver = Driver.in_odds("/AL\r")
+  var driver = Driver.small_in_odds("/AL\r")
   expect_rows(driver, ["emerald 19.93%", "opal 5.87%", "portal_key 0.90%"], "Filter: AL 3 of 9")
   expect driver.highlighted.contains("emerald")
   driver.press(next_chest)
@@ -41,7 +43,7 @@ test "a filter narrows the panel in each chest, and leaves nothing unsaved" {
 }
 
 test "the selected item stays selected while it's shown" {
-  var driver = Driver.in_odds("{down.repeat(4)}/al\r")
+  var driver = Driver.small_in_odds("{down.repeat(4)}/al\r")
   expect driver.highlighted.contains("opal")
   driver.press("/_")
   expect_rows(driver, ["portal_key 0.90%"], "Filter: al_▏ 1 of 9")
@@ -54,7 +56,7 @@ test "the selected item stays selected while it's shown" {
 }
 
 test "if nothing matches, the panel says so, and the keys for an item do nothing" {
-  var driver = Driver.in_odds("/e_compass\r")
+  var driver = Driver.small_in_odds("/e_compass\r")
   expect_rows(driver, [], "Filter: e_compass 0 of 9")
   expect driver.screen.contains("Nothing matches") and driver.screen.contains("Editing: all chests")
   expect driver.app.draft.settings.is_empty() and Fs.files == example_disk().files
@@ -68,7 +70,7 @@ test "if nothing matches, the panel says so, and the keys for an item do nothing
 }
 
 test "e marks the item that's shown, and the filter isn't saved or undone" {
-  var driver = Driver.in_odds("/ruby\res")
+  var driver = Driver.small_in_odds("/ruby\res")
   expect override.parse(io.read("pack/override.json"))
     == [Setting.essential(SetEssential { item: "ruby", to: true })]
   expect driver.screen.contains("★ ruby")
@@ -79,7 +81,7 @@ test "e marks the item that's shown, and the filter isn't saved or undone" {
 }
 
 test "the filter and the selected item last when a changed pack is taken up" {
-  var driver = Driver.in_odds("/al\r{down}")
+  var driver = Driver.small_in_odds("/al\r{down}")
   update_mod(`{"op": "add_entry", "table": "dungeon", "entry": {"item": "coal", "weight": 5}}`)
   driver.press("s")
   expect_rows(driver, ["coal", "emerald", "opal", "portal_key"], "Filter: al 4 of 10")
@@ -88,54 +90,56 @@ test "the filter and the selected item last when a changed pack is taken up" {
 
 test "every printable character is text while a filter is typed" {
   text = List.filled_by(95, at => "{Char(u8(32 + at))}").join("") + "é宝"
-  driver = Driver.in_odds("/{text}")
+  driver = Driver.small_in_odds("/{text}")
   expect driver.app.filter.text == text and not driver.session.has_quit()
   expect driver.app.wish is none and not driver.app.is_unsaved()
   expect driver.app.scope is :all_chests and Fs.files == example_disk().files
 }
 
 test "a paste is text too" {
-  expect Driver.in_odds("/r\x1b[200~uby\r\x1b[201~").screen.contains("Filter: ruby▏ 1 of 9")
+  expect Driver.small_in_odds("/r{paste("uby\r")}").screen.contains("Filter: ruby▏ 1 of 9")
 }
 
 test "Tab, Up, Down and a click in another panel end the typing, and do what they usually do" {
-  key = each<Text>("\t", back_tab, up, down, "\x1b[<0;5;4M")
-  typed = Driver.in_odds("{down.repeat(4)}/al{key}c")
-  entered = Driver.in_odds("{down.repeat(4)}/al\r{key}c")
+  key = each<Text>("\t", back_tab, up, down, click(5, 4))
+  typed = Driver.small_in_odds("{down.repeat(4)}/al{key}c")
+  entered = Driver.small_in_odds("{down.repeat(4)}/al\r{key}c")
   expect typed.screen == entered.screen and typed.highlighted == entered.highlighted
   expect typed.screen.contains("Filter: al ") and not typed.highlighted.contains("opal")
 }
 
 test "other keys leave the typing to go on" {
-  driver = Driver.in_odds("/{each<Text>(right, page_down, backspace)}e")
+  driver = Driver.small_in_odds("/{each<Text>(right, page_down, backspace)}e")
   expect driver.screen.contains("Filter: e▏") and not driver.app.is_unsaved()
 }
 
 test "Ctrl-C asks about unsaved changes while a filter is typed, and the answer isn't text" {
-  var driver = Driver.in_odds("e/al\x03")
+  var driver = Driver.small_in_odds("e/al{ctrl_c}")
   expect driver.screen.contains("Save your changes") and not driver.session.has_quit()
   driver.press(escape)
   expect driver.screen.contains("Filter: al 3 of 9") and driver.app.dialog is none
-  driver.press("/\x03s")
+  driver.press("/{ctrl_c}s")
   expect driver.session.has_quit() and Fs.files.has("pack/override.json")
 }
 
 test "an empty filter is no filter" {
-  expect Driver.in_odds(each<Text>("/\r", "/b{backspace}\r")).screen == Driver.in_odds("").screen
+  expect Driver.small_in_odds(each<Text>("/\r", "/b{backspace}\r")).screen
+    == Driver.small_in_odds("").screen
 }
 
 test "the other panels aren't filtered, and their / and Esc leave the filter alone" {
-  var driver = Driver.in_odds("/al{each<Text>("\t", back_tab)}/{escape}")
-  expect driver.screen.cut_text("Odds in").0 == Driver.in_odds("").screen.cut_text("Odds in").0
+  var driver = Driver.small_in_odds("/al{each<Text>("\t", back_tab)}/{escape}")
+  expect driver.screen.cut_text("Odds in").0
+    == Driver.small_in_odds("").screen.cut_text("Odds in").0
   expect driver.screen.contains("Filter: al 3 of 9")
 
-  driver = Driver.in_odds("/al{back_tab}5{escape}0\r")
+  driver = Driver.small_in_odds("/al{back_tab}5{escape}0\r")
   expect_rows(driver, ["emerald 0%", "opal 0%", "portal_key 0%"], "Filter: al 3 of 9")
 }
 
 test "an essential item that no chest lists is filtered too, and blocks saving while it's hidden" {
   update_mod(`{"op": "remove_entry", "table": "relics", "entry": "portal_key"}`)
-  var driver = Driver.in_odds("/ruby\rs")
+  var driver = Driver.small_in_odds("/ruby\rs")
   expect driver.screen.contains("Not saved: no chest gives essential portal_key.")
   expect_rows(driver, ["ruby"], "1 of 9")
   driver.press("{escape}/key\res")
@@ -144,7 +148,7 @@ test "an essential item that no chest lists is filtered too, and blocks saving w
 
 test "the selected item stays in sight as a long list narrows and widens" {
   put_long_chest("chest")
-  var driver = Driver.in_odds("{down.repeat(93)}/")
+  var driver = Driver.small_in_odds("{down.repeat(93)}/")
   for keys in ["", "9", "3", backspace, escape] {
     driver.press(keys)
     expect driver.highlighted.contains("item193")
@@ -155,14 +159,14 @@ test "the selected item stays in sight as a long list narrows and widens" {
 }
 
 test "matches that fit the panel are all shown, however far it was scrolled" {
-  driver = Driver.in_odds("{down.repeat(8)}{up}/ad")
+  driver = Driver.small_in_odds("{down.repeat(8)}{up}/ad")
   expect_rows(driver, ["bread", "saddle"], "2 of 9")
   expect driver.highlighted.contains("saddle")
 }
 
 test "the hint for / fits 80 by 24 with the others, whatever the chest's name" {
   put_long_chest(each<Name>("chest", "a_long_name".repeat(9)))
-  screen = Driver.in_odds(each("c", "c/1\r", "c/z\r")).screen
+  screen = Driver.small_in_odds(each("c", "c/1\r", "c/z\r")).screen
   expect screen.contains("/ filter") and screen.contains("esc clear") == screen.contains("Filter:")
   expect screen.contains("Unlucky: 9 in 10. ★ essential")
   expect screen.contains(
@@ -171,7 +175,7 @@ test "the hint for / fits 80 by 24 with the others, whatever the chest's name" {
 }
 
 test "a long filter shows its end and the count" {
-  screen = Driver.in_odds("/{each("x", "宝").repeat(100)}end").screen
+  screen = Driver.small_in_odds("/{each("x", "宝").repeat(100)}end").screen
   expect screen.contains("Filter: …") and screen.contains("end▏ 0 of 9")
   expect screen.contains("Enter keeps the filter, and Esc clears it.")
 }

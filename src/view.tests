@@ -1,7 +1,7 @@
 import file_details
 import io
 import ./amount { Amount }
-import ./driver { Driver, back_tab, down, escape }
+import ./driver { Driver, back_tab, ctrl_c, down, escape, up }
 import ./example { example_disk, hard_times, put_pack }
 import ./field { Field }
 import ./folder
@@ -93,7 +93,7 @@ test "so can one that only the override marks" {
 
 test "quitting asks about unsaved changes" {
   expect Driver("q").session.has_quit()
-  expect Driver("9\r\x03").screen.contains("Save your changes")
+  expect Driver("9\r{ctrl_c}").screen.contains("Save your changes")
   expect not Driver("9\rq{escape}").session.has_quit()
   expect Driver("9\rqd").session.has_quit() and not Fs.files.has("pack/override.json")
   expect Driver("9\rqs").session.has_quit() and Fs.files.has("pack/override.json")
@@ -101,7 +101,7 @@ test "quitting asks about unsaved changes" {
 
 test "a value that's changed and typed back leaves nothing unsaved" {
   var driver = Driver("9\r{down}7\rs")
-  driver.press("\x1b[A8\r9\r")
+  driver.press("{up}8\r9\r")
   expect not driver.screen.contains("unsaved")
   driver.press("q")
   expect driver.session.has_quit()
@@ -135,9 +135,9 @@ test "the form is unsaved just when opening the pack again would show other valu
 }
 
 test "Ctrl-C in the chance dialog asks too, and a second one quits" {
-  var driver = Driver("9\r\t5\x03")
+  var driver = Driver("9\r\t5{ctrl_c}")
   expect driver.screen.contains("Save your changes") and not driver.session.has_quit()
-  driver.press("\x03")
+  driver.press(ctrl_c)
   expect driver.session.has_quit()
 }
 

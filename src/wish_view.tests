@@ -1,5 +1,5 @@
 import io
-import ./driver { Driver, back_tab, down, escape, page_down }
+import ./driver { Driver, back_tab, ctrl_c, down, escape, page_down }
 import ./example { diamond, example_disk, to_diamond_odds, to_portal_key_odds }
 import ./override
 
@@ -55,7 +55,7 @@ test "Page Down shows the effects that don't fit" {
   driver.session.resize((80, 16))
   driver.press("{to_diamond_odds}10")
   expect not shows_rarer(driver, "ruby in shipwreck")
-  driver.press("\x1b[6~")
+  driver.press(page_down)
   expect shows_rarer(driver, "ruby in shipwreck") and driver.screen.contains("weight is 35")
 }
 
@@ -82,9 +82,7 @@ fn effect_lines(driver: Driver) -> List<Text> {
 }
 
 test "c in the dialog makes the chance one chest's own, and a save keeps it so" {
-  var driver = Driver()
-  driver.session.resize((80, 24))
-  driver.press("{to_diamond_odds}10")
+  var driver = Driver.small("{to_diamond_odds}10")
   expect driver.screen.contains("Editing: all chests")
   driver.press("c")
   expect driver.screen.contains("Editing: dungeon only")
@@ -124,7 +122,7 @@ test "c keeps the typed chance and the chosen entry, and the switch outlasts the
 }
 
 test "c does nothing while the question about quitting covers the dialog" {
-  expect Driver("9\r{to_diamond_odds}10\x03c{escape}").screen.contains("Editing: all chests")
+  expect Driver("9\r{to_diamond_odds}10{ctrl_c}c{escape}").screen.contains("Editing: all chests")
 }
 
 test "an own value that equals the shared one holds its chest steady" {
@@ -175,7 +173,7 @@ test "a filter narrows the list, and what's saved is the same without it" {
   saved = replace(edit Fs.files, example_disk().files)
   expect saved.has("pack/override.json") and saved.has("pack/comparison.txt")
 
-  var driver = Driver.in_odds("/dia\r2")
+  var driver = Driver.small_in_odds("/dia\r2")
   expect driver.screen.contains("Filter: dia 2 of 11 ")
   expect driver.screen.contains("The nearest weight is 5, which gives 1.86%.")
   expect effect_lines(driver)
@@ -187,14 +185,14 @@ test "a filter narrows the list, and what's saved is the same without it" {
 }
 
 test "the dialog shows the filter before a chance is typed, and takes / as part of a ratio" {
-  var driver = Driver.in_odds("/dia\r\r")
+  var driver = Driver.small_in_odds("/dia\r\r")
   expect driver.screen.contains("Type a percentage") and driver.screen.contains("Filter: dia ")
   driver.press("1/10")
   expect driver.screen.contains("weight is 35") and driver.screen.contains("Filter: dia ")
 }
 
 test "items that become rarer outside the filter are listed after those that match" {
-  driver = Driver.in_odds("/dia\r10")
+  driver = Driver.small_in_odds("/dia\r10")
   all_lines = effect_lines(Driver("{to_diamond_odds}10"))
   expect effect_lines(Driver("\t/dia\r10")) == all_lines[9..] + all_lines[..9]
   expect driver.screen.contains("Filter: dia 2 of 11, then 9 rarer outside it")
@@ -204,9 +202,9 @@ test "items that become rarer outside the filter are listed after those that mat
 }
 
 test "a filter doesn't match a chest's name, or make it seem that nothing becomes rarer" {
-  expect Driver.in_odds("/i\r2").screen.contains("Filter: i 2 of 11 ")
+  expect Driver.small_in_odds("/i\r2").screen.contains("Filter: i 2 of 11 ")
 
-  driver = Driver.in_odds("/dia\r10c")
+  driver = Driver.small_in_odds("/dia\r10c")
   expect driver.screen.contains("0 of 3, then 3 rarer") and effect_lines(driver).size == 3
   expect not driver.screen.contains("Nothing else")
 }
@@ -221,7 +219,7 @@ test "a filter doesn't hide the warning about an essential item" {
 }
 
 test "paging through a filtered list skips no line" {
-  var driver = Driver.in_odds("/dia\r10"), seen = Set<Text>()
+  var driver = Driver.small_in_odds("/dia\r10"), seen = Set<Text>()
   driver.session.resize((80, each(13..=24)))
   driver.press("")
   for _ in 0..12 {
