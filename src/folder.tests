@@ -35,12 +35,8 @@ fn expect_modeled_odds(draft: Draft, expected: Definition) {
 
   for at, chest in draft.after.pack.chests {
     for item in item_names {
-      shown = draft.after.odds(chest, item)
       real = model.odds(expected, expected.chests[at], item)
-      expect model.agree(model.in_steps(shown.chance), real.chance, 140)
-      expect model.agree(model.in_steps(shown.average), real.average, 140)
-      expect shown.chance.is_zero() == real.chance.is_zero()
-      expect shown.chance.is_one() == (real.chance == model.certain)
+      model.expect_odds(draft.after.odds(chest, item), real)
     }
   }
 }

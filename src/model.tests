@@ -4,6 +4,7 @@ import big { Integer }
 import ./comparison { Trend }
 import ./definition { Definition, Name, Weight }
 import ./fraction { Fraction }
+import ./odds { Odds }
 
 pub const bits = 1024
 pub const certain = Integer.from_int(1).shl(bits)
@@ -83,6 +84,14 @@ pub fn in_steps(value: Fraction) -> Integer {
 // Whether they're less than 10^-places apart.
 pub fn agree(a: Integer, b: Integer, places: Size) -> Bool {
   a.sub(b).abs().mul(Integer.from_int(10).pow(places)).compare(certain) < 0
+}
+
+// The figures agree to 140 places, and about whether the find is impossible or certain.
+pub fn expect_odds(shown: Odds, real: Modeled) {
+  expect agree(in_steps(shown.chance), real.chance, 140)
+  expect agree(in_steps(shown.average), real.average, 140)
+  expect shown.chance.is_zero() == real.chance.is_zero()
+  expect shown.chance.is_one() == (real.chance == certain)
 }
 
 // -1 for a fall and 1 for a rise, unless it's beyond the 100th place.

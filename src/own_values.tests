@@ -99,11 +99,7 @@ fn Run.expect_plain_odds(self) {
   forecast = @app.draft.after
   for at, chest in @plain.original.chests {
     for item in item_names {
-      (shown, real) = (forecast.odds(forecast.pack.chests[at], item), @plain.odds(chest, item))
-      expect agree(in_steps(shown.chance), real.chance, 140)
-      expect agree(in_steps(shown.average), real.average, 140)
-      expect shown.chance.is_zero() == real.chance.is_zero()
-      expect shown.chance.is_one() == (real.chance == model.certain)
+      model.expect_odds(forecast.odds(forecast.pack.chests[at], item), @plain.odds(chest, item))
     }
   }
 
