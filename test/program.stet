@@ -7,6 +7,11 @@ import extra/tui
 
 const patience = 60s
 
+// A script can't import the tests' names for these keys.
+pub const down = "\x1b[B"
+pub const back_tab = "\x1b[Z"
+pub const escape = "\x1b"
+
 // Types the keys, and plays the program's output on `screen` until that shows `text`.
 pub fn press(terminal: net.Conn, edit screen: tui.Pane, keys: Str, text: Str) {
   start = Clock.monotonic()

@@ -4,11 +4,11 @@ import io
 import net
 import tasks
 import extra/tui
-import ./program { answer, press, visit }
+import ./program { answer, down, escape, press, visit }
 
 const no_changes = `{"changes": []}`
 const old_comparison = "The last save's comparison"
-const to_item0 = "\x1b[B".repeat(4)
+const to_item0 = down.repeat(4)
 
 // The argument is the inside of the JSON field.
 fn wide_pack(essential: Str) -> Text {
@@ -54,7 +54,7 @@ fn change_override(terminal: net.Conn, edit screen: tui.Pane) {
 
   // This y comes before the question.
   press(terminal, edit screen, "y", "has been changed outside")
-  answer(terminal, edit screen, "\x1b", "q quit")
+  answer(terminal, edit screen, escape, "q quit")
   press(terminal, edit screen, "", "unsaved changes")
   expect_unsaved(theirs)
   press(terminal, edit screen, "r", "[1]")

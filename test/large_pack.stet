@@ -4,7 +4,7 @@ import io
 import net
 import tasks
 import extra/tui
-import ./program { answer, press, visit }
+import ./program { answer, back_tab, down, escape, press, visit }
 
 fn table_json(name: Str, rolls: Str, calls: [Text]) -> Text {
   var entries = calls.map(called => "\{\"table\": \"{called}\", \"weight\": 7}")
@@ -45,18 +45,18 @@ fn tune_all_chests(terminal: net.Conn, edit screen: tui.Pane) {
   press(terminal, edit screen, "\t0.01", "which gives 0.010%")
 
   // The same chance is typed again with a filter, which stays from here on.
-  press(terminal, edit screen, "\x1b", "/ filter")
+  press(terminal, edit screen, escape, "/ filter")
   press(terminal, edit screen, "/ITEM1\r", "Filter: ITEM1  198 of 720")
   press(terminal, edit screen, "0.01", "5499 of 19999, then 14500 rarer")
   press(terminal, edit screen, "\r", "is now")
   press(terminal, edit screen, "s", "Saved")
 
   // An update renames an item that has a setting, and the next save takes up the whole pack again.
-  press(terminal, edit screen, "\x1b[Z" + "\x1b[B".repeat(9) + "77\r", "[77]")
+  press(terminal, edit screen, back_tab + down.repeat(9) + "77\r", "[77]")
   io.save("pack.json", large_pack().replace("chest0_item1\"", "renamed\""))
   terminal.add("s".bytes)
   _ = tasks.sleep(200ms)  // These keys come before there's a list for them to close.
-  press(terminal, edit screen, "\r\x1b", "Weight of chest0_item1 in chest0: 77")
+  press(terminal, edit screen, "\r{escape}", "Weight of chest0_item1 in chest0: 77")
   answer(terminal, edit screen, "qs", "check the settings that are left out")
   press(terminal, edit screen, "\r", "Odds in one chest0 chest")
   press(terminal, edit screen, "", "197 of 720")
