@@ -247,7 +247,7 @@ pub fn App.undo(edit self) {
 fn App.change(edit self, setting: Setting) {
   chest = @chest_name()
   if setting != @draft.value(Field.set_by(setting), chest) {
-    @apply(@draft.setting(setting, chest))
+    @apply(@draft.with_edit(setting, chest))
   }
 }
 

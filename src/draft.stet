@@ -120,15 +120,20 @@ spec fn Draft.moves_only(self, chest: Name, earlier: Draft) -> Bool {
   }
 }
 
-// Changes one field, which has to be in the pack. A shared value also takes the place of the
-// `selected` chest's own, and leaves the override if it's the pack's. An own value always stays.
-pub fn Draft.setting(self, setting: Setting, selected: Name? = none) -> Draft {
+// The draft after the curator changes one field, which has to be in the pack. `selected` is the
+// chest that's selected at the time, if any.
+pub fn Draft.with_edit(self, setting: Setting, selected: Name? = none) -> Draft {
   claim result.after.lists_all_of(@after.value)
   claim result.value(Field.set_by(setting), setting.chest() else selected) == setting
   claim if setting.chest() is some(chest) { result.moves_only(chest, self) }
 
   (field, chest) = (Field.set_by(setting), setting.chest())
-  var settings = all_but(all_but(@settings, field, chest), field, chest else selected)
+  var settings = all_but(@settings, field, chest)
+
+  // An edit for all chests also takes the place of the selected chest's own value.
+  if chest is none { settings = all_but(settings, field, selected) }
+
+  // A shared value that's the pack's needs no setting. An own value is always kept.
   if chest is not none or setting != field.value_in(@original.value) { settings.push(setting) }
   prove if setting.chest() is some(owner) {
     every other: Name? {

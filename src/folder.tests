@@ -136,7 +136,7 @@ test "any edits to a modded pack read back, unless they lose an essential item" 
     var opened = open("pack")
     for _ in 0..6 {
       table = made.any_table()
-      opened.draft = opened.draft.setting(made.set_field(table))
+      opened.draft = opened.draft.with_edit(made.set_field(table))
     }
 
     edited = made.expected

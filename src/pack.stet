@@ -135,7 +135,7 @@ pub fn Pack.reach(self, chest: TableId) -> List<Bool> {
   is_reached
 }
 
-// The chest's own table and all that it can call, each before the tables that it calls.
+// The chest's table and all that it can call, each before the tables that it calls.
 pub fn Pack.tables_under(self, chest: TableId) -> List<TableId> {
   var found = List<TableId>()
   for id, is_reached in reverse @reach(chest) {

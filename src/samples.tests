@@ -23,7 +23,7 @@ pub fn linked(tables: Str, chests: Str = `"chest"`, essential: Str = "") -> Pack
 }
 
 pub fn typed(draft: Draft, field: Field, text: Str) -> Draft {
-  draft.setting(field.parse(text) else panic("{text} isn't a value"))
+  draft.with_edit(field.parse(text) else panic("{text} isn't a value"))
 }
 
 pub fn own(chest: Name, field: Field, text: Str) -> Setting {

@@ -10,7 +10,8 @@ const heaviest: Weight = u32.max_value()
 // `lowest` and `highest` are the limits of what any weight could give.
 pub data Solution { weight: Weight, chance: Chance, lowest: Chance, highest: Chance }
 
-pub fn Solution.reaches(self, desired: Chance) -> Bool {
+// Whether the chance is within those limits.
+pub fn Solution.spans(self, desired: Chance) -> Bool {
   (@lowest.compare(desired) <= 0 and desired.compare(@highest) <= 0)
     or are_same(desired, @lowest)
     or are_same(desired, @highest)
@@ -44,20 +45,20 @@ fn parse_percentage(text: Str) -> (Int, Int)? {
   (try "{whole}{places}".parse_digits(10), try 10.checked_pow(places.size + 2))
 }
 
-// The entries through which the chest can give the item: first its own, and then the calls that
-// lead to those.
+// The entries through which the chest can give the item: first those that give it directly, and
+// then the calls that lead to those.
 pub fn sources(forecast: Forecast, chest: TableId, item: Name) -> List<Place> {
-  var own = List<Place>(), calls = List<Place>()
+  var direct = List<Place>(), calls = List<Place>()
   for table in forecast.pack.tables_under(chest) {
     for entry, listed in forecast.pack.tables[table].entries {
       match listed.prize {
-        :item(name, _) => if name == item { own.push(Place { table, entry }) }
+        :item(name, _) => if name == item { direct.push(Place { table, entry }) }
         :call(called) => if forecast.lists(called, item) { calls.push(Place { table, entry }) }
       }
     }
   }
 
-  own + calls
+  direct + calls
 }
 
 // The entry keeps the weight that the chest uses if that gives the same chance as the one that's
@@ -69,7 +70,7 @@ pub fn solve(
   place: Place,
   desired: Chance,
 ) -> Solution {
-  claim result.reaches(desired) == is_in_range(
+  claim result.spans(desired) == is_in_range(
     desired,
     forecast.chance_if(chest, item, place, 0),
     forecast.chance_if(chest, item, place, u32.max_value()),
@@ -89,7 +90,7 @@ pub fn solve(
 // follows. So bisection works. The chance falls if the table's other entries are the better source.
 fn search(desired: Chance, chance_at: fn(Weight) -> Chance) -> Solution {
   claim result.chance == chance_at(result.weight)
-  claim result.reaches(desired) == is_in_range(desired, chance_at(0), chance_at(heaviest))
+  claim result.spans(desired) == is_in_range(desired, chance_at(0), chance_at(heaviest))
 
   // A chance that's between the ends is met, or else is passed by one step up or down.
   claim if is_between(desired, chance_at(0), chance_at(heaviest)) {

@@ -39,7 +39,7 @@ pub fn Wish.propose(self, draft: Draft, scope: Scope = :all_chests) -> Proposal?
 
   // Apart from the wish itself, just what becomes rarer is listed as rarer, in every chest.
   claim if result is some(proposal) {
-    granted = draft.setting(:weight(proposal.setting), draft.after.pack.tables[@chest].name).after
+    granted = draft.with_edit(:weight(proposal.setting), draft.after.pack.tables[@chest].name).after
     every chest in granted.pack.chests {
       every item: Name {
         (chest == @chest and item == @item)
@@ -62,7 +62,7 @@ pub fn Wish.propose(self, draft: Draft, scope: Scope = :all_chests) -> Proposal?
     chest: if scope is :one_chest { chest_name } else { none },
   }
 
-  granted = draft.setting(:weight(setting), chest_name)
+  granted = draft.with_edit(:weight(setting), chest_name)
   side_effects = shifts(draft.after.value, granted.after.value)
     .filter(shift => shift.chest != @chest or shift.item != @item)
     .sorted_by(shift => (shift.trend is not :rarer, shift.chest != @chest))
@@ -70,4 +70,4 @@ pub fn Wish.propose(self, draft: Draft, scope: Scope = :all_chests) -> Proposal?
   Proposal { desired, solution, setting, side_effects, newly_lost }
 }
 
-pub fn Proposal.is_in_reach(self) -> Bool { @solution.reaches(@desired) }
+pub fn Proposal.is_in_reach(self) -> Bool { @solution.spans(@desired) }
