@@ -57,7 +57,7 @@ test "the report of a modded pack has just the items that move in the model" (se
   var draft = Draft(original)
   for _ in 0..3 {
     table = made.any_table()
-    draft = draft.with_edit(made.set_field(table))
+    draft = draft.with_edit(made.set_field(table), selected: none)
   }
 
   sections = report(draft).split_text("\n\n").map(section => "{section}")

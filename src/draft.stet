@@ -122,7 +122,7 @@ spec fn Draft.moves_only(self, chest: Name, earlier: Draft) -> Bool {
 
 // The draft after the curator changes one field, which has to be in the pack. `selected` is the
 // chest that's selected at the time, if any.
-pub fn Draft.with_edit(self, setting: Setting, selected: Name? = none) -> Draft {
+pub fn Draft.with_edit(self, setting: Setting, selected: Name?) -> Draft {
   claim result.after.lists_all_of(@after.value)
   claim result.value(Field.set_by(setting), setting.chest() else selected) == setting
   claim if setting.chest() is some(chest) { result.moves_only(chest, self) }
@@ -173,6 +173,7 @@ pub fn Draft.value(self, field: Field, chest: Name? = none) -> Setting {
   @find(field, chest) else @find(field, none) else field.value_in(@original.value)
 }
 
-pub fn Draft.is_changed(self, field: Field, chest: Name? = none) -> Bool {
+// Whether that value differs from the pack's.
+pub fn Draft.is_changed(self, field: Field, chest: Name?) -> Bool {
   @value(field, chest).for_chest(none) != field.value_in(@original.value)
 }

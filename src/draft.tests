@@ -1,5 +1,6 @@
 import ./field { value_text }
 import ./figures { percent }
+import ./mods { SetEssential }
 import ./samples { Sketch, Tiny, define, own, typed }
 
 type Kind = rolls | nothing | weight | count
@@ -27,7 +28,7 @@ test "a field is overridden once, and not at all when it's put back" {
   draft = Draft(define(`"chest": {"entries": [{"item": "key", "weight": 5}]}`))
   field = Field.weight("chest", "key")
   changed = typed(typed(draft, field, "6"), field, "7")
-  expect changed.settings.size == 1 and changed.is_changed(field)
+  expect changed.settings.size == 1 and changed.is_changed(field, chest: none)
   expect typed(changed, field, "5").settings.is_empty()
 }
 
@@ -36,7 +37,8 @@ test "an item is lost only while it's both essential and unobtainable" {
   emptied = typed(draft, :rolls("chest"), "0")
   expect draft.lost.is_empty() and emptied.lost == ["key"]
   expect typed(emptied, :rolls("chest"), "0-1").lost.is_empty()
-  expect typed(emptied, :essential("key"), "no").lost.is_empty()
+  unmarked = emptied.with_edit(:essential(SetEssential { item: "key", to: false }), selected: none)
+  expect unmarked.lost.is_empty()
 }
 
 fn chances(draft: Draft, item: Name) -> List<Text> {

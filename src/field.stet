@@ -46,12 +46,12 @@ pub fn Field.label(self) -> Text {
   }
 }
 
-// What the field can hold.
+// What can be typed into the field.
 pub fn Field.hint(self) -> Text {
   match self {
     :rolls(_) | :count(_, _) => "a whole number up to 4294967295, or a rising range such as 2-4"
     :nothing(_) | :weight(_, _) => "a whole number up to 4294967295"
-    :essential(_) => "yes or no"
+    :essential(_) => panic("an essential mark isn't typed")
   }
 }
 
@@ -67,15 +67,14 @@ pub fn Field.value_in(self, pack: Definition) -> Setting {
   }
 }
 
-// Reads a value as `value_text` writes it.
+// Reads a typed value, as `value_text` writes it.
 pub fn Field.parse(self, text: Str) -> Setting? {
   match self {
     :rolls(table) => :rolls(SetRolls { table, to: try Amount.read(text) })
     :nothing(table) => :nothing(SetNothing { table, to: try parse_whole(text) })
     :weight(table, entry) => :weight(SetWeight { table, entry, to: try parse_whole(text) })
     :count(table, entry) => :count(SetCount { table, entry, to: try Amount.read(text) })
-    :essential(item) if text is "yes" | "no" => :essential(SetEssential { item, to: text == "yes" })
-    :essential(_) => none
+    :essential(_) => panic("an essential mark isn't typed")
   }
 }
 

@@ -27,7 +27,7 @@ test "mods apply in the pack's order, and the override comes last" {
     `{"op": "set", "field": "weight", "table": "gems", "entry": "diamond", "to": 7}`,
   )
   draft = open("pack").draft
-  expect value_text(draft.value(diamond)) == "7" and draft.is_changed(diamond)
+  expect value_text(draft.value(diamond)) == "7" and draft.is_changed(diamond, chest: none)
 }
 
 fn expect_modeled_odds(draft: Draft, expected: Definition) {
@@ -136,7 +136,7 @@ test "any edits to a modded pack read back, unless they lose an essential item" 
     var opened = open("pack")
     for _ in 0..6 {
       table = made.any_table()
-      opened.draft = opened.draft.with_edit(made.set_field(table))
+      opened.draft = opened.draft.with_edit(made.set_field(table), selected: none)
     }
 
     edited = made.expected

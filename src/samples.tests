@@ -22,8 +22,9 @@ pub fn linked(tables: Str, chests: Str = `"chest"`, essential: Str = "") -> Pack
   pack.link(define(tables, chests, essential))
 }
 
+// Sets the shared value, and leaves every own value as it is.
 pub fn typed(draft: Draft, field: Field, text: Str) -> Draft {
-  draft.with_edit(field.parse(text) else panic("{text} isn't a value"))
+  draft.with_edit(field.parse(text) else panic("{text} isn't a value"), selected: none)
 }
 
 pub fn own(chest: Name, field: Field, text: Str) -> Setting {

@@ -31,7 +31,7 @@ pub fn Wish.start(draft: Draft, chest: TableId, item: Name, typed: Str) -> Wish?
 }
 
 // It's none unless a chance has been typed.
-pub fn Wish.propose(self, draft: Draft, scope: Scope = :all_chests) -> Proposal? {
+pub fn Wish.propose(self, draft: Draft, scope: Scope) -> Proposal? {
   claim (result is none) == (solver.parse_chance(@typed) is none)
 
   // The weight that's set is the one that's shown.

@@ -49,7 +49,7 @@ fn Trial.new(seed: u64) -> Trial {
     chest: draft.after.pack.tables[chest].name,
     item: wish.item,
     desired: in_steps(Fraction(hits, out_of)),
-    proposal: wish.propose(draft) else panic("{wish.typed} isn't a chance"),
+    proposal: wish.propose(draft, :all_chests) else panic("{wish.typed} isn't a chance"),
     far: made.any_weight(),
   }
 }
@@ -117,7 +117,7 @@ fn effects(draft: Draft, proposal: Proposal) -> List<(Name, Name, Trend)> {
 // The wish is for gem in the first chest, by the weight of its first entry.
 fn wish_for(draft: Draft, typed: Str) -> Proposal {
   wish = Wish.start(draft, draft.after.pack.chests[0], "gem", typed) else panic("there's no gem")
-  wish.propose(draft) else panic("{typed} isn't a chance")
+  wish.propose(draft, :all_chests) else panic("{typed} isn't a chance")
 }
 
 test "the chosen item is listed where it becomes rarer in another chest" {
