@@ -6,8 +6,10 @@ import ./comparison
 import ./definition { Name }
 import ./draft { Draft, LeftOut }
 import ./essentials { keeps_essentials }
+import ./links { check_links }
 import ./mods { Mod }
 import ./override
+import ./pack_paths { Unusable, comparison_path, mod_file, override_path, path_of }
 
 // How long a save waits for another to finish.
 const lock_wait = 5s
@@ -25,12 +27,6 @@ pub data Opened {
   left_out: List<LeftOut>,
   override_bytes: List<u8>?,  // none if there's no override yet
 }
-
-pub data Unusable { message: Text }
-
-fn override_path(folder: Path) -> Path { "{folder}/override.json" }
-fn comparison_path(folder: Path) -> Path { "{folder}/comparison.txt" }
-fn mod_file(name: Name) -> Text { "mods/{name}.json" }
 
 // Reads the pack and applies its mods in order. The draft has no settings yet.
 pub fn read_pack(folder: Path) -> (Source, Draft) fails Unusable uses files.read {
@@ -182,53 +178,13 @@ fn write_files(folder: Path, source: Source, draft: Draft, edit seen: List<u8>?)
   io.save(comparison_path(folder), report)
 }
 
-// The error's own text hides the names of tables, in case they're private.
+// The error's usual text hides the names of tables, in case they're private.
 fn describe(error: json.Error) -> Text {
   if error.path.is_empty() { "{error}" } else { "{error.path}: {error.reason}" }
 }
 
-fn path_of(folder: Path, file: Str) -> Path {
-  folder.inside(file) else fail Unusable { message: "{file} isn't in the pack's folder" }
-}
-
 fn read(folder: Path, file: Str) -> List<u8> {
   io.read(path_of(folder, file)) catch io.Error(e) { fail Unusable { message: e.unquoted() } }
-}
-
-// Fails if a link could make a save replace one of the pack's own files, or the override that it
-// has just written.
-fn check_links(folder: Path, mod_names: [Name]) fails Unusable {
-  {
-    for file in ["pack.json"] + mod_names.map(name => mod_file(name)) {
-      path = path_of(folder, file)
-      if io.is_same_file(path, override_path(folder)) { fail replaced(file, "override.json") }
-      if is_comparison(folder, path) { fail replaced(file, "comparison.txt") }
-    }
-
-    path = override_path(folder)
-    if file_details.metadata(path, follow: false)?.kind != :link { return }
-
-    // The missing file could be the comparison.
-    if io.stat(path) is none {
-      fail Unusable { message: "override.json is a link to a file that's missing" }
-    }
-
-    if is_comparison(folder, path) { fail replaced("override.json", "comparison.txt") }
-  } catch io.Error(e) {
-    fail Unusable { message: e.unquoted() }
-  }
-}
-
-fn replaced(file: Str, output: Str) -> Unusable {
-  Unusable { message: "{file} is the same file as {output}, which a save replaces" }
-}
-
-fn is_comparison(folder: Path, path: Path) -> Bool {
-  io.is_same_file(path, comparison_path(folder)) catch e {
-    // If the comparison is a link that can't be followed, a save only removes that link.
-    if e.reason is :denied | :invalid | :not_folder { return false }
-    fail e
-  }
 }
 
 fn read_override(folder: Path) -> List<u8>? {

@@ -1,9 +1,9 @@
 import io
 import ./driver { Driver, ctrl_c, down, escape, page_down }
 import ./example { example_disk, to_saddle_weight, update_mod }
-import ./folder
 import ./mods { SetNothing, SetWeight, Setting }
 import ./override
+import ./pack_paths { Unusable }
 
 with Fs, Disk, FileInfo, FileControl = example_disk()
 
@@ -176,5 +176,5 @@ test "a weight of -1 is still refused, even for an entry that's gone" {
     entry,
     `"}]}`,
   ]))
-  expect Driver() fails folder.Unusable { .. }
+  expect Driver() fails Unusable { .. }
 }

@@ -11,6 +11,7 @@ import ./app { App }
 import ./draft { overridden }
 import ./essentials { keeps_essentials }
 import ./folder
+import ./pack_paths { folder_path }
 import ./view
 
 // An override is written only if it leaves every essential item obtainable.
@@ -24,13 +25,6 @@ claim never uses files except [files.read, io.lock, folder.write_files]
 data Options { folder: cli.File }
 
 Options is cli.Cli { folder as "FOLDER" }
-
-// In a Path, "/./" marks where names from data begin. So adding to one that ends in "/." gives a
-// path that's invalid, or that can't be saved through a link. With a slash after it, that dot is
-// left out of the Path.
-fn folder_path(given: cli.File) -> Path {
-  if given.text().ends_with("/.") { "{given.setting()}/" } else { given.path() }
-}
 
 // How long the program has to finish after a signal such as SIGTERM.
 const time_to_stop = 5s
