@@ -9,6 +9,7 @@ import ./form { Row, Scope, Side }
 import ./mods { SetEssential, Setting }
 import ./pack { TableId }
 import ./pause { Pause }
+import ./saving
 import ./wish { Proposal, Wish }
 
 pub type Notice = news(Text) | problem(Text) | essentials_lost(List<Name>)
@@ -274,7 +275,7 @@ pub fn App.save(edit self) -> Bool { @save_over(@override_bytes) }
 // Saves, unless the override file holds something other than `seen`.
 pub fn App.save_over(edit self, take seen: List<u8>?) -> Bool {
   // A setting is dropped only by a save that succeeds, after the list that had it was closed.
-  claim if old @is_listing_left_out { folder.save never called }
+  claim if old @is_listing_left_out { saving.save never called }
   claim every setting: Setting {
     @holds(setting) == (old self).holds(setting) or (result and (old self).leaves_out(setting))
   }
@@ -294,7 +295,7 @@ pub fn App.save_over(edit self, take seen: List<u8>?) -> Bool {
     return false
   }
 
-  folder.save(@folder, @source.value, @draft, edit seen) catch e {
+  saving.save(@folder, @source.value, @draft, edit seen) catch e {
     match e {
       :pack_changed => @take_up_pack()
       :unusable(message) => @notice = :problem("Not saved: {message}.")

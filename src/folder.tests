@@ -1,12 +1,15 @@
+// Opening and saving a pack's folder, with and without links in it.
 import file_details
 import system
 import tasks
+import ./comparison
 import ./definition { Definition }
 import ./example { diamond, example_disk, hard_times }
 import ./field { Field, value_text }
 import ./modded { Modded, item_names }
 import ./model
 import ./samples { typed }
+import ./saving { NotSaved, save }
 
 with Fs, Disk, FileInfo, FileControl = example_disk()
 
@@ -114,7 +117,7 @@ fn tune(field: Field, value: Str) {
   save("pack", opened.source, typed(opened.draft, field, value), edit opened.override_bytes)
 }
 
-test "a save adds two files to the pack's own, and reads back" {
+test "a save adds two files to the pack's, and reads back" {
   tune(diamond, "7")
   tune(:rolls("dungeon"), "1-9")
   draft = open("pack").draft

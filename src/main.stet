@@ -12,14 +12,15 @@ import ./draft { overridden }
 import ./essentials { keeps_essentials }
 import ./folder
 import ./pack_paths { folder_path }
+import ./saving
 import ./view
 
 // An override is written only if it leaves every essential item obtainable.
-claim before folder.write_files(_, _, saved, _) {
-  keeps_essentials(overridden(saved.original.value, saved.settings))
+claim before saving.write_files(_, texts, _) {
+  keeps_essentials(overridden(texts.draft.original.value, texts.draft.settings))
 }
 
-claim never uses files except [files.read, io.lock, folder.write_files]
+claim never uses files except [files.read, io.lock, saving.write_files]
 
 // Tunes the treasure tables of the mod pack in FOLDER, which has a pack.json.
 data Options { folder: cli.File }
