@@ -8,15 +8,12 @@ import ./folder { Opened, Source }
 import ./form { Row, Scope, Side }
 import ./mods { SetEssential, Setting }
 import ./pack { TableId }
-import ./pause { Pause }
+import ./pause
+import ./prompts { Prompts }
 import ./saving
 import ./wish { Proposal, Wish }
 
 pub type Notice = news(Text) | problem(Text) | essentials_lost(List<Name>)
-
-pub type Dialog =
-  | quit_unsaved
-  | replace_override(List<u8>?)  // Someone else has left the override file like this.
 
 pub type App {
   pub readonly draft: Draft,
@@ -32,19 +29,13 @@ pub type App {
   pub readonly scope: Scope = :all_chests,
   pub typed: Text? = none,  // what's being typed into the selected field
   pub notice: Notice? = none,
-  pub dialog: Dialog? = none,
+  pub prompts: Prompts = Prompts(),
   pub readonly wish: Wish? = none,
   pub readonly proposal: Frozen<Proposal>? = none,  // for that wish
   pub readonly listed_effects: Frozen<ListedEffects> = Frozen.of(ListedEffects {}),
 
   // The curator's settings that aren't in the draft. The next save drops them.
   pub readonly left_out: List<LeftOut>,
-
-  // Their list isn't a `dialog`, since the one for quitting would replace it.
-  pub is_listing_left_out: Bool,
-
-  // It begins when that list, or the question about a changed override, comes up.
-  pub pause: Pause,
 
   // Essential items that no chest lists. They're shown in every chest, so that they can be
   // unmarked.
@@ -62,8 +53,6 @@ pub fn App.new(opened: Opened) -> App {
   var app = App {
     draft: opened.draft,
     left_out: opened.left_out,
-    is_listing_left_out: not opened.left_out.is_empty(),
-    pause: if opened.left_out.is_empty() { pause.over } else { pause.begun },
     strays: find_strays(opened.draft),
     source: Frozen.of(opened.source),
     folder: opened.folder,
@@ -72,7 +61,12 @@ pub fn App.new(opened: Opened) -> App {
   }
 
   app.select_chest(0)
+  app.list_left_out()
   app
+}
+
+fn App.list_left_out(edit self) {
+  if not @left_out.is_empty() { @prompts.open(:left_out) }
 }
 
 fn find_strays(draft: Draft) -> List<Name> {
@@ -275,7 +269,7 @@ pub fn App.save(edit self) -> Bool { @save_over(@override_bytes) }
 // Saves, unless the override file holds something other than `seen`.
 pub fn App.save_over(edit self, take seen: List<u8>?) -> Bool {
   // A setting is dropped only by a save that succeeds, after the list that had it was closed.
-  claim if old @is_listing_left_out { saving.save never called }
+  claim if (old @prompts).has_list() { saving.save never called }
   claim every setting: Setting {
     @holds(setting) == (old self).holds(setting) or (result and (old self).leaves_out(setting))
   }
@@ -284,13 +278,13 @@ pub fn App.save_over(edit self, take seen: List<u8>?) -> Bool {
   claim if result { @draft.settings == old @draft.settings }
 
   // Whatever prompt a save brings up starts by ignoring keys.
-  claim if @dialog is not none or (@is_listing_left_out and not old @is_listing_left_out) {
-    @pause == pause.begun
+  claim if @prompts.has_question() or (@prompts.has_list() and not (old @prompts).has_list()) {
+    @prompts.pause == pause.begun
   }
 
-  @dialog = none
+  @prompts.close_question()
   @set_wish(none)  // It would cover the notice.
-  if @is_listing_left_out {
+  if @prompts.has_list() {
     @notice = :problem("Not saved: check the settings that are left out, and save again.")
     return false
   }
@@ -300,10 +294,7 @@ pub fn App.save_over(edit self, take seen: List<u8>?) -> Bool {
       :pack_changed => @take_up_pack()
       :unusable(message) => @notice = :problem("Not saved: {message}.")
       :essentials_lost(items) => @notice = :essentials_lost(items)
-      :changed_elsewhere(bytes) => {
-        @dialog = :replace_override(bytes)
-        @pause = pause.begun
-      }
+      :changed_elsewhere(bytes) => @prompts.open(:replace_override(bytes))
       :failed(error) => {
         @notice = :problem("The save didn't finish: {error.unquoted()}")
         @override_bytes = seen
@@ -324,6 +315,7 @@ pub fn App.save_over(edit self, take seen: List<u8>?) -> Bool {
 // Lays the curator's settings over the pack as it is now. The override isn't read again, so the
 // next save still notices if someone else has changed it.
 fn App.take_up_pack(edit self) {
+  proved require not @prompts.has_list()
   claim every setting: Setting { @holds(setting) == (old self).holds(setting) }
 
   // Just the settings that don't fit the new pack are left out, and their list is opened.
@@ -333,7 +325,7 @@ fn App.take_up_pack(edit self) {
     }
   }
 
-  claim if folder.read_pack returned _ { @is_listing_left_out == not @left_out.is_empty() }
+  claim if folder.read_pack returned _ { @prompts.has_list() == not @left_out.is_empty() }
 
   (source, original) = folder.read_pack(@folder) catch e {
     @notice = :problem("Not saved: {e.message}.")
@@ -345,9 +337,8 @@ fn App.take_up_pack(edit self) {
   @source = Frozen.of(source)
   @strays = find_strays(draft)
   @draft = draft
-  @is_listing_left_out = not left_out.is_empty()
-  if @is_listing_left_out { @pause = pause.begun }
   @left_out = left_out
+  @list_left_out()
   @undo_steps = []
   @select(selected)
   @notice = :problem("Not saved: the pack has changed. Check the odds, and save again.")

@@ -378,7 +378,7 @@ fn take_step(edit app: App, step: Step, sketches: [Sketch; 2]) {
 // Tries to save. That either writes nothing, or gives just what the form shows.
 fn expect_true_save(edit app: App) {
   files = copy Fs.files
-  app.is_listing_left_out = false
+  app.prompts.close_list()
   if not app.save() {
     expect Fs.files == files
     return
@@ -478,7 +478,7 @@ test "a save stops just when the pack's text has changed, and keeps or lists eve
     take_step(edit app, step, sketches)
     if step is not :save { continue }
 
-    app.is_listing_left_out = false
+    app.prompts.close_list()
     before = copy app
     is_saved = app.save()
     if pack_texts() == texts {
@@ -499,7 +499,7 @@ test "a save stops just when the pack's text has changed, and keeps or lists eve
     misfits = mine.filter(setting => not model_fits(fresh.original.value, setting))
     expect app.draft == fresh.with_settings(mine.filter(setting => not misfits.has(setting)))
     expect app.left_out.map(other => other.setting) == misfits
-    expect app.is_listing_left_out == not misfits.is_empty()
+    expect app.prompts.has_list() == not misfits.is_empty()
     expect app.notice == :problem(has_changed) and app.undo_steps.is_empty()
     if not misfits.is_empty() { expect app.is_unsaved() }
   }

@@ -13,8 +13,8 @@ pub fn show(edit app: App) {
     ui.separator()
     ui.scroll_list("settings", app.left_out.size, at => setting_rows(app.left_out[at]))
     ui.label("Enter or Esc closes this. ↑↓, PgUp and PgDn scroll. q quits.", styles.muted)
-    if ui.is_pressed(:enter) or ui.is_pressed(:escape) { app.is_listing_left_out = false }
-    if ui.is_pressed(:char('q')) { app.dialog = :quit_unsaved }
+    if ui.is_pressed(:enter) or ui.is_pressed(:escape) { app.prompts.close_list() }
+    if ui.is_pressed(:char('q')) { app.prompts.open(:quit_unsaved) }
   })
 }
 

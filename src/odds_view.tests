@@ -117,7 +117,7 @@ test "Ctrl-C asks about unsaved changes while a filter is typed, and the answer 
   var driver = Driver.small_in_odds("e/al{ctrl_c}")
   expect driver.screen.contains("Save your changes") and not driver.session.has_quit()
   driver.press(escape)
-  expect driver.screen.contains("Filter: al 3 of 9") and driver.app.dialog is none
+  expect driver.screen.contains("Filter: al 3 of 9") and not driver.app.prompts.has_question()
   driver.press("/{ctrl_c}s")
   expect driver.session.has_quit() and Fs.files.has("pack/override.json")
 }

@@ -8,7 +8,7 @@ import ./form_view
 import ./left_out_view
 import ./name_view
 import ./odds_view
-import ./pause
+import ./prompt_view
 import ./styles
 import ./wish_view
 
@@ -16,11 +16,11 @@ import ./wish_view
 const notice_rows = 7
 
 pub fn show(edit app: App) {
-  ignore_early_keys(edit app)  // This has to come before any other handler.
+  prompt_view.ignore_early_keys(edit app)  // This has to come before any other handler.
 
   // A notice lasts until the next key, apart from those that scroll or close the list.
   ui.intercept_keys(_ => {
-    if not app.is_listing_left_out { app.notice = none }
+    if not app.prompts.has_list() { app.notice = none }
     false
   })
 
@@ -43,34 +43,10 @@ pub fn show(edit app: App) {
   if ui.is_pressed(:char('c'), help: other_scope) { app.switch_scope() }
   if ui.is_pressed(:char('u'), help: "undo") { app.undo() }
   if ui.is_pressed(:char('s'), help: "save") { _ = app.save() }
-  if ui.is_pressed(:char('q'), help: "quit") {
-    if app.is_unsaved() { app.dialog = :quit_unsaved } else { ui.quit() }
-  }
-
-  // Ctrl-C asks too, even over another dialog. A second one quits.
-  ui.intercept_keys(event => {
-    should_ask =
-      event is :key(:char('c'), :ctrl) and app.is_unsaved() and app.dialog != :quit_unsaved
-    if should_ask { app.dialog = :quit_unsaved }
-    should_ask
-  })
+  prompt_view.handle_quit_keys(edit app)
 
   wish_view.show(edit app)
-  if app.is_listing_left_out { left_out_view.show(edit app) }
-  match app.dialog {
-    some(:quit_unsaved) => quit_dialog(edit app)
-    some(:replace_override(theirs)) => replace_dialog(edit app, theirs)
-    none => {}
-  }
-}
-
-fn ignore_early_keys(edit app: App) {
-  if not app.pause.is_over() and ui.every("pause", pause.beat) { app.pause.count_beat() }
-  ui.intercept_keys(_ => {
-    if app.pause.is_over() { return false }
-    app.pause.ignore_key()
-    true
-  })
+  prompt_view.show(edit app)
 }
 
 fn title_line(app: App) {
@@ -127,7 +103,7 @@ fn field_story(app: App) -> Text {
 }
 
 fn key_line(app: App) {
-  if app.dialog is not none { return ui.label("") }
+  if app.prompts.has_question() { return ui.label("") }
   if app.typed is not none { return ui.label("Enter accepts the value, and Esc cancels.") }
   if app.is_typing_filter {
     return ui.label("Enter keeps the filter, and Esc clears it.")
@@ -138,25 +114,6 @@ fn key_line(app: App) {
       [Run { text: "tab", style: styles.strong }, Run { text: " panel", style: styles.muted }],
       wraps: false,
     )
-    ui.key_help()
-  })
-}
-
-fn quit_dialog(edit app: App) {
-  ui.dialog("quit", "Unsaved changes", width: :fixed(54), gap: 1, () => {
-    ui.text("Save your changes before you quit?")
-    if ui.is_pressed(:char('s'), help: "save and quit") and app.save() { ui.quit() }
-    if ui.is_pressed(:char('d'), help: "discard them") { ui.quit() }
-    if ui.is_pressed(:escape, help: "go back") { app.dialog = none }
-    ui.key_help()
-  })
-}
-
-fn replace_dialog(edit app: App, theirs: List<u8>?) {
-  ui.dialog("replace", "Not saved", gap: 1, () => {
-    ui.text("override.json has been changed outside this window.")
-    if ui.is_pressed(:char('y'), help: "replace it with mine") { _ = app.save_over(theirs) }
-    if ui.is_pressed(:escape, help: "leave it") { app.dialog = none }
     ui.key_help()
   })
 }

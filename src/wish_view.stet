@@ -50,7 +50,7 @@ fn scope_line(edit app: App) {
 
   // The input would otherwise take it as text.
   ui.intercept_keys(event => {
-    should_switch = event is :key(:char('c'), :plain) and app.dialog is none
+    should_switch = event is :key(:char('c'), :plain) and not app.prompts.has_question()
     if should_switch { app.switch_scope() }
     should_switch
   })
