@@ -1,13 +1,14 @@
 // The state of the dialog. This module knows nothing about the screen.
 import ./definition { Name }
-import ./draft { Draft, LeftOut }
+import ./document { Document }
+import ./draft { Draft }
 import ./field { Field }
 import ./filter { Filter, ListedEffects }
 import ./fitting
-import ./folder { Opened, Source }
+import ./folder { Opened }
 import ./form { Row, Scope, Side }
 import ./mods { SetEssential, Setting }
-import ./pack { TableId }
+import ./pack { Pack, TableId }
 import ./pause
 import ./prompts { Prompts }
 import ./saving
@@ -16,7 +17,7 @@ import ./wish { Proposal, Wish }
 pub type Notice = news(Text) | problem(Text) | essentials_lost(List<Name>)
 
 pub type App {
-  pub readonly draft: Draft,
+  pub readonly document: Document,
   pub readonly chest_row: Size = 0,
   pub readonly all_items: Frozen<List<Name>> = Frozen.of([]),  // the chest's, and the strays
   pub readonly filter: Filter = Filter {},
@@ -34,39 +35,22 @@ pub type App {
   pub readonly proposal: Frozen<Proposal>? = none,  // for that wish
   pub readonly listed_effects: Frozen<ListedEffects> = Frozen.of(ListedEffects {}),
 
-  // The curator's settings that aren't in the draft. The next save drops them.
-  pub readonly left_out: List<LeftOut>,
-
   // Essential items that no chest lists. They're shown in every chest, so that they can be
   // unmarked.
   strays: List<Name>,
-  source: Frozen<Source>,
-  undo_steps: List<Frozen<List<Setting>>> = [],  // the override before each change
-  folder: Path,
-  override_bytes: List<u8>?,
-  saved: Set<Setting>?,  // none if a failed save may have left either override
 }
   // Whatever else changes, the rows are just the items that match, in their usual order.
   claim @items == @all_items.value.filter(item => @filter.matches(item))
 
 pub fn App.new(opened: Opened) -> App {
-  var app = App {
-    draft: opened.draft,
-    left_out: opened.left_out,
-    strays: find_strays(opened.draft),
-    source: Frozen.of(opened.source),
-    folder: opened.folder,
-    override_bytes: opened.override_bytes,
-    saved: Set.of(all_settings(opened.draft, opened.left_out)),
-  }
-
+  var app = App { document: Document(opened), strays: find_strays(opened.draft) }
   app.select_chest(0)
   app.list_left_out()
   app
 }
 
 fn App.list_left_out(edit self) {
-  if not @left_out.is_empty() { @prompts.open(:left_out) }
+  if not @document.left_out.is_empty() { @prompts.open(:left_out) }
 }
 
 fn find_strays(draft: Draft) -> List<Name> {
@@ -75,12 +59,11 @@ fn find_strays(draft: Draft) -> List<Name> {
     .filter(item => not draft.after.pack.chests.any(chest => draft.after.lists(chest, item)))
 }
 
-fn all_settings(draft: Draft, left_out: [LeftOut]) -> List<Setting> {
-  draft.settings + left_out.map(other => other.setting)
-}
+pub fn App.draft(self) -> read Draft { @document.draft }
+pub fn App.pack(self) -> read Pack { @document.draft.after.pack }
 
-pub fn App.chest(self) -> TableId { @draft.after.pack.chests[@chest_row] }
-pub fn App.table_name(self, table: TableId) -> Name { @draft.after.pack.tables[table].name }
+pub fn App.chest(self) -> TableId { @pack().chests[@chest_row] }
+pub fn App.table_name(self, table: TableId) -> Name { @pack().tables[table].name }
 
 pub fn App.chest_name(self) -> Name { @table_name(@chest()) }
 
@@ -101,10 +84,10 @@ pub fn App.scope_label(self, columns: Int) -> Text {
 
 pub fn App.select_chest(edit self, row: Size) {
   @chest_row = row
-  @all_items = Frozen.of(@draft.after.items(@chest()) + @strays)
+  @all_items = Frozen.of(@draft().after.items(@chest()) + @strays)
   @items = @all_items.value.filter(item => @filter.matches(item))
   @item_row = 0
-  @rows = form.rows(@draft.after.pack, @chest())
+  @rows = form.rows(@pack(), @chest())
   @select_row(0)
 }
 
@@ -146,23 +129,10 @@ pub fn App.select_row(edit self, row: Size) {
   @typed = none
 }
 
-pub fn App.field(self) -> Field { @rows[@row].nearest_field(@draft.after.pack, @side) }
+pub fn App.field(self) -> Field { @rows[@row].nearest_field(@pack(), @side) }
 
-pub fn App.has_own_values(self) -> Bool { @draft.after.pack.own.has(@chest()) }
-pub fn App.is_own(self, field: Field) -> Bool { @draft.find(field, @chest_name()) is not none }
-
-// What the mods did to the selected field, in order.
-pub fn App.field_history(self) -> List<Text> {
-  field = @field()
-  var history = List<Text>()
-  for (name, mod) in @source.mods {
-    for change in mod.changes {
-      history.push("{name} {field.effect_of(change) else continue}")
-    }
-  }
-
-  history
-}
+pub fn App.has_own_values(self) -> Bool { @pack().own.has(@chest()) }
+pub fn App.is_own(self, field: Field) -> Bool { @draft().find(field, @chest_name()) is not none }
 
 // Returns false if what's typed isn't a value for the field. It's then kept, to be corrected.
 pub fn App.accept_typed(edit self) -> Bool {
@@ -179,13 +149,13 @@ pub fn App.accept_typed(edit self) -> Bool {
 
 pub fn App.toggle_essential(edit self) {
   item = @selected_item() else return
-  @change(:essential(SetEssential { item, to: not @draft.after.pack.essential.has(item) }))
+  @change(:essential(SetEssential { item, to: not @pack().essential.has(item) }))
 }
 
 // Starts a wish for the selected item.
 pub fn App.start_wish(edit self, typed: Str) {
   item = @selected_item() else return
-  wish = Wish.start(@draft, @chest(), item, typed)
+  wish = Wish.start(@draft(), @chest(), item, typed)
   if wish is none {
     @notice = :problem("No table of this chest has an entry for {item}.")
   }
@@ -200,7 +170,7 @@ pub fn App.set_wish(edit self, take wish: Wish?) {
 }
 
 fn App.propose(edit self) {
-  @proposal = if @wish is some(open) and open.propose(@draft, @scope) is some(found) {
+  @proposal = if @wish is some(open) and open.propose(@draft(), @scope) is some(found) {
     Frozen.of(found)
   } else {
     none
@@ -227,55 +197,36 @@ pub fn App.grant_wish(edit self) {
 pub fn App.reset_field(edit self) {
   field = @field()
   chest = if @is_own(field) { @chest_name() } else { @edited_chest() }
-  if @draft.find(field, chest) is not none { @apply(@draft.without(field, chest)) }
+  if @draft().find(field, chest) is not none { @document.apply(@draft().without(field, chest)) }
 }
 
 pub fn App.undo(edit self) {
-  earlier = @undo_steps.pop() else {
-    @notice = :news("There's nothing to undo.")
-    return
-  }
-
-  @draft = @draft.with_settings(earlier.value) catch _ { panic("these settings fitted before") }
+  if not @document.undo() { @notice = :news("There's nothing to undo.") }
 }
 
 fn App.change(edit self, setting: Setting) {
   chest = @chest_name()
-  if setting != @draft.value(Field.set_by(setting), chest) {
-    @apply(@draft.with_edit(setting, chest))
+  if setting != @draft().value(Field.set_by(setting), chest) {
+    @document.apply(@draft().with_edit(setting, chest))
   }
 }
 
-fn App.apply(edit self, take changed: Draft) {
-  @undo_steps.push(Frozen.of(@draft.settings))
-  @draft = changed
-}
-
-pub fn App.is_unsaved(self) -> Bool {
-  not @left_out.is_empty() or Set.of(@draft.settings) != @saved
-}
-
-spec fn App.leaves_out(self, setting: Setting) -> Bool {
-  any other in @left_out { other.setting == setting }
-}
-
-spec fn App.holds(self, setting: Setting) -> Bool {
-  @draft.settings.has(setting) or @leaves_out(setting)
-}
+pub fn App.is_unsaved(self) -> Bool { @document.is_unsaved() }
 
 // Returns true if both files were saved.
-pub fn App.save(edit self) -> Bool { @save_over(@override_bytes) }
+pub fn App.save(edit self) -> Bool { @save_over(@document.override_bytes) }
 
 // Saves, unless the override file holds something other than `seen`.
 pub fn App.save_over(edit self, take seen: List<u8>?) -> Bool {
   // A setting is dropped only by a save that succeeds, after the list that had it was closed.
   claim if (old @prompts).has_list() { saving.save never called }
   claim every setting: Setting {
-    @holds(setting) == (old self).holds(setting) or (result and (old self).leaves_out(setting))
+    @document.holds(setting) == (old @document).holds(setting)
+      or (result and (old @document).leaves_out(setting))
   }
 
   // The settings that were saved are still those in the form.
-  claim if result { @draft.settings == old @draft.settings }
+  claim if result { @document.draft.settings == old @document.draft.settings }
 
   // Whatever prompt a save brings up starts by ignoring keys.
   claim if @prompts.has_question() or (@prompts.has_list() and not (old @prompts).has_list()) {
@@ -289,57 +240,37 @@ pub fn App.save_over(edit self, take seen: List<u8>?) -> Bool {
     return false
   }
 
-  saving.save(@folder, @source.value, @draft, edit seen) catch e {
+  @document.save_over(seen) catch e {
     match e {
       :pack_changed => @take_up_pack()
       :unusable(message) => @notice = :problem("Not saved: {message}.")
       :essentials_lost(items) => @notice = :essentials_lost(items)
       :changed_elsewhere(bytes) => @prompts.open(:replace_override(bytes))
-      :failed(error) => {
-        @notice = :problem("The save didn't finish: {error.unquoted()}")
-        @override_bytes = seen
-        if @is_unsaved() { @saved = none }
-      }
+      :failed(error) => @notice = :problem("The save didn't finish: {error.unquoted()}")
     }
 
     return false
   }
 
-  @override_bytes = seen
-  @saved = Set.of(@draft.settings)
-  @left_out = []
   @notice = :news("Saved override.json and comparison.txt.")
   true
 }
 
-// Lays the curator's settings over the pack as it is now. The override isn't read again, so the
-// next save still notices if someone else has changed it.
+// Shows the curator's settings on the pack as it is now, with the same things selected.
 fn App.take_up_pack(edit self) {
   proved require not @prompts.has_list()
-  claim every setting: Setting { @holds(setting) == (old self).holds(setting) }
 
-  // Just the settings that don't fit the new pack are left out, and their list is opened.
-  claim if folder.read_pack returned _ {
-    every setting: Setting {
-      @leaves_out(setting) == (@holds(setting) and not @draft.can_take(setting))
-    }
-  }
+  // The settings that are left out of the new pack are listed.
+  claim if folder.read_pack returned _ { @prompts.has_list() == not @document.left_out.is_empty() }
 
-  claim if folder.read_pack returned _ { @prompts.has_list() == not @left_out.is_empty() }
-
-  (source, original) = folder.read_pack(@folder) catch e {
+  selected = @selection()
+  @document.take_up_pack() catch e {
     @notice = :problem("Not saved: {e.message}.")
     return
   }
 
-  selected = @selection()
-  (draft, left_out) = original.with_fitting(all_settings(@draft, @left_out))
-  @source = Frozen.of(source)
-  @strays = find_strays(draft)
-  @draft = draft
-  @left_out = left_out
+  @strays = find_strays(@draft())
   @list_left_out()
-  @undo_steps = []
   @select(selected)
   @notice = :problem("Not saved: the pack has changed. Check the odds, and save again.")
 }
@@ -350,14 +281,14 @@ data Selection { chest: Name, row: Field, item: Name? }
 fn App.selection(self) -> Selection {
   Selection {
     chest: @chest_name(),
-    row: @rows[@row].nearest_field(@draft.after.pack, :weight),
+    row: @rows[@row].nearest_field(@pack(), :weight),
     item: @selected_item(),
   }
 }
 
 // A panel goes back to its top if what it had selected is gone.
 fn App.select(edit self, wanted: Selection) {
-  forecast = copy @draft.after
+  forecast = copy @draft().after
   pack = forecast.pack
   @select_chest(pack.chests.find_where(chest => pack.tables[chest].name == wanted.chest) else 0)
   @select_row(@rows.find_where(row => row.nearest_field(pack, :weight) == wanted.row) else 0)

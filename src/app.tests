@@ -46,7 +46,7 @@ test "a save can't lose an essential item that a mod's update took from the othe
   driver.press("s")
   expect Fs.files == files
   driver.press("rs")
-  expect driver.screen.contains("Saved override.json") and Driver().app.draft.lost.is_empty()
+  expect driver.screen.contains("Saved override.json") and Driver().app.draft().lost.is_empty()
 }
 
 test "an update that brings an essential item back is taken up, though saving was blocked" {
@@ -182,7 +182,7 @@ test "r, and the story of a field, refer to the new pack" {
   driver.press("s{left}")  // The notice is in the story's place until the next key.
   expect driver.screen.contains("ruby in gems was 60: more_gems added it, then hard_times set 60")
   driver.press("r")
-  expect driver.screen.contains("ruby [60]") and driver.app.draft.settings.is_empty()
+  expect driver.screen.contains("ruby [60]") and driver.app.draft().settings.is_empty()
 }
 
 test "r takes a setting out of the override, even if an update has given the pack its value" {
@@ -353,7 +353,7 @@ fn write_pack(sketches: [Sketch; 2], version: Tiny) {
 fn take_step(edit app: App, step: Step, sketches: [Sketch; 2]) {
   match step {
     :tune(chest, row, side, to) => {
-      app.select_chest(chest % app.draft.after.pack.chests.size)
+      app.select_chest(chest % app.pack().chests.size)
       app.select_row(row % app.rows.size)
       (app.side, app.typed) = (side, "{to}")
       expect app.accept_typed()
@@ -385,7 +385,7 @@ fn expect_true_save(edit app: App) {
   }
 
   reopened = folder.open("pack")
-  expect reopened.draft == app.draft and reopened.left_out.is_empty()
+  expect reopened.draft == app.draft() and reopened.left_out.is_empty()
   expect reopened.draft.lost.is_empty() and not app.is_unsaved()
   expect io.read_text("pack/comparison.txt") == comparison.report(reopened.draft)
 }
@@ -450,8 +450,7 @@ test "a field that's reset has no setting, whatever the override held" (
   write_pack(sketches, 1)
   write_mod(:empty)
   other = App(folder.open("pack"))
-  settings =
-    other.rows.map(row => other.draft.value(row.nearest_field(other.draft.after.pack, side)))
+  settings = other.rows.map(row => other.draft().value(row.nearest_field(other.pack(), side)))
   io.save("pack/override.json", override.encode(settings))
   write_pack(sketches, 0)
 
@@ -459,9 +458,9 @@ test "a field that's reset has no setting, whatever the override held" (
   app.side = side
   for row in 0..app.rows.size {
     app.select_row(row)
-    others = app.draft.settings.filter(setting => Field.set_by(setting) != app.field())
+    others = app.draft().settings.filter(setting => Field.set_by(setting) != app.field())
     app.reset_field()
-    expect app.draft.settings == others
+    expect app.draft().settings == others
   }
 }
 
@@ -482,25 +481,26 @@ test "a save stops just when the pack's text has changed, and keeps or lists eve
     before = copy app
     is_saved = app.save()
     if pack_texts() == texts {
-      expect is_saved == before.draft.lost.is_empty() and app.draft == before.draft
+      expect is_saved == before.draft().lost.is_empty() and app.draft() == before.draft()
       continue
     }
 
     expect not is_saved
     (_, fresh) = folder.read_pack("pack") catch e {
       expect app.notice == :problem("Not saved: {e.message}.")
-      expect app.draft == before.draft and app.undo_steps == before.undo_steps
-      expect app.left_out == before.left_out and app.is_unsaved() == before.is_unsaved()
+      expect app.draft() == before.draft() and app.document.undo_steps == before.document.undo_steps
+      expect app.document.left_out == before.document.left_out
+        and app.is_unsaved() == before.is_unsaved()
       continue
     }
 
     texts = pack_texts()
-    mine = before.draft.settings + before.left_out.map(other => other.setting)
+    mine = before.draft().settings + before.document.left_out.map(other => other.setting)
     misfits = mine.filter(setting => not model_fits(fresh.original.value, setting))
-    expect app.draft == fresh.with_settings(mine.filter(setting => not misfits.has(setting)))
-    expect app.left_out.map(other => other.setting) == misfits
+    expect app.draft() == fresh.with_settings(mine.filter(setting => not misfits.has(setting)))
+    expect app.document.left_out.map(other => other.setting) == misfits
     expect app.prompts.has_list() == not misfits.is_empty()
-    expect app.notice == :problem(has_changed) and app.undo_steps.is_empty()
+    expect app.notice == :problem(has_changed) and app.document.undo_steps.is_empty()
     if not misfits.is_empty() { expect app.is_unsaved() }
   }
 }

@@ -74,7 +74,7 @@ pub fn Driver.answer(edit self, keys: Str) {
 
 // Selects a chest, and in it the field, as the arrows would.
 pub fn Driver.select(edit self, chest: Name, field: Field) {
-  pack = copy @app.draft.after.pack
+  pack = copy @app.pack()
   @app.select_chest(
     pack.chests.find_where(id => pack.tables[id].name == chest) else panic("{chest} isn't a chest")
   )
@@ -91,7 +91,7 @@ pub fn Driver.words(self) -> Text {
 
 // The item's chance in each chest.
 pub fn Driver.chances(self, item: Name) -> List<Text> {
-  forecast = @app.draft.after
+  forecast = @app.draft().after
   forecast.pack.chests.map(chest => percent(forecast.odds(chest, item).chance))
 }
 

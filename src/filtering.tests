@@ -140,7 +140,7 @@ test "keys act on the highlighted item, and edit and save as they do with no fil
     app = run.driver.app
     expect app.filter.text == run.text and app.items == run.shown()
     expect run.driver.highlighted.replace("★", "").words().first() == run.selected
-    expect app.draft == run.unfiltered.draft and app.is_unsaved() == run.unfiltered.is_unsaved()
+    expect app.draft() == run.unfiltered.draft() and app.is_unsaved() == run.unfiltered.is_unsaved()
     for file in ["override.json", "comparison.txt"] {
       expect Fs.files.get("pack/{file}") == Fs.files.get("other_pack/{file}")
     }

@@ -68,7 +68,7 @@ fn own_value_line(app: App) {
     return ui.label("{styles.own_mark} marks this chest's own values.", styles.muted)
   }
 
-  shared = value_text(app.draft.value(field))
+  shared = value_text(app.draft().value(field))
   ui.label("{styles.own_mark} Own value. The shared one is {shared}.", styles.changed)
 }
 
@@ -76,8 +76,8 @@ fn own_value_line(app: App) {
 fn layout(app: App, room: Size) -> List<(Column, ui.Length)> {
   var weight = Column.weight.title.size, amount = Column.amount.title.size
   var share = Column.share.title.size
-  for id in app.draft.after.pack.tables_under(app.chest()) {
-    table = app.draft.after.pack.table(app.chest(), id)
+  for id in app.pack().tables_under(app.chest()) {
+    table = app.pack().table(app.chest(), id)
     roll = Roll(table)
     heaviest = max(roll.shares.max() else 0, roll.nothing)
     weight = max(weight, "[{heaviest}]".size)
@@ -116,7 +116,7 @@ fn handle_keys(edit app: App) {
   if ui.is_pressed(:left) { app.side = :weight }
   if ui.is_pressed(:right) { app.side = :amount }
   if ui.is_pressed(:enter, help: "edit") {
-    app.typed = value_text(app.draft.value(app.field(), app.chest_name()))
+    app.typed = value_text(app.draft().value(app.field(), app.chest_name()))
   }
 
   if ui.is_pressed(:char('r'), help: "reset") { app.reset_field() }
@@ -143,12 +143,12 @@ fn continue_typing(edit app: App, event: Event) -> Bool {
 
 fn cell(app: App, at: Size, column: Column, edit cut_names: List<Name>) {
   row = app.rows[at]
-  table = app.draft.after.pack.table(app.chest(), row.table)
+  table = app.pack().table(app.chest(), row.table)
   match column {
     :name => {
-      is_cut = name_label(app.draft.after.pack, row)
+      is_cut = name_label(app.pack(), row)
       if is_cut and at == app.row and ui.has_focus("form") {
-        cut_names = row_names(app.draft.after.pack, row)
+        cut_names = row_names(app.pack(), row)
       }
     }
     :weight => if row.part is :heading {
@@ -203,10 +203,10 @@ fn row_names(pack: Pack, row: Row) -> List<Name> {
 }
 
 fn field_label(app: App, at: Size, side: Side) {
-  field = app.rows[at].field(app.draft.after.pack, side) else return ui.label("")
+  field = app.rows[at].field(app.pack(), side) else return ui.label("")
   is_own = app.is_own(field)
   mark = if is_own { styles.own_mark } else { "" }
-  value = mark + value_text(app.draft.value(field, app.chest_name()))
+  value = mark + value_text(app.draft().value(field, app.chest_name()))
   text = if at != app.row or field != app.field() {
     " {value} "
   } else if app.typed is some(typed) {
@@ -215,7 +215,7 @@ fn field_label(app: App, at: Size, side: Side) {
     "[{value}]"
   }
 
-  is_changed = is_own or app.draft.is_changed(field, app.chest_name())
+  is_changed = is_own or app.draft().is_changed(field, app.chest_name())
   ui.label(text, if is_changed { styles.changed } else { styles.plain }, :right)
 }
 

@@ -44,7 +44,7 @@ test "a weight that's typed changes the odds" {
 test "moving on accepts a value, and Esc drops it" {
   expect Driver("{to_saddle_weight}5{right}2-3{down}").screen.contains("saddle 5 2-3 5/93")
   expect Driver("{to_saddle_weight}\r{backspace}5\r").screen.contains("saddle [15]")
-  expect Driver("{to_saddle_weight}5{escape}").app.draft.settings.is_empty()
+  expect Driver("{to_saddle_weight}5{escape}").app.draft().settings.is_empty()
 }
 
 test "a wrong value stays in its field, with what to type" {
@@ -66,12 +66,12 @@ test "a paste goes into a field without its spaces, and Ctrl-C only drops what's
 
 test "a click doesn't carry a half-typed value to another field" {
   app = Driver("7{click(30, 7)}\r\r").app
-  expect app.row == 3 and app.draft.settings.is_empty()
+  expect app.row == 3 and app.draft().settings.is_empty()
 }
 
 test "e marks an item as essential" {
   expect Driver("\te").screen.contains("★ bread")
-  expect Driver("\tee").app.draft.settings.is_empty()
+  expect Driver("\tee").app.draft().settings.is_empty()
 }
 
 test "the selected field says which mods changed it" {
@@ -89,7 +89,7 @@ test "each field of a table that a mod wrote says so" {
 }
 
 test "r resets a field, and u undoes one change at a time" {
-  expect Driver("5\r6\rr").app.draft.settings.is_empty()
+  expect Driver("5\r6\rr").app.draft().settings.is_empty()
   expect Driver("5\r6\rru").screen.contains("rolls [6]")
   expect Driver("5\r6\rruu").screen.contains("rolls [5]")
   expect Driver("5\ruu").screen.contains("nothing to undo")
@@ -118,7 +118,7 @@ test "80 columns show a row's name and all of its figures, whatever the values" 
     line.contains("portal_key [{weight}] {amount} ") and line.contains(" {share} ")
   })
 
-  odds = driver.app.draft.after.odds(0, "portal_key")
+  odds = driver.app.draft().after.odds(0, "portal_key")
   waits = "{usual_wait(odds.chance)} {unlucky_wait(odds.chance)}"
   expect driver.screen.contains(
     "portal_key {percent(odds.chance)} {quantity(odds.average)} {waits}"
@@ -154,7 +154,7 @@ test "an edit for all chests takes just the selected chest's own value, in one s
   driver.select("dungeon", diamond)
   driver.press("50\r")
   expect driver.chances("diamond") == ["12.96%", "7.39%", "23.11%"]
-  expect driver.app.draft.settings.all(setting => setting.chest() is none)
+  expect driver.app.draft().settings.all(setting => setting.chest() is none)
   driver.press("u")
   expect driver.chances("diamond") == ["10.10%", "3.66%", "11.93%"]
 
@@ -162,7 +162,7 @@ test "an edit for all chests takes just the selected chest's own value, in one s
   expect driver.screen.contains("diamond [20]")
   before = copy driver.app
   driver.press("r")
-  expect driver.app.draft == before.draft
+  expect driver.app.draft() == before.draft()
   driver.press("cr")
   expect driver.chances("diamond") == original_diamond
 
@@ -175,13 +175,13 @@ test "when editing all chests, r removes an own value before the shared one" {
   var driver = Driver("5\rc6\rcr")
   expect driver.screen.contains("rolls [5]")
   driver.press("r")
-  expect driver.app.draft.settings.is_empty()
+  expect driver.app.draft().settings.is_empty()
 }
 
 test "an edit for all chests takes the own value, even if either has that number already" {
   value = each("5", "6")
   driver = Driver("5\rc6\rc{value}\r")
-  expect driver.app.draft.settings == Driver("{value}\r").app.draft.settings
+  expect driver.app.draft().settings == Driver("{value}\r").app.draft().settings
 }
 
 test "for all chests, an own value that's opened and accepted becomes the shared one" {
@@ -191,7 +191,7 @@ test "for all chests, an own value that's opened and accepted becomes the shared
   expect driver.screen.contains("diamond [*35]")
 
   driver.press("\r{down}")
-  expect driver.app.draft.settings
+  expect driver.app.draft().settings
     == [Setting.weight(SetWeight { table: "gems", entry: "diamond", to: 35 })]
   expect driver.chances("diamond") == ["10.10%", "5.72%", "18.24%"]
 
@@ -221,7 +221,7 @@ test "rolls, nothing and a count can be a chest's own, and give the shares that 
 }
 
 test "an essential mark is pack-wide, even when editing one chest" {
-  expect Driver("c\te").app.draft.settings == Driver("\te").app.draft.settings
+  expect Driver("c\te").app.draft().settings == Driver("\te").app.draft().settings
 }
 
 test "an own value and its chest are marked, and the shared value shows when it's selected" {

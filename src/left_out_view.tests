@@ -142,7 +142,7 @@ test "an own value is left out if its chest isn't one, or doesn't reach its tabl
       + "Rolls of relics for mineshaft: 2 mineshaft doesn't reach relics "
       + "Count of gems in dungeon for dungeon: 2 gems in dungeon calls a table"
   )
-  expect driver.app.draft.after == driver.app.draft.before
+  expect driver.app.draft().after == driver.app.draft().before
 }
 
 test "each of 100 settings can be read on 80 by 24" {

@@ -48,7 +48,7 @@ test "a refusal about 40 essential items leaves the selected item in sight" {
   expect driver.highlighted.contains("★ minecraft:music_disc_04_side")
   expect expect_summary(driver, refusal, discs(40)) == 5
   driver.press("e")
-  expect driver.app.draft.lost == discs(40).filter(disc => not disc.contains("04"))
+  expect driver.app.draft().lost == discs(40).filter(disc => not disc.contains("04"))
 }
 
 test "another refusal is cut off after seven rows" {

@@ -104,8 +104,8 @@ fn continue_typing(edit app: App, event: Event) -> Bool {
 
 fn cell(app: App, row: Size, column: Column, edit cut_names: List<Name>) {
   item = app.items[row]
-  was = app.draft.before.odds(app.chest(), item)
-  now = app.draft.after.odds(app.chest(), item)
+  was = app.draft().before.odds(app.chest(), item)
+  now = app.draft().after.odds(app.chest(), item)
   moved = trend(was, now)
   style = moved.map(way => styles.of_trend(way)) else styles.plain
   is_chance_moved = moved is some(:rarer | :likelier)
@@ -125,7 +125,7 @@ fn cell(app: App, row: Size, column: Column, edit cut_names: List<Name>) {
 }
 
 fn item_label(app: App, item: Name) -> Bool {
-  mark = if app.draft.after.pack.essential.has(item) { "★" } else { " " }
-  style = if app.draft.lost.has(item) { styles.alarm } else { styles.plain }
+  mark = if app.pack().essential.has(item) { "★" } else { " " }
+  style = if app.draft().lost.has(item) { styles.alarm } else { styles.plain }
   name_view.label("{mark} ", item, style)
 }

@@ -59,11 +59,11 @@ test "if nothing matches, the panel says so, and the keys for an item do nothing
   var driver = Driver.small_in_odds("/e_compass\r")
   expect_rows(driver, [], "Filter: e_compass 0 of 9")
   expect driver.screen.contains("Nothing matches") and driver.screen.contains("Editing: all chests")
-  expect driver.app.draft.settings.is_empty() and Fs.files == example_disk().files
+  expect driver.app.draft().settings.is_empty() and Fs.files == example_disk().files
 
   screen = copy driver.screen
   driver.press(each("\r", "5", "e"))
-  expect driver.screen == screen and driver.app.draft.settings.is_empty()
+  expect driver.screen == screen and driver.app.draft().settings.is_empty()
   driver.press(next_chest.repeat(2))
   expect_rows(driver, ["tide_compass 15.82%"], "1 of 8")
   expect driver.highlighted.contains("tide_compass")

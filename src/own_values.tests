@@ -69,8 +69,8 @@ fn Run.select_any(edit self) {
   if @made.rng.chance(0.5) { @app.switch_scope() }
   @app.select_chest(@made.rng.below(@plain.original.chests.size))
   @app.side = @made.pick([:weight, :weight, :amount])
-  used = Set.of(@app.draft.settings.map(setting => Field.set_by(setting)))
-  row = @app.rows.find_where(row => used.has(row.nearest_field(@app.draft.after.pack, @app.side)))
+  used = Set.of(@app.draft().settings.map(setting => Field.set_by(setting)))
+  row = @app.rows.find_where(row => used.has(row.nearest_field(@app.pack(), @app.side)))
   @app.select_row(
     if row is some(at) and @made.rng.chance(0.5) { at } else { @made.rng.below(@app.rows.size) }
   )
@@ -79,7 +79,7 @@ fn Run.select_any(edit self) {
 fn Run.type_any(edit self) {
   field = @app.field()
   text = match field {
-    _ if @made.rng.chance(0.2) => value_text(@app.draft.value(field))
+    _ if @made.rng.chance(0.2) => value_text(@app.draft().value(field))
     :rolls(_) | :count(_, _) => "{@made.any_amount()}"
     else => "{@made.any_weight()}"
   }
@@ -96,14 +96,14 @@ fn Run.reset(edit self) {
 }
 
 fn Run.expect_plain_odds(self) {
-  forecast = @app.draft.after
+  forecast = @app.draft().after
   for at, chest in @plain.original.chests {
     for item in item_names {
       model.expect_odds(forecast.odds(forecast.pack.chests[at], item), @plain.odds(chest, item))
     }
   }
 
-  expect Set.of(@app.draft.lost) == @plain.lost()
+  expect Set.of(@app.draft().lost) == @plain.lost()
   expect forecast.value == Forecast(forecast.pack)
 }
 
@@ -114,7 +114,7 @@ test "after any edits, each chest has the odds of its own values over the shared
     run.select_any()
     before = copy run
     if run.made.rng.chance(0.3) { run.reset() } else { run.type_any() }
-    if run.app.draft != before.app.draft and run.made.rng.chance(0.2) {
+    if run.app.draft() != before.app.draft() and run.made.rng.chance(0.2) {
       run.app.undo()
       run.plain = before.plain
     }
@@ -128,13 +128,13 @@ test "setting, changing or removing an own value never changes another chest's o
   var run = Run(seed)
   for _ in 0..12 {
     run.select_any()
-    before = copy run.app.draft.after
+    before = copy run.app.draft().after
     is_reset = run.made.rng.chance(0.3)
     is_own = run.app.scope is :one_chest or (is_reset and run.app.is_own(run.app.field()))
     if is_reset { run.reset() } else { run.type_any() }
     for chest in before.pack.chests.filter(chest => is_own and chest != run.app.chest()) {
       expect item_names.all(
-        item => run.app.draft.after.odds(chest, item) == before.odds(chest, item)
+        item => run.app.draft().after.odds(chest, item) == before.odds(chest, item)
       )
     }
   }
@@ -160,11 +160,11 @@ test "own values are saved and compared, unless they lose an essential item" (se
     run.app.select_chest(chest)
     for row, item in copy run.app.items {
       run.app.item_row = row
-      if run.app.draft.lost.has(item) { run.app.toggle_essential() }
+      if run.app.draft().lost.has(item) { run.app.toggle_essential() }
     }
   }
 
-  expect run.app.save() and folder.open("pack").draft == run.app.draft
+  expect run.app.save() and folder.open("pack").draft == run.app.draft()
   sections = io.read_text("pack/comparison.txt").split_text("\n\n").map(section => "{section}")
   for (chest, field), _ in run.plain.own {
     expect sections[1].contains("{field.label()} for {chest} ")
@@ -185,12 +185,12 @@ test "with own values, the dialog has the nearest weight and just what Enter doe
   run_as_written()
   var run = tuned(seed)
   chest = run.app.chest_name()
-  run.app.item_row = run.made.rng.below(run.app.draft.after.items(run.app.chest()).size)
+  run.app.item_row = run.made.rng.below(run.app.draft().after.items(run.app.chest()).size)
   run.app.start_wish("")
   var wish = copy run.app.wish else panic("a listed item has a source")
   wish.source = run.made.rng.below(wish.sources.size)
   place = wish.sources[wish.source]
-  table = copy run.app.draft.after.pack.tables[place.table]
+  table = copy run.app.pack().tables[place.table]
   field = Field.weight(table.name, table.entries[place.entry].name)
 
   // The wish is for about what some weight gives, since few other chances are in reach.

@@ -51,13 +51,13 @@ pub fn show(edit app: App) {
 
 fn title_line(app: App) {
   ui.row(gap: 2, () => {
-    ui.label("Treasure Odds: {app.draft.original.name}", styles.strong, width: :fill)
+    ui.label("Treasure Odds: {app.draft().original.name}", styles.strong, width: :fill)
     if app.is_unsaved() { ui.label("unsaved changes", styles.changed) }
   })
 
-  if not app.draft.lost.is_empty() {
+  if not app.draft().lost.is_empty() {
     ui.label(
-      "Saving is blocked: no chest gives essential {app.draft.lost.join(", ")}",
+      "Saving is blocked: no chest gives essential {app.draft().lost.join(", ")}",
       styles.alarm,
     )
   }
@@ -65,9 +65,9 @@ fn title_line(app: App) {
 
 fn chest_list(edit app: App, edit cut_names: List<Name>) {
   ui.panel("Chests", width: :percent(22), () => {
-    chests = app.draft.after.pack.chests
+    chests = app.pack().chests
     row = ui.list("chests", chests.size, app.chest_row, at => {
-      mark = if app.draft.after.pack.own.has(chests[at]) { styles.own_mark } else { "" }
+      mark = if app.pack().own.has(chests[at]) { styles.own_mark } else { "" }
       name = app.table_name(chests[at])
       is_cut = name_view.label(mark, name)
       if is_cut and at == app.chest_row and ui.has_focus("chests") { cut_names = [name] }
@@ -94,11 +94,11 @@ fn hint(app: App) -> Text {
 fn field_story(app: App) -> Text {
   field = app.field()
   var story = field.label()
-  if app.draft.is_changed(field, app.chest_name()) {
-    story.add(" was {value_text(field.value_in(app.draft.original.value))}")
+  if app.draft().is_changed(field, app.chest_name()) {
+    story.add(" was {value_text(field.value_in(app.draft().original.value))}")
   }
 
-  history = app.field_history()
+  history = app.document.history(field)
   if history.is_empty() { story } else { "{story}: {history.join(", then ")}" }
 }
 

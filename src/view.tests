@@ -130,7 +130,7 @@ test "the form is unsaved just when opening the pack again would show other valu
   for step in [Step.rolls_8, :weight_8, :save, each(Step.all), each(Step.all), each(Step.all)] {
     take_step(edit app, step)
     on_disk = folder.open("pack").draft
-    expect app.is_unsaved() == fields.any(field => app.draft.value(field) != on_disk.value(field))
+    expect app.is_unsaved() == fields.any(field => app.draft().value(field) != on_disk.value(field))
   }
 }
 
@@ -172,12 +172,12 @@ test "a save that fails says so, and can be tried again" {
 test "a change that's undone after a failed save is unsaved, if the save got it to the disk" {
   Fs.free_bytes = each(0, 500)
   var driver = Driver("9\rsu")
-  expect driver.app.draft.settings.is_empty()
-  expect driver.screen.contains("unsaved changes") or Driver().app.draft.settings.is_empty()
+  expect driver.app.draft().settings.is_empty()
+  expect driver.screen.contains("unsaved changes") or Driver().app.draft().settings.is_empty()
 
   Fs.free_bytes = 1_000_000
   driver.press("s")
-  expect not driver.app.is_unsaved() and Driver().app.draft.settings.is_empty()
+  expect not driver.app.is_unsaved() and Driver().app.draft().settings.is_empty()
 }
 
 test "a failed save of no changes leaves nothing unsaved" {
@@ -193,9 +193,9 @@ test "whatever is pressed, a saved pack opens with its essential items" (choices
     driver.press("")
   }
 
-  reopened = Driver().app.draft
+  reopened = Driver().app.draft()
   expect reopened.lost.is_empty()
-  if not driver.app.is_unsaved() { expect reopened.after.pack == driver.app.draft.after.pack }
+  if not driver.app.is_unsaved() { expect reopened.after.pack == driver.app.pack() }
 }
 
 test "a screen of any size can be drawn" (columns: u8, rows: u8) {

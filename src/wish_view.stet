@@ -65,7 +65,7 @@ fn source_list(app: App, edit wish: Wish) {
     takes_focus: false,
     height: :fixed(min(wish.sources.size, 3)),
     at => {
-      table = app.draft.after.pack.table(wish.chest, wish.sources[at].table)
+      table = app.pack().table(wish.chest, wish.sources[at].table)
       entry = table.entries[wish.sources[at].entry]
       mark = if app.is_own(:weight(table.name, entry.name)) { styles.own_mark } else { "" }
       weight = ", now {mark}{entry.weight}"
@@ -93,7 +93,7 @@ fn preview(app: App, proposal: Proposal) {
 
   set = proposal.setting
   if set.chest is none
-      and app.draft.find(:weight(set.table, set.entry), app.chest_name()) is some(own) {
+      and app.draft().find(:weight(set.table, set.entry), app.chest_name()) is some(own) {
     ui.text("That would remove this chest's own weight of {value_text(own)}.", styles.changed)
   }
 

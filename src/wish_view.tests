@@ -18,15 +18,15 @@ test "typing a chance shows the weight, and what gets rarer in every chest" {
     driver,
     "{each("emerald", "opal", "ruby")} in {each("mineshaft", "shipwreck")}",
   )
-  expect driver.app.draft.settings.is_empty()
+  expect driver.app.draft().settings.is_empty()
 }
 
 test "Enter applies the weight, and Esc doesn't" {
   expect Driver("{to_diamond_odds}\r1 in 10\r").screen.contains("diamond 10.10% 3.55%")
-  expect Driver("{to_diamond_odds}10\ru").app.draft.settings.is_empty()
+  expect Driver("{to_diamond_odds}10\ru").app.draft().settings.is_empty()
 
   app = Driver("{to_diamond_odds}10{escape}").app
-  expect app.wish is none and app.draft.settings.is_empty()
+  expect app.wish is none and app.draft().settings.is_empty()
 }
 
 test "a chance that's out of one weight's reach can be had from another" {
@@ -47,7 +47,7 @@ test "it warns before an essential item is lost" {
 
 test "Enter does nothing until a chance is typed" {
   driver = Driver("{to_diamond_odds}101\r")
-  expect driver.screen.contains("Type a percentage") and driver.app.draft.settings.is_empty()
+  expect driver.screen.contains("Type a percentage") and driver.app.draft().settings.is_empty()
 }
 
 test "Page Down shows the effects that don't fit" {
@@ -152,7 +152,7 @@ test "for all chests, the dialog says that the chest's own weight goes, and what
   expect driver.screen.contains("That would remove this chest's own weight of 35.")
   expect effect_lines(driver).size == 8 and not driver.screen.contains("emerald in dungeon")
   driver.press("\r")
-  expect driver.app.draft.settings == Driver("{to_diamond_odds}10\r").app.draft.settings
+  expect driver.app.draft().settings == Driver("{to_diamond_odds}10\r").app.draft().settings
 }
 
 test "it warns of a lost essential item only if the other chests lose it too" {
