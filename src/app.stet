@@ -1,49 +1,38 @@
-// The state of the dialog. This module knows nothing about the screen.
+// The program's state, and what each command does to it. Each part of that state has its own
+// module, and this one keeps them in step. None of them knows about the screen.
+import ./chance_dialog { ChanceDialog }
 import ./definition { Name }
 import ./document { Document }
 import ./draft { Draft }
 import ./field { Field }
-import ./filter { Filter, ListedEffects }
+import ./filter { Filter }
 import ./fitting
 import ./folder { Opened }
-import ./form { Row, Scope, Side }
+import ./form { Form, Scope }
+import ./item_list { ItemList }
 import ./mods { SetEssential, Setting }
 import ./pack { Pack, TableId }
 import ./pause
 import ./prompts { Prompts }
 import ./saving
-import ./wish { Proposal, Wish }
+import ./wish { Wish }
 
 pub type Notice = news(Text) | problem(Text) | essentials_lost(List<Name>)
 
 pub type App {
   pub readonly document: Document,
-  pub readonly chest_row: Size = 0,
-  pub readonly all_items: Frozen<List<Name>> = Frozen.of([]),  // the chest's, and the strays
-  pub readonly filter: Filter = Filter {},
-  pub is_typing_filter: Bool = false,
-  pub readonly items: List<Name> = [],  // those that match, which are the rows of the chest's odds
-  pub item_row: Size = 0,
-  pub readonly rows: List<Row> = [],  // the rows of the chest's form
-  pub readonly row: Size = 0,
-  pub side: Side = :weight,
   pub readonly scope: Scope = :all_chests,
-  pub typed: Text? = none,  // what's being typed into the selected field
-  pub notice: Notice? = none,
+  pub readonly chest_row: Size = 0,
+  pub form: Form = Form(),
+  pub readonly items: ItemList,
+  pub is_typing_filter: Bool = false,
+  pub readonly chance_dialog: ChanceDialog? = none,
   pub prompts: Prompts = Prompts(),
-  pub readonly wish: Wish? = none,
-  pub readonly proposal: Frozen<Proposal>? = none,  // for that wish
-  pub readonly listed_effects: Frozen<ListedEffects> = Frozen.of(ListedEffects {}),
-
-  // Essential items that no chest lists. They're shown in every chest, so that they can be
-  // unmarked.
-  strays: List<Name>,
+  pub notice: Notice? = none,
 }
-  // Whatever else changes, the rows are just the items that match, in their usual order.
-  claim @items == @all_items.value.filter(item => @filter.matches(item))
 
 pub fn App.new(opened: Opened) -> App {
-  var app = App { document: Document(opened), strays: find_strays(opened.draft) }
+  var app = App { document: Document(opened), items: ItemList(opened.draft, Filter {}) }
   app.select_chest(0)
   app.list_left_out()
   app
@@ -51,12 +40,6 @@ pub fn App.new(opened: Opened) -> App {
 
 fn App.list_left_out(edit self) {
   if not @document.left_out.is_empty() { @prompts.open(:left_out) }
-}
-
-fn find_strays(draft: Draft) -> List<Name> {
-  Set.of(draft.before.pack.essential + draft.after.pack.essential)
-    .keys()
-    .filter(item => not draft.after.pack.chests.any(chest => draft.after.lists(chest, item)))
 }
 
 pub fn App.draft(self) -> read Draft { @document.draft }
@@ -74,7 +57,7 @@ fn App.edited_chest(self) -> Name? {
 
 pub fn App.switch_scope(edit self) {
   @scope = if @scope is :one_chest { :all_chests } else { :one_chest }
-  @propose()
+  if @chance_dialog is some(dialog) { @propose(dialog.wish) }
 }
 
 pub fn App.scope_label(self, columns: Int) -> Text {
@@ -84,52 +67,26 @@ pub fn App.scope_label(self, columns: Int) -> Text {
 
 pub fn App.select_chest(edit self, row: Size) {
   @chest_row = row
-  @all_items = Frozen.of(@draft().after.items(@chest()) + @strays)
-  @items = @all_items.value.filter(item => @filter.matches(item))
-  @item_row = 0
-  @rows = form.rows(@pack(), @chest())
-  @select_row(0)
+  @items.list_chest(@document.draft.after.value, @chest())
+  @form.list_chest(@document.draft.after.pack, @chest())
 }
 
-fn App.selected_item(self) -> Name? { @items.get(@item_row) }
-
-// Selects the first item if the wanted one isn't shown.
-fn App.select_item(edit self, wanted: Name?) {
-  @item_row = @items.find_where(item => item == wanted) else 0
-}
+pub fn App.select_item_row(edit self, row: Size) { @items.select_row(row) }
 
 pub fn App.set_filter(edit self, take filter: Filter) {
-  claim @filter == old filter
-
   // Only what's shown changes, and not the odds, the settings, their undo or what's saved.
-  claim identical(self, App {
-    ..old self,
-    filter: @filter,
-    items: @items,
-    item_row: @item_row,
-    listed_effects: @listed_effects,
-  })
+  claim identical(self, App { ..old self, items: @items, chance_dialog: @chance_dialog })
+  claim identical(@chance_dialog?.wish, (old @chance_dialog)?.wish)
+  claim identical(@chance_dialog?.proposal, (old @chance_dialog)?.proposal)
 
-  claim if (old self).selected_item() is some(item) and @items.has(item) {
-    @selected_item() == item
-  } else {
-    @item_row == 0
-  }
+  // The list of items gets this filter, and keeps its selection if it can.
+  claim @items.is_narrowed_from(old @items, old filter)
 
-  selected = @selected_item()
-  @filter = filter
-  @items = @all_items.value.filter(item => @filter.matches(item))
-  @select_item(selected)
-  @list_effects()
+  @items.set_filter(filter)
+  if edit @chance_dialog is some(dialog) { dialog.narrow(@items.filter) }
 }
 
-// A click can move the selection while a value is being typed, which mustn't go to the new field.
-pub fn App.select_row(edit self, row: Size) {
-  @row = row
-  @typed = none
-}
-
-pub fn App.field(self) -> Field { @rows[@row].nearest_field(@pack(), @side) }
+pub fn App.field(self) -> Field { @form.field(@pack()) }
 
 pub fn App.has_own_values(self) -> Bool { @pack().own.has(@chest()) }
 pub fn App.is_own(self, field: Field) -> Bool { @draft().find(field, @chest_name()) is not none }
@@ -137,56 +94,46 @@ pub fn App.is_own(self, field: Field) -> Bool { @draft().find(field, @chest_name
 // Returns false if what's typed isn't a value for the field. It's then kept, to be corrected.
 pub fn App.accept_typed(edit self) -> Bool {
   field = @field()
-  setting = field.parse(@typed else return true) else {
+  setting = field.parse(@form.typed else return true) else {
     @notice = :problem("Type {field.hint()}.")
     return false
   }
 
-  @typed = none
+  @form.typed = none
   @change(setting.for_chest(@edited_chest()))
   true
 }
 
 pub fn App.toggle_essential(edit self) {
-  item = @selected_item() else return
+  item = @items.selected() else return
   @change(:essential(SetEssential { item, to: not @pack().essential.has(item) }))
 }
 
 // Starts a wish for the selected item.
 pub fn App.start_wish(edit self, typed: Str) {
-  item = @selected_item() else return
-  wish = Wish.start(@draft(), @chest(), item, typed)
-  if wish is none {
+  item = @items.selected() else return
+  wish = Wish.start(@draft(), @chest(), item, typed) else {
     @notice = :problem("No table of this chest has an entry for {item}.")
+    return
   }
 
   @set_wish(wish)
 }
 
-pub fn App.set_wish(edit self, take wish: Wish?) {
-  if wish == @wish { return }
-  @wish = wish
-  @propose()
+pub fn App.set_wish(edit self, take wish: Wish) {
+  if @chance_dialog is some(dialog) and dialog.wish == wish { return }
+  @propose(wish)
 }
 
-fn App.propose(edit self) {
-  @proposal = if @wish is some(open) and open.propose(@draft(), @scope) is some(found) {
-    Frozen.of(found)
-  } else {
-    none
-  }
-
-  @list_effects()
+fn App.propose(edit self, take wish: Wish) {
+  @chance_dialog = ChanceDialog(wish, @draft(), @scope, @items.filter)
 }
 
-fn App.list_effects(edit self) {
-  listed = @proposal.map(proposal => @filter.narrow(proposal.side_effects)) else ListedEffects {}
-  @listed_effects = Frozen.of(listed)
-}
+pub fn App.drop_wish(edit self) { @chance_dialog = none }
 
 pub fn App.grant_wish(edit self) {
-  setting = @proposal?.setting else return
-  @set_wish(none)
+  setting = @chance_dialog?.proposal?.setting else return
+  @drop_wish()
   @change(:weight(setting))
   whose = setting.chest.map(chest => " for {chest} only") else ""
   @notice = :news("The weight of {setting.entry} in {setting.table} is now {setting.to}{whose}.")
@@ -234,7 +181,7 @@ pub fn App.save_over(edit self, take seen: List<u8>?) -> Bool {
   }
 
   @prompts.close_question()
-  @set_wish(none)  // It would cover the notice.
+  @drop_wish()  // It would cover the notice.
   if @prompts.has_list() {
     @notice = :problem("Not saved: check the settings that are left out, and save again.")
     return false
@@ -269,7 +216,7 @@ fn App.take_up_pack(edit self) {
     return
   }
 
-  @strays = find_strays(@draft())
+  @items = ItemList(@draft(), @items.filter)
   @list_left_out()
   @select(selected)
   @notice = :problem("Not saved: the pack has changed. Check the odds, and save again.")
@@ -281,8 +228,8 @@ data Selection { chest: Name, row: Field, item: Name? }
 fn App.selection(self) -> Selection {
   Selection {
     chest: @chest_name(),
-    row: @rows[@row].nearest_field(@pack(), :weight),
-    item: @selected_item(),
+    row: @form.rows[@form.row].nearest_field(@pack(), :weight),
+    item: @items.selected(),
   }
 }
 
@@ -291,6 +238,8 @@ fn App.select(edit self, wanted: Selection) {
   forecast = copy @draft().after
   pack = forecast.pack
   @select_chest(pack.chests.find_where(chest => pack.tables[chest].name == wanted.chest) else 0)
-  @select_row(@rows.find_where(row => row.nearest_field(pack, :weight) == wanted.row) else 0)
-  @select_item(wanted.item)
+  @form.select_row(
+    @form.rows.find_where(row => row.nearest_field(pack, :weight) == wanted.row) else 0
+  )
+  @items.select(wanted.item)
 }

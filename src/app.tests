@@ -8,6 +8,7 @@ import ./example {
   example_disk, hard_times, put_pack, to_diamond_weight, to_saddle_weight, update_mod,
 }
 import ./field { setting_label, value_text }
+import ./form { Side }
 import ./mods { SetWeight }
 import ./override
 import ./samples { Sketch, Tiny, own }
@@ -207,7 +208,7 @@ test "what's selected stays so when a changed pack moves it" {
   io.save("pack/pack.json", source.replace(`["dungeon", "mineshaft"]`, `["mineshaft"]`))
   driver.press("s")
   expect driver.screen.contains(has_changed) and driver.app.selection() == selected
-  expect (driver.app.chest_row, driver.app.row, driver.app.item_row) == (0, 1, 2)
+  expect (driver.app.chest_row, driver.app.form.row, driver.app.items.row) == (0, 1, 2)
 }
 
 test "an essential item that an update removes everywhere can still be unmarked" {
@@ -354,8 +355,8 @@ fn take_step(edit app: App, step: Step, sketches: [Sketch; 2]) {
   match step {
     :tune(chest, row, side, to) => {
       app.select_chest(chest % app.pack().chests.size)
-      app.select_row(row % app.rows.size)
-      (app.side, app.typed) = (side, "{to}")
+      app.form.select_row(row % app.form.rows.size)
+      (app.form.side, app.form.typed) = (side, "{to}")
       expect app.accept_typed()
     }
     :tune_own(chest, row, side, to) => {
@@ -364,7 +365,7 @@ fn take_step(edit app: App, step: Step, sketches: [Sketch; 2]) {
       app.switch_scope()
     }
     :mark(row) => {
-      app.item_row = row % max(app.items.size, 1)
+      app.select_item_row(row % max(app.items.shown.size, 1))
       app.toggle_essential()
     }
     :undo => app.undo()
@@ -450,14 +451,14 @@ test "a field that's reset has no setting, whatever the override held" (
   write_pack(sketches, 1)
   write_mod(:empty)
   other = App(folder.open("pack"))
-  settings = other.rows.map(row => other.draft().value(row.nearest_field(other.pack(), side)))
+  settings = other.form.rows.map(row => other.draft().value(row.nearest_field(other.pack(), side)))
   io.save("pack/override.json", override.encode(settings))
   write_pack(sketches, 0)
 
   var app = App(folder.open("pack"))
-  app.side = side
-  for row in 0..app.rows.size {
-    app.select_row(row)
+  app.form.side = side
+  for row in 0..app.form.rows.size {
+    app.form.select_row(row)
     others = app.draft().settings.filter(setting => Field.set_by(setting) != app.field())
     app.reset_field()
     expect app.draft().settings == others

@@ -78,9 +78,9 @@ pub fn Driver.select(edit self, chest: Name, field: Field) {
   @app.select_chest(
     pack.chests.find_where(id => pack.tables[id].name == chest) else panic("{chest} isn't a chest")
   )
-  @app.side = if field is :rolls(_) | :count(_, _) { :amount } else { :weight }
-  row = @app.rows.find_where(row => row.field(pack, @app.side) == field)
-  @app.select_row(row else panic("{chest} has no such field"))
+  @app.form.side = if field is :rolls(_) | :count(_, _) { :amount } else { :weight }
+  row = @app.form.rows.find_where(row => row.field(pack, @app.form.side) == field)
+  @app.form.select_row(row else panic("{chest} has no such field"))
   @press("")
 }
 
@@ -98,7 +98,7 @@ pub fn Driver.chances(self, item: Name) -> List<Text> {
 // Presses the key until the chance dialog's list stops, by when each line has to have been whole on
 // the screen.
 pub fn Driver.expect_to_read_effects(edit self, key: Str) {
-  proposal = @app.proposal else panic("no chance has been typed")
+  proposal = @app.chance_dialog?.proposal else panic("no chance has been typed")
   var unread = proposal.side_effects.map(shift => {
     figures = "{percent(shift.before.chance)} → {percent(shift.after.chance)}"
     "{shift.trend.name} {figures} {shift.item} in {@app.table_name(shift.chest)} "

@@ -44,7 +44,7 @@ fn Run.new() -> Run {
 }
 
 fn Run.shown(self) -> List<Name> {
-  @unfiltered.items.filter(name => {
+  @unfiltered.items.shown.filter(name => {
     for end in @text.size..=name.size {
       if name[end - @text.size..end].equals_no_case_ascii(@text) { return true }
     }
@@ -86,7 +86,8 @@ fn Run.move_chest(edit self, key: Str, rows: Int) {
 
 // Selects the same item in the second form. Returns false if there's none.
 fn Run.follow_selection(edit self) -> Bool {
-  @unfiltered.item_row = @unfiltered.items.find_where(name => name == @selected) else return false
+  row = @unfiltered.items.shown.find_where(name => name == @selected) else return false
+  @unfiltered.select_item_row(row)
   true
 }
 
@@ -138,7 +139,7 @@ test "keys act on the highlighted item, and edit and save as they do with no fil
   for step in steps {
     run.take_step(step)
     app = run.driver.app
-    expect app.filter.text == run.text and app.items == run.shown()
+    expect app.items.filter.text == run.text and app.items.shown == run.shown()
     expect run.driver.highlighted.replace("★", "").words().first() == run.selected
     expect app.draft() == run.unfiltered.draft() and app.is_unsaved() == run.unfiltered.is_unsaved()
     for file in ["override.json", "comparison.txt"] {

@@ -1,4 +1,5 @@
-// The rows of the form. Each table has a heading, its entries, and a row for getting nothing.
+// The rows of the Tables panel, and the field that's selected. Each table has a heading, its
+// entries, and a row for getting nothing.
 import ./field { Field }
 import ./pack { Pack, TableId }
 
@@ -11,16 +12,34 @@ pub type Side = weight | amount
 // Whether an edit sets the shared value, or the selected chest's own.
 pub type Scope = all_chests | one_chest
 
-pub fn rows(pack: Pack, chest: TableId) -> List<Row> {
-  var found = List<Row>()
+pub type Form {
+  pub readonly rows: List<Row> = [],
+  pub readonly row: Size = 0,
+  pub side: Side = :weight,
+  pub typed: Text? = none,  // what's being typed into the selected field
+}
+
+// It's empty until it's given a chest.
+pub fn Form.new() -> Form { Form {} }
+
+pub fn Form.list_chest(edit self, pack: Pack, chest: TableId) {
+  @rows = []
   for table in pack.tables_under(chest) {
-    found.push(Row { table, part: :heading })
-    for at in 0..pack.tables[table].entries.size { found.push(Row { table, part: :entry(at) }) }
-    found.push(Row { table, part: :nothing })
+    @rows.push(Row { table, part: :heading })
+    for at in 0..pack.tables[table].entries.size { @rows.push(Row { table, part: :entry(at) }) }
+    @rows.push(Row { table, part: :nothing })
   }
 
-  found
+  @select_row(0)
 }
+
+// A click can move the selection while a value is being typed, which mustn't go to the new field.
+pub fn Form.select_row(edit self, row: Size) {
+  @row = row
+  @typed = none
+}
+
+pub fn Form.field(self, pack: Pack) -> Field { @rows[@row].nearest_field(pack, @side) }
 
 pub fn Row.field(self, pack: Pack, side: Side) -> Field? {
   table = pack.tables[@table]

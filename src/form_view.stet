@@ -29,8 +29,8 @@ const widest_field = "[4294967294-4294967295_]".size
 
 pub fn show(edit app: App, edit cut_names: List<Name>) {
   // A click can take the focus away in the middle of typing.
-  if not ui.has_focus("form") { app.typed = none }
-  if app.typed is not none { ui.intercept_keys(event => continue_typing(edit app, event)) }
+  if not ui.has_focus("form") { app.form.typed = none }
+  if app.form.typed is not none { ui.intercept_keys(event => continue_typing(edit app, event)) }
 
   ui.with_size((columns, _) => ui.panel(title(app, columns), height: :fill, () => {
     ui.with_size((room, _) => field_table(edit app, room, edit cut_names))
@@ -54,11 +54,11 @@ fn field_table(edit app: App, room: Size, edit cut_names: List<Name>) {
   selected = ui.table_list(
     "form",
     headings,
-    app.rows.size,
-    app.row,
+    app.form.rows.size,
+    app.form.row,
     (row, at) => cell(app, row, columns[at].0, edit cut_names),
   )
-  if selected != app.row { app.select_row(selected) }
+  if selected != app.form.row { app.form.select_row(selected) }
 }
 
 // It isn't in the status line, where a notice or a long name would hide it.
@@ -93,7 +93,7 @@ fn layout(app: App, room: Size) -> List<(Column, ui.Length)> {
     amount += styles.own_mark.size
   }
 
-  if app.typed is some(typed) {
+  if app.form.typed is some(typed) {
     edit width = if app.field() is :rolls(_) | :count(_, _) { amount } else { weight }
     width = max(width, min("[{typed}_]".size, widest_field))
   }
@@ -113,26 +113,26 @@ fn layout(app: App, room: Size) -> List<(Column, ui.Length)> {
 }
 
 fn handle_keys(edit app: App) {
-  if ui.is_pressed(:left) { app.side = :weight }
-  if ui.is_pressed(:right) { app.side = :amount }
+  if ui.is_pressed(:left) { app.form.side = :weight }
+  if ui.is_pressed(:right) { app.form.side = :amount }
   if ui.is_pressed(:enter, help: "edit") {
-    app.typed = value_text(app.draft().value(app.field(), app.chest_name()))
+    app.form.typed = value_text(app.draft().value(app.field(), app.chest_name()))
   }
 
   if ui.is_pressed(:char('r'), help: "reset") { app.reset_field() }
   for digit in "0123456789".chars {
-    if ui.is_pressed(:char(digit)) { app.typed = "{digit}" }
+    if ui.is_pressed(:char(digit)) { app.form.typed = "{digit}" }
   }
 }
 
 // Returns false for a key that should go on to have its usual effect.
 fn continue_typing(edit app: App, event: Event) -> Bool {
-  edit typed = app.typed else return false
+  edit typed = app.form.typed else return false
   match event {
     :key(:char(char), :plain) => typed.push_char(char)
     :paste(text) => typed.add(text.trim())
     :key(:backspace, _) => _ = typed.pop()
-    :key(:escape, _) | :key(:char('c'), :ctrl) => app.typed = none
+    :key(:escape, _) | :key(:char('c'), :ctrl) => app.form.typed = none
     :key(:enter, _) => _ = app.accept_typed()
     :key(_, _) => return not app.accept_typed()
     else => return false
@@ -142,12 +142,12 @@ fn continue_typing(edit app: App, event: Event) -> Bool {
 }
 
 fn cell(app: App, at: Size, column: Column, edit cut_names: List<Name>) {
-  row = app.rows[at]
+  row = app.form.rows[at]
   table = app.pack().table(app.chest(), row.table)
   match column {
     :name => {
       is_cut = name_label(app.pack(), row)
-      if is_cut and at == app.row and ui.has_focus("form") {
+      if is_cut and at == app.form.row and ui.has_focus("form") {
         cut_names = row_names(app.pack(), row)
       }
     }
@@ -203,13 +203,13 @@ fn row_names(pack: Pack, row: Row) -> List<Name> {
 }
 
 fn field_label(app: App, at: Size, side: Side) {
-  field = app.rows[at].field(app.pack(), side) else return ui.label("")
+  field = app.form.rows[at].field(app.pack(), side) else return ui.label("")
   is_own = app.is_own(field)
   mark = if is_own { styles.own_mark } else { "" }
   value = mark + value_text(app.draft().value(field, app.chest_name()))
-  text = if at != app.row or field != app.field() {
+  text = if at != app.form.row or field != app.field() {
     " {value} "
-  } else if app.typed is some(typed) {
+  } else if app.form.typed is some(typed) {
     "[{typed}_]"
   } else {
     "[{value}]"

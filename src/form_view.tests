@@ -66,7 +66,7 @@ test "a paste goes into a field without its spaces, and Ctrl-C only drops what's
 
 test "a click doesn't carry a half-typed value to another field" {
   app = Driver("7{click(30, 7)}\r\r").app
-  expect app.row == 3 and app.draft().settings.is_empty()
+  expect app.form.row == 3 and app.draft().settings.is_empty()
 }
 
 test "e marks an item as essential" {

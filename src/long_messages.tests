@@ -36,7 +36,7 @@ test "a warning about 26 essential items leaves the chance dialog's list in sigh
   var driver = Driver.small_in_odds("0{down}")
   expect expect_summary(driver, warning, discs(26)) == 5
   expect driver.screen.contains("rarer 0.60% → 0%") and driver.screen.contains("Enter applies it.")
-  expect driver.app.proposal?.side_effects.size == 27
+  expect driver.app.chance_dialog?.proposal?.side_effects.size == 27
   driver.expect_to_read_effects(page_down)
   expect driver.words().contains("rarer 0.60% → 0% zinc in a Enter applies it.")
 }

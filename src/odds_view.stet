@@ -33,7 +33,7 @@ pub fn show(edit app: App, edit cut_names: List<Name>) {
   ui.intercept_keys(event => app.is_typing_filter and continue_typing(edit app, event))
 
   ui.with_size((columns, _) => ui.panel(title(app, columns), height: :fill, () => {
-    if app.is_typing_filter or not app.filter.is_empty() { filter_lines(app) }
+    if app.is_typing_filter or not app.items.filter.is_empty() { filter_lines(app) }
     item_table(edit app, edit cut_names)
     handle_keys(edit app)
   }))
@@ -43,7 +43,7 @@ pub fn show(edit app: App, edit cut_names: List<Name>) {
 fn title(app: App, columns: Size) -> Text {
   keys = if app.is_typing_filter or not ui.has_focus("odds") {
     ""
-  } else if app.filter.is_empty() {
+  } else if app.items.filter.is_empty() {
     " ─ / filter"
   } else {
     " ─ / filter  esc clear"
@@ -54,9 +54,9 @@ fn title(app: App, columns: Size) -> Text {
 }
 
 fn filter_lines(app: App) {
-  text = app.filter.text + if app.is_typing_filter { cursor } else { "" }
-  filter_view.show(text, "{app.items.size} of {app.all_items.value.size}")
-  if app.items.is_empty() { ui.label("Nothing matches in this chest.", styles.changed) }
+  text = app.items.filter.text + if app.is_typing_filter { cursor } else { "" }
+  filter_view.show(text, "{app.items.shown.size} of {app.items.all.value.size}")
+  if app.items.shown.is_empty() { ui.label("Nothing matches in this chest.", styles.changed) }
 }
 
 fn item_table(edit app: App, edit cut_names: List<Name>) {
@@ -66,13 +66,14 @@ fn item_table(edit app: App, edit cut_names: List<Name>) {
     align: column.align,
   })
 
-  app.item_row = ui.table_list(
+  selected = ui.table_list(
     "odds",
     headings,
-    app.items.size,
-    app.item_row,
+    app.items.shown.size,
+    app.items.row,
     (row, column) => cell(app, row, Column.all[column], edit cut_names),
   )
+  app.select_item_row(selected)
 }
 
 fn handle_keys(edit app: App) {
@@ -88,9 +89,9 @@ fn handle_keys(edit app: App) {
 // Returns false for a key that should go on to have its usual effect.
 fn continue_typing(edit app: App, event: Event) -> Bool {
   match event {
-    :key(:char(char), :plain) => app.set_filter(app.filter.followed_by("{char}"))
-    :paste(text) => app.set_filter(app.filter.followed_by(text.trim()))
-    :key(:backspace, _) => app.set_filter(app.filter.without_last())
+    :key(:char(char), :plain) => app.set_filter(app.items.filter.followed_by("{char}"))
+    :paste(text) => app.set_filter(app.items.filter.followed_by(text.trim()))
+    :key(:backspace, _) => app.set_filter(app.items.filter.without_last())
     :key(:enter, _) => app.is_typing_filter = false
     :key(:escape | :tab | :up | :down, _) | :key(:char('c'), :ctrl) => {
       app.is_typing_filter = false
@@ -103,7 +104,7 @@ fn continue_typing(edit app: App, event: Event) -> Bool {
 }
 
 fn cell(app: App, row: Size, column: Column, edit cut_names: List<Name>) {
-  item = app.items[row]
+  item = app.items.shown[row]
   was = app.draft().before.odds(app.chest(), item)
   now = app.draft().after.odds(app.chest(), item)
   moved = trend(was, now)
@@ -113,7 +114,7 @@ fn cell(app: App, row: Size, column: Column, edit cut_names: List<Name>) {
   match column {
     :item => {
       is_cut = item_label(app, item)
-      if is_cut and row == app.item_row and ui.has_focus("odds") { cut_names = [item] }
+      if is_cut and row == app.items.row and ui.has_focus("odds") { cut_names = [item] }
     }
     :chance =>
       ui.label(percent(now.chance), if is_chance_moved { style } else { styles.plain }, :right)

@@ -51,7 +51,7 @@ test "the selected item stays selected while it's shown" {
   driver.press(backspace)
   expect_rows(driver, ["emerald 19.93%", "opal 5.87%", "portal_key 0.90%"], "Filter: al▏ 3 of 9")
   driver.press(each("", "\r") + escape)
-  expect driver.app.items.size == 9 and not driver.screen.contains("Filter")
+  expect driver.app.items.shown.size == 9 and not driver.screen.contains("Filter")
   expect driver.highlighted.contains("portal_key")
 }
 
@@ -77,7 +77,7 @@ test "e marks the item that's shown, and the filter isn't saved or undone" {
   driver.press("u")
   expect not driver.screen.contains("★ ruby")
   expect_rows(driver, ["ruby 10.38%"], "Filter: ruby 1 of 9")
-  expect Driver().app.items.size == 9 and not Driver().screen.contains("Filter")
+  expect Driver().app.items.shown.size == 9 and not Driver().screen.contains("Filter")
 }
 
 test "the filter and the selected item last when a changed pack is taken up" {
@@ -91,8 +91,8 @@ test "the filter and the selected item last when a changed pack is taken up" {
 test "every printable character is text while a filter is typed" {
   text = List.filled_by(95, at => "{Char(u8(32 + at))}").join("") + "é宝"
   driver = Driver.small_in_odds("/{text}")
-  expect driver.app.filter.text == text and not driver.session.has_quit()
-  expect driver.app.wish is none and not driver.app.is_unsaved()
+  expect driver.app.items.filter.text == text and not driver.session.has_quit()
+  expect driver.app.chance_dialog is none and not driver.app.is_unsaved()
   expect driver.app.scope is :all_chests and Fs.files == example_disk().files
 }
 

@@ -68,11 +68,15 @@ fn Run.new(seed: u64) -> Run {
 fn Run.select_any(edit self) {
   if @made.rng.chance(0.5) { @app.switch_scope() }
   @app.select_chest(@made.rng.below(@plain.original.chests.size))
-  @app.side = @made.pick([:weight, :weight, :amount])
+  @app.form.side = @made.pick([:weight, :weight, :amount])
   used = Set.of(@app.draft().settings.map(setting => Field.set_by(setting)))
-  row = @app.rows.find_where(row => used.has(row.nearest_field(@app.pack(), @app.side)))
-  @app.select_row(
-    if row is some(at) and @made.rng.chance(0.5) { at } else { @made.rng.below(@app.rows.size) }
+  row = @app.form.rows.find_where(row => used.has(row.nearest_field(@app.pack(), @app.form.side)))
+  @app.form.select_row(
+    if row is some(at) and @made.rng.chance(0.5) {
+      at
+    } else {
+      @made.rng.below(@app.form.rows.size)
+    }
   )
 }
 
@@ -85,7 +89,7 @@ fn Run.type_any(edit self) {
   }
 
   @plain = @plain.edited(@app, field, text)
-  @app.typed = text
+  @app.form.typed = text
   expect @app.accept_typed()
 }
 
@@ -158,8 +162,8 @@ test "own values are saved and compared, unless they lose an essential item" (se
   expect run.app.save() == lost.is_empty()
   for chest in 0..run.plain.original.chests.size {
     run.app.select_chest(chest)
-    for row, item in copy run.app.items {
-      run.app.item_row = row
+    for row, item in copy run.app.items.shown {
+      run.app.select_item_row(row)
       if run.app.draft().lost.has(item) { run.app.toggle_essential() }
     }
   }
@@ -185,9 +189,9 @@ test "with own values, the dialog has the nearest weight and just what Enter doe
   run_as_written()
   var run = tuned(seed)
   chest = run.app.chest_name()
-  run.app.item_row = run.made.rng.below(run.app.draft().after.items(run.app.chest()).size)
+  run.app.select_item_row(run.made.rng.below(run.app.draft().after.items(run.app.chest()).size))
   run.app.start_wish("")
-  var wish = copy run.app.wish else panic("a listed item has a source")
+  var wish = copy run.app.chance_dialog?.wish else panic("a listed item has a source")
   wish.source = run.made.rng.below(wish.sources.size)
   place = wish.sources[wish.source]
   table = copy run.app.pack().tables[place.table]
@@ -201,7 +205,7 @@ test "with own values, the dialog has the nearest weight and just what Enter doe
   run.app.set_wish(wish)
   if run.made.rng.chance(0.5) { run.app.switch_scope() }
 
-  proposal = copy run.app.proposal else panic("a chance was typed")
+  proposal = copy run.app.chance_dialog?.proposal else panic("a chance was typed")
   found = Int(proposal.solution.weight)
   granted = run.plain.edited(run.app, field, "{found}")
   given = granted.odds(chest, wish.item).chance

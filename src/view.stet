@@ -104,7 +104,7 @@ fn field_story(app: App) -> Text {
 
 fn key_line(app: App) {
   if app.prompts.has_question() { return ui.label("") }
-  if app.typed is not none { return ui.label("Enter accepts the value, and Esc cancels.") }
+  if app.form.typed is not none { return ui.label("Enter accepts the value, and Esc cancels.") }
   if app.is_typing_filter {
     return ui.label("Enter keeps the filter, and Esc clears it.")
   }

@@ -110,10 +110,10 @@ test "a value that's changed and typed back leaves nothing unsaved" {
 type Step = rolls_8 | rolls_9 | weight_8 | reset_weight | mark | undo | save
 
 fn take_step(edit app: App, step: Step) {
-  app.select_row(if step is :rolls_8 | :rolls_9 { 0 } else { 1 })
+  app.form.select_row(if step is :rolls_8 | :rolls_9 { 0 } else { 1 })
   match step {
     :rolls_8 | :rolls_9 | :weight_8 => {
-      app.typed = if step is :rolls_9 { "9" } else { "8" }
+      app.form.typed = if step is :rolls_9 { "9" } else { "8" }
       expect app.accept_typed()
     }
     :reset_weight => app.reset_field()

@@ -5,6 +5,7 @@ import ./app { App }
 import ./comparison { Shift }
 import ./field { value_text }
 import ./figures { percent, quantity }
+import ./filter { ListedEffects }
 import ./filter_view
 import ./fitting
 import ./name_view
@@ -14,7 +15,7 @@ import ./wish { Proposal, Wish }
 const trend_width = "likelier".size
 
 pub fn show(edit app: App) {
-  var wish = copy app.wish else return
+  var wish = copy app.chance_dialog?.wish else return
   title = "{wish.item} in one {app.table_name(wish.chest)} chest"
   ui.dialog("wish", title, width: :fill, height: :fill, () => {
     var is_accepted = false
@@ -28,17 +29,19 @@ pub fn show(edit app: App) {
     app.set_wish(wish)
 
     ui.separator()
-    if app.proposal is some(proposal) {
+    if app.chance_dialog is some(dialog) and dialog.proposal is some(proposal) {
       preview(app, proposal.value)
+      ui.separator()
+      effect_list(app, proposal.value, dialog.listed_effects.value)
     } else {
       ui.text("Type a percentage from 0 to 100, or a ratio such as 1/40.", styles.muted)
-      if not app.filter.is_empty() { filter_view.show(app.filter.text, "") }
+      if not app.items.filter.is_empty() { filter_view.show(app.items.filter.text, "") }
       ui.spacer()
     }
 
     ui.label("Enter applies it. Esc cancels. ↑↓ pick the weight. PgUp, PgDn scroll.", styles.muted)
     if is_accepted { app.grant_wish() }
-    if ui.is_pressed(:escape) { app.set_wish(none) }
+    if ui.is_pressed(:escape) { app.drop_wish() }
   })
 }
 
@@ -100,18 +103,15 @@ fn preview(app: App, proposal: Proposal) {
   if not proposal.newly_lost.is_empty() {
     name_view.summary("That would block saving: no chest would give", proposal.newly_lost)
   }
-
-  ui.separator()
-  effect_list(app, proposal)
 }
 
-fn effect_list(app: App, proposal: Proposal) {
+fn effect_list(app: App, proposal: Proposal, listed: ListedEffects) {
   effects = proposal.side_effects
-  matching = app.listed_effects.matching
-  others = app.listed_effects.other_rarer
-  if not app.filter.is_empty() {
+  matching = listed.matching
+  others = listed.other_rarer
+  if not app.items.filter.is_empty() {
     more = if others.is_empty() { "" } else { ", then {others.size} rarer outside it" }
-    filter_view.show(app.filter.text, "{matching.size} of {effects.size}{more}")
+    filter_view.show(app.items.filter.text, "{matching.size} of {effects.size}{more}")
   }
 
   if not effects.any(shift => shift.trend is :rarer) { ui.label("Nothing else becomes rarer.") }

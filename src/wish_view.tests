@@ -26,7 +26,7 @@ test "Enter applies the weight, and Esc doesn't" {
   expect Driver("{to_diamond_odds}10\ru").app.draft().settings.is_empty()
 
   app = Driver("{to_diamond_odds}10{escape}").app
-  expect app.wish is none and app.draft().settings.is_empty()
+  expect app.chance_dialog is none and app.draft().settings.is_empty()
 }
 
 test "a chance that's out of one weight's reach can be had from another" {
@@ -179,7 +179,7 @@ test "a filter narrows the list, and what's saved is the same without it" {
   expect effect_lines(driver)
     == ["rarer 1.99% → 1.04% diamond in mineshaft", "rarer 6.60% → 3.49% diamond in shipwreck"]
   driver.press(escape)
-  expect driver.app.wish is none and driver.screen.contains("Filter: dia 1 of 9")
+  expect driver.app.chance_dialog is none and driver.screen.contains("Filter: dia 1 of 9")
   driver.press("2\rs")
   expect Fs.files == saved
 }
