@@ -6,7 +6,6 @@ import ./document { Document }
 import ./draft { Draft }
 import ./field { Field }
 import ./filter { Filter }
-import ./fitting
 import ./folder { Opened }
 import ./form { Form, Scope }
 import ./item_list { ItemList }
@@ -51,18 +50,13 @@ pub fn App.table_name(self, table: TableId) -> Name { @pack().tables[table].name
 pub fn App.chest_name(self) -> Name { @table_name(@chest()) }
 
 // The chest whose own values are being edited, if it isn't all of them.
-fn App.edited_chest(self) -> Name? {
+pub fn App.edited_chest(self) -> Name? {
   if @scope is :one_chest { @chest_name() } else { none }
 }
 
 pub fn App.switch_scope(edit self) {
   @scope = if @scope is :one_chest { :all_chests } else { :one_chest }
   if @chance_dialog is some(dialog) { @propose(dialog.wish) }
-}
-
-pub fn App.scope_label(self, columns: Int) -> Text {
-  chest = @edited_chest() else return "Editing: all chests"
-  fitting.between("Editing: ", chest, " only", columns)
 }
 
 pub fn App.select_chest(edit self, row: Size) {

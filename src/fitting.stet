@@ -10,8 +10,14 @@ pub fn between(before: Str, name: Str, after: Str, columns: Int) -> Text {
   before + truncate_start(name, columns - display_width(before + after)) + after
 }
 
+// The same, for two names with a text between them.
+pub fn around(before: Str, first: Str, middle: Str, second: Str, after: Str, columns: Int) -> Text {
+  shown = pair(first, second, columns - display_width(before + middle + after))
+  "{before}{shown.0}{middle}{shown.1}{after}"
+}
+
 // Each name gets half of the columns, and any that the other doesn't need.
-pub fn pair(first: Str, second: Str, columns: Int) -> (Text, Text) {
+fn pair(first: Str, second: Str, columns: Int) -> (Text, Text) {
   shown = truncate_start(first, max(columns / 2, columns - display_width(second)))
   (shown, truncate_start(second, columns - display_width(shown)))
 }

@@ -20,3 +20,7 @@ test "of two names, a short one leaves its room to the other" {
   expect pair("golden_apple", "big", 10) == ("…_apple", "big")
   expect pair("golden_apple", "portal_key", 10) == ("…pple", "…_key")
 }
+
+test "the texts around two names stay whole" {
+  expect around("→ ", "golden_apple", " (", "portal_key", ")", 15) == "→ …pple (…_key)"
+}

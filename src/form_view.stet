@@ -24,6 +24,11 @@ table Column | title: Str       | align: ui.Align {
 
 // The exact shares are left out unless the names get this many cells.
 const name_room = 16
+
+// A field has a bracket or a space on each side of its value.
+const brackets = 2
+
+// The longest texts that these columns need room for.
 const widest_percent = "<0.000001%".size
 const widest_field = "[4294967294-4294967295_]".size
 
@@ -40,7 +45,9 @@ pub fn show(edit app: App, edit cut_names: List<Name>) {
 }
 
 fn title(app: App, columns: Size) -> Text {
-  "Tables ─ {app.scope_label(columns - unicode.display_width("╭ Tables ─  ╮"))}"
+  start = "Tables ─ "
+  room = name_view.title_room(columns) - unicode.display_width(start)
+  start + name_view.scope_text(app.edited_chest(), room)
 }
 
 fn field_table(edit app: App, room: Size, edit cut_names: List<Name>) {
@@ -80,11 +87,11 @@ fn layout(app: App, room: Size) -> List<(Column, ui.Length)> {
     table = app.pack().table(app.chest(), id)
     roll = Roll(table)
     heaviest = max(roll.shares.max() else 0, roll.nothing)
-    weight = max(weight, "[{heaviest}]".size)
+    weight = max(weight, "{heaviest}".size + brackets)
     share = max(share, "{heaviest}/{roll.out_of}".size)
-    amount = max(amount, "[{table.rolls}]".size)
+    amount = max(amount, "{table.rolls}".size + brackets)
     for entry in table.entries {
-      if entry.prize is :item(_, count) { amount = max(amount, "[{count}]".size) }
+      if entry.prize is :item(_, count) { amount = max(amount, "{count}".size + brackets) }
     }
   }
 
@@ -95,7 +102,7 @@ fn layout(app: App, room: Size) -> List<(Column, ui.Length)> {
 
   if app.form.typed is some(typed) {
     edit width = if app.field() is :rolls(_) | :count(_, _) { amount } else { weight }
-    width = max(width, min("[{typed}_]".size, widest_field))
+    width = max(width, min(typing_text(typed).size, widest_field))
   }
 
   var columns: List<(Column, ui.Length)> = [
@@ -179,10 +186,7 @@ fn name_label(pack: Pack, row: Row) -> Bool {
 
   names = row_names(pack, row)
   [id, target] = names else return name_view.label(mark, names[0], style)
-  name_view.fitted_label(style, columns => {
-    (first, second) = fitting.pair(id, target, columns - unicode.display_width("{mark} ()"))
-    "{mark}{first} ({second})"
-  })
+  name_view.fitted_label(style, columns => fitting.around(mark, id, " (", target, ")", columns))
 }
 
 // The row's name, and then what an entry gives or calls if its id doesn't say.
@@ -210,7 +214,7 @@ fn field_label(app: App, at: Size, side: Side) {
   text = if at != app.form.row or field != app.field() {
     " {value} "
   } else if app.form.typed is some(typed) {
-    "[{typed}_]"
+    typing_text(typed)
   } else {
     "[{value}]"
   }
@@ -218,6 +222,8 @@ fn field_label(app: App, at: Size, side: Side) {
   is_changed = is_own or app.draft().is_changed(field, app.chest_name())
   ui.label(text, if is_changed { styles.changed } else { styles.plain }, :right)
 }
+
+fn typing_text(typed: Str) -> Text { "[{typed}_]" }
 
 // The chance that one roll picks this row, as a numerator and a denominator.
 fn share_of(table: Table, row: Row) -> (Int, Int)? {

@@ -5,6 +5,17 @@ import ./definition { Name }
 import ./fitting
 import ./styles
 
+// A panel's top border has a corner and a space at each end of its title.
+const title_margin = 4
+
+pub fn title_room(panel_columns: Size) -> Int { panel_columns - title_margin }
+
+// Says which chests an edit is for. `chest` is none if it's for all of them.
+pub fn scope_text(chest: Name?, columns: Int) -> Text {
+  name = chest else return "Editing: all chests"
+  fitting.between("Editing: ", name, " only", columns)
+}
+
 // One row, whose text is made for its width. Returns true if that has cut a name short.
 pub fn fitted_label(style: Style, text: fn(Size) -> Text) -> Bool {
   var is_cut = false

@@ -1,5 +1,4 @@
 // The panel with each item's odds in the selected chest.
-import unicode
 import extra/term_ui as ui
 import extra/tui { Event }
 import ./app { App }
@@ -49,8 +48,7 @@ fn title(app: App, columns: Size) -> Text {
     " ─ / filter  esc clear"
   }
 
-  room = columns - unicode.display_width("╭  ╮")
-  fitting.between("Odds in one ", app.chest_name(), " chest{keys}", room)
+  fitting.between("Odds in one ", app.chest_name(), " chest{keys}", name_view.title_room(columns))
 }
 
 fn filter_lines(app: App) {

@@ -1,5 +1,4 @@
 // The dialog in which a desired chance is typed.
-import unicode
 import extra/term_ui as ui
 import ./app { App }
 import ./comparison { Shift }
@@ -47,7 +46,10 @@ pub fn show(edit app: App) {
 
 fn scope_line(edit app: App) {
   ui.row(gap: 2, () => {
-    _ = name_view.fitted_label(styles.plain, columns => app.scope_label(columns))
+    _ = name_view.fitted_label(
+      styles.plain,
+      columns => name_view.scope_text(app.edited_chest(), columns),
+    )
     ui.label("c switches", styles.muted)
   })
 
@@ -73,9 +75,7 @@ fn source_list(app: App, edit wish: Wish) {
       mark = if app.is_own(:weight(table.name, entry.name)) { styles.own_mark } else { "" }
       weight = ", now {mark}{entry.weight}"
       _ = name_view.fitted_label(styles.plain, columns => {
-        room = columns - unicode.display_width("   in {weight}")
-        (entry_name, table_name) = fitting.pair(entry.name, table.name, room)
-        "  {entry_name} in {table_name}{weight}"
+        fitting.around("  ", entry.name, " in ", table.name, weight, columns)
       })
     },
   )
