@@ -3,15 +3,14 @@ import unicode
 import extra/term_ui as ui
 import extra/tui { Event }
 import ./app { App }
-import ./definition { Name }
 import ./field { value_text }
 import ./figures { percent }
-import ./fitting
 import ./form { Row, Side }
 import ./fraction { Fraction }
 import ./name_view
 import ./pack { Pack, Table }
 import ./roll { Roll }
+import ./row_name { RowName }
 import ./styles
 
 table Column | title: Str       | align: ui.Align {
@@ -32,13 +31,13 @@ const brackets = 2
 const widest_percent = "<0.000001%".size
 const widest_field = "[4294967294-4294967295_]".size
 
-pub fn show(edit app: App, edit cut_names: List<Name>) {
+pub fn show(edit app: App) {
   // A click can take the focus away in the middle of typing.
   if not ui.has_focus("form") { app.form.typed = none }
   if app.form.typed is not none { ui.intercept_keys(event => continue_typing(edit app, event)) }
 
   ui.with_size((columns, _) => ui.panel(title(app, columns), height: :fill, () => {
-    ui.with_size((room, _) => field_table(edit app, room, edit cut_names))
+    ui.with_size((room, _) => field_table(edit app, room))
     if app.has_own_values() { own_value_line(app) }
     handle_keys(edit app)
   }))
@@ -50,7 +49,7 @@ fn title(app: App, columns: Size) -> Text {
   start + name_view.scope_text(app.edited_chest(), room)
 }
 
-fn field_table(edit app: App, room: Size, edit cut_names: List<Name>) {
+fn field_table(edit app: App, room: Size) {
   columns = layout(app, room)
   headings = columns.map(((column, width)) => ui.TableColumn {
     title: column.title,
@@ -63,7 +62,7 @@ fn field_table(edit app: App, room: Size, edit cut_names: List<Name>) {
     headings,
     app.form.rows.size,
     app.form.row,
-    (row, at) => cell(app, row, columns[at].0, edit cut_names),
+    (row, at) => cell(app, row, columns[at].0),
   )
   if selected != app.form.row { app.form.select_row(selected) }
 }
@@ -148,16 +147,11 @@ fn continue_typing(edit app: App, event: Event) -> Bool {
   true
 }
 
-fn cell(app: App, at: Size, column: Column, edit cut_names: List<Name>) {
+fn cell(app: App, at: Size, column: Column) {
   row = app.form.rows[at]
   table = app.pack().table(app.chest(), row.table)
   match column {
-    :name => {
-      is_cut = name_label(app.pack(), row)
-      if is_cut and at == app.form.row and ui.has_focus("form") {
-        cut_names = row_names(app.pack(), row)
-      }
-    }
+    :name => name_of(app.pack(), row).show("form", is_selected: at == app.form.row)
     :weight => if row.part is :heading {
       ui.label("rolls ", styles.muted, :right)
     } else {
@@ -176,34 +170,20 @@ fn cell(app: App, at: Size, column: Column, edit cut_names: List<Name>) {
   }
 }
 
-fn name_label(pack: Pack, row: Row) -> Bool {
-  (mark, style) = match row.part {
-    :heading => ("", styles.heading)
-    :entry(at) if pack.tables[row.table].entries[at].prize is :call(_) => ("→ ", styles.plain)
-    :entry(_) => ("  ", styles.plain)
-    :nothing => ("  ", styles.muted)
-  }
-
-  names = row_names(pack, row)
-  [id, target] = names else return name_view.label(mark, names[0], style)
-  name_view.fitted_label(style, columns => fitting.around(mark, id, " (", target, ")", columns))
-}
-
-// The row's name, and then what an entry gives or calls if its id doesn't say.
-fn row_names(pack: Pack, row: Row) -> List<Name> {
+fn name_of(pack: Pack, row: Row) -> RowName {
   table = pack.tables[row.table]
   entry = match row.part {
-    :heading => return [table.name]
+    :heading => return RowName { mark: "", name: table.name, style: styles.heading }
     :entry(at) => table.entries[at]
-    :nothing => return ["nothing"]
+    :nothing => return RowName { mark: "  ", name: "nothing", style: styles.muted }
   }
 
-  target = match entry.prize {
-    :item(item, _) => item
-    :call(called) => pack.tables[called].name
+  (mark, target): (Str, Str) = match entry.prize {
+    :item(item, _) => ("  ", item)
+    :call(called) => ("→ ", pack.tables[called].name)
   }
 
-  if entry.name == target { [target] } else { [entry.name, target] }
+  RowName { mark, name: entry.name, target: if entry.name == target { none } else { target } }
 }
 
 fn field_label(app: App, at: Size, side: Side) {

@@ -1,6 +1,5 @@
 // Rows that have names in them.
 import extra/term_ui as ui
-import extra/tui { Style }
 import ./definition { Name }
 import ./fitting
 import ./styles
@@ -16,21 +15,9 @@ pub fn scope_text(chest: Name?, columns: Int) -> Text {
   fitting.between("Editing: ", name, " only", columns)
 }
 
-// One row, whose text is made for its width. Returns true if that has cut a name short.
-pub fn fitted_label(style: Style, text: fn(Size) -> Text) -> Bool {
-  var is_cut = false
-  ui.with_size(height: :fixed(1), (columns, _) => {
-    shown = text(columns)
-    is_cut = shown != text(Size.largest())
-    ui.label(shown, style)
-  })
-
-  is_cut
-}
-
-// The same, for a mark and one name.
-pub fn label(mark: Str, name: Str, style: Style = styles.plain) -> Bool {
-  fitted_label(style, columns => fitting.between(mark, name, "", columns))
+// One row, whose text is made for its width.
+pub fn fitted_label(text: fn(Size) -> Text) {
+  ui.with_size(height: :fixed(1), (columns, _) => ui.label(text(columns)))
 }
 
 // An alarm about essential items, which stays short however many there are.

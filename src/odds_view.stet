@@ -9,6 +9,7 @@ import ./filter { Filter }
 import ./filter_view
 import ./fitting
 import ./name_view
+import ./row_name { RowName }
 import ./styles
 
 table Column | title: Str | width: ui.Length | align: ui.Align {
@@ -23,7 +24,7 @@ table Column | title: Str | width: ui.Length | align: ui.Align {
 // It isn't the form's "_", since many names have that in them.
 const cursor = "▏"
 
-pub fn show(edit app: App, edit cut_names: List<Name>) {
+pub fn show(edit app: App) {
   // A click can take the focus away in the middle of typing.
   if not ui.has_focus("odds") { app.is_typing_filter = false }
 
@@ -33,7 +34,7 @@ pub fn show(edit app: App, edit cut_names: List<Name>) {
 
   ui.with_size((columns, _) => ui.panel(title(app, columns), height: :fill, () => {
     if app.is_typing_filter or not app.items.filter.is_empty() { filter_lines(app) }
-    item_table(edit app, edit cut_names)
+    item_table(edit app)
     handle_keys(edit app)
   }))
 }
@@ -57,7 +58,7 @@ fn filter_lines(app: App) {
   if app.items.shown.is_empty() { ui.label("Nothing matches in this chest.", styles.changed) }
 }
 
-fn item_table(edit app: App, edit cut_names: List<Name>) {
+fn item_table(edit app: App) {
   headings = Column.all.map(column => ui.TableColumn {
     title: column.title,
     width: column.width,
@@ -69,7 +70,7 @@ fn item_table(edit app: App, edit cut_names: List<Name>) {
     headings,
     app.items.shown.size,
     app.items.row,
-    (row, column) => cell(app, row, Column.all[column], edit cut_names),
+    (row, column) => cell(app, row, Column.all[column]),
   )
   app.select_item_row(selected)
 }
@@ -101,7 +102,7 @@ fn continue_typing(edit app: App, event: Event) -> Bool {
   true
 }
 
-fn cell(app: App, row: Size, column: Column, edit cut_names: List<Name>) {
+fn cell(app: App, row: Size, column: Column) {
   item = app.items.shown[row]
   was = app.draft().before.odds(app.chest(), item)
   now = app.draft().after.odds(app.chest(), item)
@@ -110,10 +111,7 @@ fn cell(app: App, row: Size, column: Column, edit cut_names: List<Name>) {
   is_chance_moved = moved is some(:rarer | :likelier)
 
   match column {
-    :item => {
-      is_cut = item_label(app, item)
-      if is_cut and row == app.items.row and ui.has_focus("odds") { cut_names = [item] }
-    }
+    :item => item_name(app, item).show("odds", is_selected: row == app.items.row)
     :chance =>
       ui.label(percent(now.chance), if is_chance_moved { style } else { styles.plain }, :right)
     :was => ui.label(if is_chance_moved { percent(was.chance) } else { "" }, styles.muted, :right)
@@ -123,8 +121,10 @@ fn cell(app: App, row: Size, column: Column, edit cut_names: List<Name>) {
   }
 }
 
-fn item_label(app: App, item: Name) -> Bool {
-  mark = if app.pack().essential.has(item) { "★" } else { " " }
-  style = if app.draft().lost.has(item) { styles.alarm } else { styles.plain }
-  name_view.label("{mark} ", item, style)
+fn item_name(app: App, item: Name) -> RowName {
+  RowName {
+    mark: if app.pack().essential.has(item) { "★ " } else { "  " },
+    name: item,
+    style: if app.draft().lost.has(item) { styles.alarm } else { styles.plain },
+  }
 }

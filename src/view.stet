@@ -2,13 +2,12 @@
 import extra/term_ui as ui
 import extra/tui { Run }
 import ./app { App }
-import ./definition { Name }
 import ./field { value_text }
 import ./form_view
-import ./left_out_view
 import ./name_view
 import ./odds_view
 import ./prompt_view
+import ./row_name { Footer, RowName, WholeNames }
 import ./styles
 import ./wish_view
 
@@ -25,16 +24,7 @@ pub fn show(edit app: App) {
   })
 
   title_line(app)
-
-  // The panel that has the focus sets this to its selected row's names, if they don't fit there.
-  var cut_names = List<Name>()
-  ui.row(height: :fill, () => {
-    chest_list(edit app, edit cut_names)
-    form_view.show(edit app, edit cut_names)
-  })
-
-  odds_view.show(edit app, edit cut_names)
-  for name in cut_names { _ = name_view.label("", name) }
+  panels(edit app)
   status_line(app)
   key_line(app)
   ui.autofocus("form")
@@ -63,14 +53,27 @@ fn title_line(app: App) {
   }
 }
 
-fn chest_list(edit app: App, edit cut_names: List<Name>) {
+fn panels(edit app: App) {
+  var footer = Footer {}
+  with WholeNames = edit footer {
+    ui.row(height: :fill, () => {
+      chest_list(edit app)
+      form_view.show(edit app)
+    })
+
+    odds_view.show(edit app)
+  }
+
+  footer.show()
+}
+
+fn chest_list(edit app: App) {
   ui.panel("Chests", width: :percent(22), () => {
     chests = app.pack().chests
     row = ui.list("chests", chests.size, app.chest_row, at => {
       mark = if app.pack().own.has(chests[at]) { styles.own_mark } else { "" }
       name = app.table_name(chests[at])
-      is_cut = name_view.label(mark, name)
-      if is_cut and at == app.chest_row and ui.has_focus("chests") { cut_names = [name] }
+      RowName { mark, name }.show("chests", is_selected: at == app.chest_row)
     })
 
     if row != app.chest_row { app.select_chest(row) }

@@ -46,10 +46,7 @@ pub fn show(edit app: App) {
 
 fn scope_line(edit app: App) {
   ui.row(gap: 2, () => {
-    _ = name_view.fitted_label(
-      styles.plain,
-      columns => name_view.scope_text(app.edited_chest(), columns),
-    )
+    name_view.fitted_label(columns => name_view.scope_text(app.edited_chest(), columns))
     ui.label("c switches", styles.muted)
   })
 
@@ -74,7 +71,7 @@ fn source_list(app: App, edit wish: Wish) {
       entry = table.entries[wish.sources[at].entry]
       mark = if app.is_own(:weight(table.name, entry.name)) { styles.own_mark } else { "" }
       weight = ", now {mark}{entry.weight}"
-      _ = name_view.fitted_label(styles.plain, columns => {
+      name_view.fitted_label(columns => {
         fitting.around("  ", entry.name, " in ", table.name, weight, columns)
       })
     },
