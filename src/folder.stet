@@ -1,15 +1,12 @@
 // Reads the files in a pack's folder.
-import file_details
 import io
 import json
-import ./comparison
 import ./definition { Name }
 import ./draft { Draft, LeftOut }
-import ./essentials { keeps_essentials }
 import ./links { check_links }
 import ./mods { Mod }
 import ./override
-import ./pack_paths { Unusable, comparison_path, mod_file, override_path, path_of }
+import ./pack_paths { Unusable, mod_file, override_path, path_of }
 
 // What an original pack was made from.
 pub type Source {
