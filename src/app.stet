@@ -38,6 +38,8 @@ pub fn App.new(opened: Opened) -> App {
 }
 
 fn App.list_left_out(edit self) {
+  claim @prompts.has_list() == ((old @prompts).has_list() or not @document.left_out.is_empty())
+
   if not @document.left_out.is_empty() { @prompts.open(:left_out) }
 }
 

@@ -88,6 +88,7 @@ pub fn Document.save_over(edit self, take seen: List<u8>?) {
 // Lays the curator's settings over the pack as it is now. The override isn't read again, so the
 // next save still notices if someone else has changed it.
 pub fn Document.take_up_pack(edit self) {
+  claim succeeds == folder.read_pack returned _
   claim every setting: Setting { @holds(setting) == (old self).holds(setting) }
 
   // Just the settings that don't fit the new pack are left out.
